@@ -1,0 +1,107 @@
+// Exact fractions that are zero or more. They have no size limit, since each link of a chain makes
+// the denominator longer.
+import big { Nat }
+
+// A fraction is kept in its lowest terms, so `==` compares values.
+pub type Fraction { pub readonly top: Nat, pub readonly bottom: Nat }
+  claim @bottom.value() > 0
+
+// Says that this fraction equals top / bottom.
+pub spec fn Fraction.is_worth(self, top: Int, bottom: Int) -> Bool {
+  @top.value() * bottom == top * @bottom.value()
+}
+
+pub fn Fraction.new(top: Nat, bottom: Nat) -> Fraction {
+  require not bottom.is_zero()
+  claim result.is_worth(top.value(), bottom.value())
+
+  common = top.gcd(bottom)
+  Fraction { top: divide_exactly(top, common), bottom: divide_exactly(bottom, common) }
+}
+
+fn divide_exactly(number: Nat, divisor: Nat) -> Nat {
+  claim divisor.value() > 0 and result.value() * divisor.value() == number.value()
+
+  division = number.div_rem(divisor) else panic("a common divisor isn't zero")
+  if not division.remainder.is_zero() { panic("a common divisor leaves no remainder") }
+  division.quotient
+}
+
+pub fn zero() -> Fraction { Fraction { top: Nat.from_u64(0), bottom: Nat.from_u64(1) } }
+pub fn whole() -> Fraction { Fraction { top: Nat.from_u64(1), bottom: Nat.from_u64(1) } }
+
+pub fn Fraction.is_zero(self) -> Bool { @top.is_zero() }
+
+pub fn Fraction.is_over(self, other: Fraction) -> Bool {
+  claim result == (@top.value() * other.bottom.value() > other.top.value() * @bottom.value())
+
+  @top.mul(other.bottom).compare(other.top.mul(@bottom)) > 0
+}
+
+pub fn Fraction.plus(self, other: Fraction) -> Fraction {
+  claim result.is_worth(
+    @top.value() * other.bottom.value() + other.top.value() * @bottom.value(),
+    @bottom.value() * other.bottom.value(),
+  )
+
+  Fraction(@top.mul(other.bottom).add(other.top.mul(@bottom)), @bottom.mul(other.bottom))
+}
+
+pub fn Fraction.times(self, other: Fraction) -> Fraction {
+  claim result.is_worth(@top.value() * other.top.value(), @bottom.value() * other.bottom.value())
+
+  Fraction(@top.mul(other.top), @bottom.mul(other.bottom))
+}
+
+// The sum of some fractions is `sum_top / sum_bottom`, as it's worked out at school.
+pub spec fn sum_top(parts: [Fraction]) -> Int {
+  claim result >= 0
+
+  last = parts.last() else return 0
+  earlier = parts[..parts.size - 1]
+  sum_top(earlier) * last.bottom.value() + last.top.value() * sum_bottom(earlier)
+}
+
+pub spec fn sum_bottom(parts: [Fraction]) -> Int {
+  claim result > 0
+
+  last = parts.last() else return 1
+  sum_bottom(parts[..parts.size - 1]) * last.bottom.value()
+}
+
+pub fn sum(parts: [Fraction]) -> Fraction {
+  claim result.is_worth(sum_top(parts), sum_bottom(parts))
+
+  var total = zero()
+  for at, part in parts {
+    invariant total.is_worth(sum_top(parts[..at]), sum_bottom(parts[..at]))
+
+    total = total.plus(part)
+  }
+
+  total
+}
+
+// Says that the parts and the rest add up to exactly the whole.
+pub spec fn fills_whole(parts: [Fraction], rest: Fraction) -> Bool {
+  rest.is_worth(sum_bottom(parts) - sum_top(parts), sum_bottom(parts))
+}
+
+pub spec fn exceeds_whole(parts: [Fraction]) -> Bool { sum_top(parts) > sum_bottom(parts) }
+pub spec fn exceeds_half(parts: [Fraction]) -> Bool { 2 * sum_top(parts) > sum_bottom(parts) }
+
+// Returns what the parts leave of the whole, or none if they're more than the whole.
+pub fn remainder(parts: [Fraction]) -> Fraction? {
+  claim (result is none) == exceeds_whole(parts)
+  claim if result is some(rest) { fills_whole(parts, rest) }
+
+  total = sum(parts)
+  Fraction(try total.bottom.checked_sub(total.top), total.bottom)
+}
+
+pub fn is_majority(parts: [Fraction]) -> Bool {
+  claim result == exceeds_half(parts)
+
+  total = sum(parts)
+  total.top.add(total.top).compare(total.bottom) > 0
+}
