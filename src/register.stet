@@ -1,0 +1,101 @@
+// One company's register of shareholders, which never lists more than the whole.
+import ./fraction { Fraction, exceeds_whole, fills_whole }
+
+// A person or a company.
+pub type PartyId = distinct Int
+
+// What the reporters know of a stake, whoever holds it.
+pub data Terms { profits: Fraction, votes: Fraction, source: Text, is_guess: Bool }
+
+// `rivals` are the other candidates for a guessed stake, in the order that they'll be tried.
+pub data Stake { owner: PartyId, terms: Terms, rivals: List<PartyId> = [] }
+
+pub type Register {
+  pub readonly stakes: List<Stake>,
+  pub readonly unknown_profits: Fraction,
+  pub readonly unknown_votes: Fraction,
+}
+  // The stakes and the unknown remainder make exactly the whole.
+  claim fills_whole(@stakes.map(stake => stake.terms.profits), @unknown_profits)
+  claim fills_whole(@stakes.map(stake => stake.terms.votes), @unknown_votes)
+
+  // So nobody is ever credited with a share that doesn't exist.
+  claim not is_overfull(@stakes)
+
+pub type Overfull = profits | votes
+
+pub spec fn is_overfull(stakes: [Stake]) -> Bool {
+  exceeds_whole(stakes.map(stake => stake.terms.profits))
+    or exceeds_whole(stakes.map(stake => stake.terms.votes))
+}
+
+pub fn Register.empty() -> Register {
+  Register { stakes: [], unknown_profits: fraction.whole(), unknown_votes: fraction.whole() }
+}
+
+fn Register.of(take stakes: List<Stake>) -> Register {
+  claim fails == is_overfull(old stakes)
+  claim if succeeds { result.stakes == old stakes }
+
+  profits = stakes.map(stake => stake.terms.profits)
+  votes = stakes.map(stake => stake.terms.votes)
+  unknown_profits = fraction.remainder(profits) else fail Overfull.profits
+  unknown_votes = fraction.remainder(votes) else fail Overfull.votes
+  Register { stakes, unknown_profits, unknown_votes }
+}
+
+pub fn Register.add(edit self, stake: Stake) {
+  // A stake is refused only if it doesn't fit.
+  claim fails == is_overfull(old @stakes + [stake])
+  claim @stakes == if fails { old @stakes } else { old @stakes + [stake] }
+
+  var stakes = @stakes
+  stakes.push(stake)
+  self = Register.of(stakes)
+}
+
+// A guess that becomes a fact has no rivals any more.
+pub fn Register.amend(edit self, position: Size, terms: Terms) {
+  require position < @stakes.size
+  claim if fails { self == old self } else { @stakes[position].terms == terms }
+
+  var stakes = @stakes
+  stakes[position].terms = terms
+  if not terms.is_guess { stakes[position].rivals.clear() }
+  self = Register.of(stakes)
+}
+
+pub fn Register.remove(edit self, position: Size) {
+  require position < @stakes.size
+  claim @stakes == (old @stakes).without(position)
+
+  var stakes = @stakes
+  _ = stakes.remove(position)
+  self = Register.of(stakes) catch _ { panic("fewer stakes can't add up to more") }
+}
+
+pub data NotAGuess {}
+
+// Gives a guessed stake to another candidate. Whoever held it becomes the last of its rivals.
+pub fn Register.move_to(edit self, position: Size, owner: PartyId) {
+  require position < @stakes.size
+
+  // Only a guess moves, and nothing changes but who holds it.
+  claim fails == not (old @stakes)[position].terms.is_guess
+  claim @stakes.size == (old @stakes).size
+  claim if fails { self == old self } else { @stakes[position].owner == owner }
+  claim @stakes[position].terms == (old @stakes)[position].terms
+  claim every at, stake in @stakes { at == position or stake == (old @stakes)[at] }
+
+  edit stake = @stakes[position]
+  if not stake.terms.is_guess { fail NotAGuess {} }
+  stake.rivals.push(stake.owner)
+  stake.rivals.retain(rival => rival != owner)
+  stake.owner = owner
+}
+
+pub fn Register.rule_out(edit self, position: Size, candidate: PartyId) {
+  require position < @stakes.size
+
+  @stakes[position].rivals.retain(rival => rival != candidate)
+}
