@@ -1,0 +1,36 @@
+// Short ways to write an outline in a test.
+import ./fraction { Fraction }
+import ./outline { Outline }
+import ./percent
+import ./register { PartyId, Terms }
+
+pub fn share(text: Str) -> Fraction { percent.parse(text) else panic("{text} isn't a share") }
+
+pub fn filed(percentage: Str) -> Terms {
+  Terms { profits: share(percentage), votes: share(percentage), source: "Filing", is_guess: false }
+}
+
+pub fn id_of(outline: Outline, name: Str) -> PartyId {
+  outline.find(name) else panic("nobody is called {name}")
+}
+
+// Builds an outline from holdings such as "ann 60 Acme, Acme 10:51? Bolt". A name in lower case is
+// a person's, the votes come after a colon, and a question mark makes a guess.
+pub fn outline_of(holdings: Str) -> Outline {
+  var outline = Outline.new()
+  for holding in holdings.split(',') {
+    [name, figures, company] = holding.words().list() else panic("can't read {holding}")
+    (profits, votes) = figures.trim_suffix("?").cut(':')
+    terms = Terms {
+      ..filed(profits),
+      votes: share(votes else profits),
+      is_guess: figures.ends_with("?"),
+    }
+
+    owner = outline.find(name)
+      else outline.add_party(name, if name == name.lower_ascii() { :person } else { :company })
+    _ = outline.add_holding(owner, company, terms)
+  }
+
+  outline
+}

@@ -1,0 +1,148 @@
+// The people and companies, and every change that a reporter can make to them. A change that's
+// refused leaves the outline as it was.
+import unicode
+import ./percent
+import ./register { Overfull, PartyId, Register, Stake, Terms }
+
+pub type Kind = person | company
+
+// A person's register is always empty.
+pub data Party { name: Text, kind: Kind, register: Register }
+
+// A stake, by where it stands in its company's register.
+pub data HoldingId { company: PartyId, position: Size }
+
+pub type Outline {
+  pub readonly parties: Map<PartyId, Party> = Map(),
+  ids_by_key: Map<Text, PartyId> = Map(),
+  next_id: PartyId = 0,
+}
+
+// Why a change wasn't made, in words for the reporter.
+pub data Refusal { message: Text }
+
+pub fn Outline.new() -> Outline { Outline {} }
+
+pub fn Outline.party(self, id: PartyId) -> read Party {
+  @parties.get(id) else panic("an id belongs to a party in this outline")
+}
+
+pub fn Outline.name(self, id: PartyId) -> Str { @party(id).name }
+
+pub fn Outline.stake(self, holding: HoldingId) -> read Stake {
+  @party(holding.company).register.stakes[holding.position]
+}
+
+// Names that differ only in their case or their spacing are the same name.
+pub fn Outline.find(self, name: Str) -> PartyId? { @ids_by_key.get(key_of(name)) }
+
+fn key_of(name: Str) -> Text { unicode.name_key(on_one_line(name)) }
+fn on_one_line(text: Str) -> Text { unicode.words(text).join(" ") }
+
+pub fn Outline.add_party(edit self, name: Str, kind: Kind) -> PartyId {
+  id = @next_id
+  @check_name(id, name)
+  @next_id += 1
+  @ids_by_key[key_of(name)] = id
+  @parties[id] = Party { name: on_one_line(name), kind, register: Register.empty() }
+  id
+}
+
+pub fn Outline.rename(edit self, id: PartyId, name: Str) {
+  @check_name(id, name)
+  _ = @ids_by_key.swap_remove(key_of(@name(id)))
+  @ids_by_key[key_of(name)] = id
+  @parties[id].name = on_one_line(name)
+}
+
+fn Outline.check_name(self, id: PartyId, name: Str) {
+  if key_of(name).is_empty() { fail Refusal { message: "A name can't be blank." } }
+  if @find(name) is some(other) and other != id {
+    fail Refusal { message: "{@name(other)} is already in the outline." }
+  }
+}
+
+// Holdings have to be deleted first, so that none disappears unseen.
+pub fn Outline.remove_party(edit self, id: PartyId) {
+  is_owner = @parties.any((_, party) => party.register.stakes.any(stake => stake.owner == id))
+  if is_owner or not @party(id).register.stakes.is_empty() {
+    fail Refusal { message: "{@name(id)} is still part of a holding. Delete that first." }
+  }
+
+  _ = @ids_by_key.swap_remove(key_of(@name(id)))
+  @parties.retain((other, _) => other != id)
+  for _, edit party in @parties {
+    for position in 0..party.register.stakes.size { party.register.rule_out(position, id) }
+  }
+}
+
+// The company is added too, if nobody has its name yet.
+pub fn Outline.add_holding(
+  edit self,
+  owner: PartyId,
+  company_name: Str,
+  terms: Terms,
+) -> HoldingId {
+  require @parties.has(owner)
+
+  known = @find(company_name)
+  if known is some(id) and @party(id).kind is :person {
+    fail Refusal { message: "{@name(id)} is a person, and can't be owned." }
+  }
+
+  var shareholders = if known is some(id) { @party(id).register } else { Register.empty() }
+  shareholders.add(Stake { owner, terms: checked(terms) }) catch Overfull(measure) {
+    fail no_room(shareholders, measure)
+  }
+
+  company = known else @add_party(company_name, :company)
+  position = shareholders.stakes.size - 1
+  @parties[company].register = shareholders
+  HoldingId { company, position }
+}
+
+pub fn Outline.amend(edit self, holding: HoldingId, terms: Terms) {
+  edit shareholders = @parties[holding.company].register
+  shareholders.amend(holding.position, checked(terms)) catch Overfull(measure) {
+    var others = copy shareholders
+    others.remove(holding.position)
+    fail no_room(others, measure)
+  }
+}
+
+fn checked(terms: Terms) -> Terms {
+  if terms.profits.is_zero() and terms.votes.is_zero() {
+    fail Refusal { message: "A holding needs some of the profits or some of the votes." }
+  }
+
+  source = on_one_line(terms.source)
+  if source.is_empty() { fail Refusal { message: "A holding needs a source note." } }
+  Terms { ..terms, source }
+}
+
+fn no_room(others: Register, measure: Overfull) -> Refusal {
+  left = match measure {
+    :profits => others.unknown_profits
+    :votes => others.unknown_votes
+  }
+
+  Refusal {
+    message: "That's more than the whole: {percent.text(left)} of the {measure.name} is left.",
+  }
+}
+
+pub fn Outline.remove_holding(edit self, holding: HoldingId) {
+  @parties[holding.company].register.remove(holding.position)
+}
+
+pub fn Outline.move_holding(edit self, holding: HoldingId, owner: PartyId) {
+  require @parties.has(owner)
+
+  @parties[holding.company].register.move_to(holding.position, owner) catch _ {
+    fail Refusal { message: "Only a guess can be moved, and this stake is from the filings." }
+  }
+}
+
+pub fn Outline.rule_out(edit self, holding: HoldingId, candidate: PartyId) {
+  @parties[holding.company].register.rule_out(holding.position, candidate)
+}

@@ -1,0 +1,62 @@
+import ./helpers { filed, id_of, outline_of }
+
+test "a name is the same whatever its case and spacing" {
+  var outline = Outline.new()
+  acme = outline.add_party("  Émile \t Acme ", :company)
+  expect outline.name(acme) == "Émile Acme" and outline.find("émile  ACME") == acme
+  expect outline.add_party("ÉMILE ACME", :person) fails Refusal {
+    message: "Émile Acme is already in the outline.",
+  }
+
+  expect outline.add_party(" ", :person) fails Refusal { message: "A name can't be blank." }
+}
+
+test "a party that's renamed keeps its holdings and frees its name" {
+  var outline = outline_of("ann 60 Acme")
+  (ann, acme) = (id_of(outline, "ann"), id_of(outline, "Acme"))
+  expect outline.rename(ann, "acme") fails Refusal { .. }
+  outline.rename(ann, "ANN")
+  outline.rename(ann, "Anna")
+  expect outline.name(outline.stake(HoldingId { company: acme, position: 0 }).owner) == "Anna"
+  expect outline.find("ann") is none and outline.find("anna") == ann
+}
+
+test "a holding that's refused says why, and changes nothing" {
+  before = outline_of("ann 60:70 Acme")
+  (company, terms, expected) = each(
+    ("Acme", filed("41"), "That's more than the whole: 40% of the profits is left."),
+    ("Acme", filed("40"), "That's more than the whole: 30% of the votes is left."),
+    ("New", filed("101"), "That's more than the whole: 100% of the profits is left."),
+    ("New", filed("0"), "A holding needs some of the profits or some of the votes."),
+    ("New", Terms { ..filed("5"), source: " " }, "A holding needs a source note."),
+    ("", filed("5"), "A name can't be blank."),
+    ("Ann", filed("5"), "ann is a person, and can't be owned."),
+  )
+
+  var outline = copy before, message = ""
+  _ = outline.add_holding(id_of(outline, "ann"), company, terms) catch e { message = e.message }
+  expect message == expected and outline == before
+}
+
+test "an amended stake may take what the others leave" {
+  var outline = outline_of("ann 60 Acme, bo 30 Acme")
+  holding = HoldingId { company: id_of(outline, "Acme"), position: 0 }
+  expect outline.amend(holding, filed("71")) fails Refusal {
+    message: "That's more than the whole: 70% of the profits is left.",
+  }
+
+  outline.amend(holding, filed("70"))
+  expect outline.stake(holding).terms == filed("70")
+}
+
+test "a party is removed only once it's in no holding, and then it's no candidate either" {
+  var outline = outline_of("ann 60? Acme")
+  (ann, acme) = (id_of(outline, "ann"), id_of(outline, "Acme"))
+  expect outline.remove_party(each(ann, acme)) fails Refusal { .. }
+
+  holding = HoldingId { company: acme, position: 0 }
+  outline.move_holding(holding, outline.add_party("bo", :person))
+  expect outline.stake(holding).rivals == [ann]
+  outline.remove_party(ann)
+  expect outline.stake(holding).rivals.is_empty() and outline.find("ann") is none
+}
