@@ -146,3 +146,10 @@ pub fn Outline.move_holding(edit self, holding: HoldingId, owner: PartyId) {
 pub fn Outline.rule_out(edit self, holding: HoldingId, candidate: PartyId) {
   @parties[holding.company].register.rule_out(holding.position, candidate)
 }
+
+// Returns what the filings say by themselves. Every party keeps its id.
+pub fn Outline.without_guesses(self) -> Outline {
+  var filed = self
+  for _, edit party in filed.parties { party.register = party.register.without_guesses() }
+  filed
+}

@@ -74,6 +74,13 @@ pub fn Register.remove(edit self, position: Size) {
   self = Register.of(stakes) catch _ { panic("fewer stakes can't add up to more") }
 }
 
+pub fn Register.without_guesses(self) -> Register {
+  claim result.stakes == @stakes.filter(stake => not stake.terms.is_guess)
+
+  filed = @stakes.filter(stake => not stake.terms.is_guess)
+  Register.of(filed) catch _ { panic("fewer stakes can't add up to more") }
+}
+
 pub data NotAGuess {}
 
 // Gives a guessed stake to another candidate. Whoever held it becomes the last of its rivals.

@@ -1,0 +1,173 @@
+// The conclusions about each company, and whether they depend on a guess. That's found by working
+// everything out a second time with the guesses struck out, since a guess can also matter from
+// outside a conclusion's chains, by closing a circle or by shrinking a remainder.
+import ./control { Ballots, Vote }
+import ./fraction { Fraction }
+import ./network { Network }
+import ./outline { HoldingId, Outline }
+import ./profits { Recipient }
+import ./register { PartyId }
+
+// `head` has a majority of a company's votes. If it `is_unresolved`, that's only so when circular
+// holdings are counted.
+pub data Control {
+  head: PartyId,
+  is_unresolved: Bool,
+  votes: List<Fraction>,
+  votes_without_guesses: Fraction,
+  depends_on_guess: Bool,
+}
+
+pub data Payout {
+  recipient: Recipient,
+  share: Fraction,
+  share_without_guesses: Fraction,
+  depends_on_guess: Bool,
+}
+
+pub data Conclusions {
+  // The head of the largest bloc comes first.
+  controls: List<Control>,
+  // If there's no majority, these parties would have one with the guesses moved to other
+  // candidates.
+  contenders: List<PartyId>,
+  // The largest comes first.
+  payouts: List<Payout>,
+}
+
+pub type Findings {
+  pub readonly network: Network,
+  pub readonly by_company: Map<PartyId, Conclusions>,
+  majorities: Majorities,
+}
+
+// Which stakes are counted in a vote, and for whom.
+type Counting = without_circles | with_circles | for_any_candidate
+
+// `blocs` has every party's bloc, and `heads` says whose blocs each company is in.
+type Count {
+  ballots: Ballots,
+  blocs: Map<PartyId, Set<PartyId>>,
+  heads: Map<PartyId, List<PartyId>>,
+}
+
+fn Count.new(network: Network, counting: Counting) -> Count {
+  var ballots = Ballots.new()
+  for company in network.order {
+    for holding in network.holdings_in(company) {
+      stake = network.outline.stake(holding)
+      if stake.terms.votes.is_zero() { continue }
+      if counting is :without_circles and network.is_circular(holding) { continue }
+
+      var holders: List<PartyId> = [stake.owner]
+      if counting is :for_any_candidate { holders.extend(stake.rivals) }
+      ballots.add(company, Vote { holders, share: stake.terms.votes })
+    }
+  }
+
+  var blocs = Map<PartyId, Set<PartyId>>()
+  var heads = Map.of(network.order, party => (party, List<PartyId>()))
+  for head in network.order {
+    bloc = ballots.bloc(head)
+    for company in bloc {
+      if company != head { heads[company].push(head) }
+    }
+
+    blocs[head] = bloc
+  }
+
+  Count { ballots, blocs, heads }
+}
+
+type Majorities { resolved: Count, with_circles: Count }
+
+fn Majorities.new(network: Network) -> Majorities {
+  Majorities {
+    resolved: Count(network, :without_circles),
+    with_circles: Count(network, :with_circles),
+  }
+}
+
+fn Majorities.count(self, is_unresolved: Bool) -> read Count {
+  if is_unresolved { @with_circles } else { @resolved }
+}
+
+type Standing = controls | unresolved | no_majority
+
+fn Majorities.standing(self, head: PartyId, company: PartyId) -> Standing {
+  if @resolved.blocs[head].has(company) { return :controls }
+  if @with_circles.blocs[head].has(company) { :unresolved } else { :no_majority }
+}
+
+fn Count.votes(self, head: PartyId, company: PartyId) -> List<Fraction> {
+  @ballots.shares_of(company, @blocs[head])
+}
+
+pub fn Findings.new(outline: Frozen<Outline>) -> Findings {
+  network = Network(outline)
+  filed = Network(Frozen.of(outline.without_guesses()))
+  (majorities, filed_majorities) = (Majorities(network), Majorities(filed))
+  (divisions, filed_divisions) = (profits.divide_all(network), profits.divide_all(filed))
+  other_readings = Count(network, :for_any_candidate)
+
+  var by_company = Map<PartyId, Conclusions>()
+  for company, party in outline.parties {
+    if party.kind is :person { continue }
+
+    controls = controls_of(company, majorities, filed_majorities)
+    contenders: List<PartyId> = if controls.is_empty() { other_readings.heads[company] } else { [] }
+    payouts = payouts_of(divisions[company], filed_divisions[company])
+    by_company[company] = Conclusions { controls, contenders, payouts }
+  }
+
+  Findings { network, by_company, majorities }
+}
+
+fn controls_of(company: PartyId, current: Majorities, filed: Majorities) -> List<Control> {
+  var controls = current.with_circles.heads[company].map(head => {
+    standing = current.standing(head, company)
+    is_unresolved = standing is :unresolved
+    Control {
+      head,
+      is_unresolved,
+      votes: current.count(is_unresolved).votes(head, company),
+      votes_without_guesses: fraction.sum(filed.count(is_unresolved).votes(head, company)),
+      depends_on_guess: filed.standing(head, company) != standing,
+    }
+  })
+
+  controls.sort_by(
+    found => (found.is_unresolved, -current.count(found.is_unresolved).blocs[found.head].size)
+  )
+  controls
+}
+
+fn payouts_of(current: profits.Division, filed: profits.Division) -> List<Payout> {
+  var payouts = current.map((recipient, portion) => {
+    share_without_guesses = filed.get(recipient)?.share else fraction.zero()
+    depends_on_guess = portion.has_guess or portion.share != share_without_guesses
+    Payout { recipient, share: portion.share, share_without_guesses, depends_on_guess }
+  })
+
+  payouts.sort_with((a, b) => a.share.is_over(b.share))
+  payouts
+}
+
+// Returns the holdings whose votes make up a majority, and those that control their holders.
+pub fn Findings.support_for_control(self, company: PartyId, found: Control) -> List<HoldingId> {
+  bloc = @majorities.count(found.is_unresolved).blocs[found.head]
+  @network.between(found.head, company, holding => {
+    bloc.has(@network.owner(holding))
+      and holding.company != found.head
+      and not @network.outline.stake(holding).terms.votes.is_zero()
+      and (found.is_unresolved or not @network.is_circular(holding))
+  })
+}
+
+// Returns the holdings that carry a payout from its company up to where its chains begin.
+pub fn Findings.support_for_payout(self, company: PartyId, payout: Payout) -> List<HoldingId> {
+  @network.between(payout.recipient.party(), company, holding => {
+    not @network.is_circular(holding)
+      and not @network.outline.stake(holding).terms.profits.is_zero()
+  })
+}
