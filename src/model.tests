@@ -1,0 +1,219 @@
+// Compares the findings with a slow model, which is written from SPEC.md. The model follows each
+// chain separately, in whole numbers, and calls none of the program's code.
+import big { Nat }
+import random
+import ./findings { Findings }
+import ./fraction { Fraction }
+import ./outline { HoldingId, Outline }
+import ./profits { Recipient }
+import ./register { PartyId, Terms }
+
+// Parties 0 and 1 are people, and the rest are companies.
+const people = 2
+const parties = 7
+
+// Stakes are in twelfths, so this many units divide evenly along the longest chain.
+const units = 12 * 12 * 12 * 12 * 12 * 12
+
+data Row { owner: Int, company: Int, profits: Int, votes: Int, is_guess: Bool }
+
+fn reaches(rows: [Row], from: Int, to: Int) -> Bool {
+  var reached = Set.of([from])
+  for _ in 0..parties {
+    for row in rows {
+      if reached.has(row.owner) { reached.add(row.company) }
+    }
+  }
+
+  reached.has(to)
+}
+
+fn is_circular(rows: [Row], row: Row) -> Bool { reaches(rows, row.company, row.owner) }
+
+data Trail { recipient: Recipient, amount: Int, has_guess: Bool }
+
+// Follows an amount up every chain from this party.
+fn trails(rows: [Row], party: Int, amount: Int, has_guess: Bool) -> List<Trail> {
+  if amount == 0 { return [] }
+  if party < people {
+    return [Trail { recipient: :person(PartyId(party)), amount, has_guess }]
+  }
+
+  var found = List<Trail>(), left = amount
+  for row in rows.filter(candidate => candidate.company == party and candidate.profits > 0) {
+    part = amount * row.profits / 12
+    left -= part
+    if is_circular(rows, row) {
+      found.push(Trail {
+        recipient: :circle(PartyId(party)),
+        amount: part,
+        has_guess: has_guess or row.is_guess,
+      })
+    } else {
+      found.append(trails(rows, row.owner, part, has_guess or row.is_guess))
+    }
+  }
+
+  if left > 0 {
+    found.push(Trail { recipient: :unknown(PartyId(party)), amount: left, has_guess })
+  }
+
+  found
+}
+
+fn received(rows: [Row], company: Int, recipient: Recipient) -> Int {
+  trails(rows, company, units, false)
+    .filter(trail => trail.recipient == recipient)
+    .sum(trail => trail.amount)
+}
+
+// Returns the twelfths of a company's votes that the head has, with the companies that it controls.
+fn votes_of(rows: [Row], head: Int, company: Int) -> Int {
+  var bloc = Set.of([head])
+  for _ in 0..parties {
+    for other in people..parties {
+      votes = rows.filter(row => row.company == other and bloc.has(row.owner)).sum(row => row.votes)
+      if votes > 6 { bloc.add(other) }
+    }
+  }
+
+  rows.filter(row => row.company == company and bloc.has(row.owner)).sum(row => row.votes)
+}
+
+type Standing = controls | unresolved | no_majority
+
+fn standing(rows: [Row], head: Int, company: Int) -> Standing {
+  if head == company { return :no_majority }
+  if votes_of(rows.filter(row => not is_circular(rows, row)), head, company) > 6 {
+    return :controls
+  }
+
+  if votes_of(rows, head, company) > 6 { :unresolved } else { :no_majority }
+}
+
+fn over(top: Int, bottom: Int) -> Fraction {
+  Fraction(Nat.from_u64(u64(top)), Nat.from_u64(u64(bottom)))
+}
+
+// Tries some holdings on both sides. Most of them point down the list of parties, since a world
+// that's one large circle has nothing to conclude.
+fn world(seed: u64) -> (List<Row>, Outline) {
+  var rng = random.new(seed), rows = List<Row>(), outline = Outline.new()
+  for party in 0..parties {
+    expect outline.add_party("P{party}", if party < people { :person } else { :company })
+      == PartyId(party)
+  }
+
+  for _ in 0..rng.below(25) {
+    company = people + rng.below(parties - people)
+    owner = if rng.below(6) == 0 { rng.below(parties) } else { rng.below(company) }
+    profits = rng.below(10)
+    votes = if profits == 0 or rng.below(3) == 0 {
+      rng.below(9) + Int(profits == 0)
+    } else {
+      profits
+    }
+
+    row = Row { owner, company, profits, votes, is_guess: rng.below(4) == 0 }
+
+    others = rows.filter(other => other.company == company)
+    fits = others.sum(other => other.profits) + profits <= 12
+      and others.sum(other => other.votes) + votes <= 12
+    terms = Terms {
+      profits: over(profits, 12),
+      votes: over(votes, 12),
+      source: "Filing",
+      is_guess: row.is_guess,
+    }
+
+    var was_added = true
+    _ = outline.add_holding(PartyId(owner), "P{company}", terms) catch _ { was_added = false }
+    expect was_added == fits
+    if fits { rows.push(row) }
+  }
+
+  (rows, outline)
+}
+
+test "profits and their marks agree with the model" (seed: u64) {
+  (rows, outline) = world(seed)
+  findings = Findings(Frozen.of(outline))
+  filed = rows.filter(row => not row.is_guess)
+  for company in people..parties {
+    payouts = findings.by_company[PartyId(company)].payouts
+    expect fraction.sum(payouts.map(payout => payout.share)) == fraction.whole()
+
+    all = trails(rows, company, units, false)
+    for payout in payouts {
+      amount = received(rows, company, payout.recipient)
+      filed_amount = received(filed, company, payout.recipient)
+      has_guess = all.any(trail => trail.recipient == payout.recipient and trail.has_guess)
+      expect amount > 0 and payout.share == over(amount, units)
+      expect payout.share_without_guesses == over(filed_amount, units)
+      expect payout.depends_on_guess == (has_guess or amount != filed_amount)
+    }
+  }
+}
+
+test "control and its marks agree with the model" (seed: u64) {
+  (rows, outline) = world(seed)
+  findings = Findings(Frozen.of(outline))
+  filed = rows.filter(row => not row.is_guess)
+  for company in people..parties {
+    controls = findings.by_company[PartyId(company)].controls
+    for head in 0..parties {
+      expected = standing(rows, head, company)
+      found = controls.first_where(control => control.head == PartyId(head)) else {
+        expect expected is :no_majority
+        continue
+      }
+
+      expect expected == if found.is_unresolved { :unresolved } else { :controls }
+      expect found.depends_on_guess == (standing(filed, head, company) != expected)
+      counted = rows.filter(row => found.is_unresolved or not is_circular(rows, row))
+      expect fraction.sum(found.votes) == over(votes_of(counted, head, company), 12)
+    }
+
+    // Two rivals never both control a company: the first one named controls any other.
+    heads = controls.filter(control => not control.is_unresolved).map(control => Int(control.head))
+    for at in 1..max(heads.size, 1) { expect standing(rows, heads[0], heads[at]) is :controls }
+  }
+}
+
+// Reads some of an outline's holdings back as rows.
+fn rows_of(outline: Outline, holdings: [HoldingId]) -> List<Row> {
+  holdings.map(holding => {
+    stake = outline.stake(holding)
+    Row {
+      owner: Int(stake.owner),
+      company: Int(holding.company),
+      profits: twelfths(stake.terms.profits),
+      votes: twelfths(stake.terms.votes),
+      is_guess: stake.terms.is_guess,
+    }
+  })
+}
+
+fn twelfths(share: Fraction) -> Int {
+  choices = List.filled_by(13, count => over(count, 12))
+  choices.find(share) else panic("every stake is in twelfths")
+}
+
+test "the holdings given in support of a conclusion are enough to reach it" (seed: u64) {
+  (rows, outline) = world(seed)
+  findings = Findings(Frozen.of(outline))
+  for company in people..parties {
+    id = PartyId(company)
+    for found in findings.by_company[id].controls {
+      support = rows_of(outline, findings.support_for_control(id, found))
+      expect over(votes_of(support, Int(found.head), company), 12) == fraction.sum(found.votes)
+      expect found.is_unresolved or not support.any(row => is_circular(rows, row))
+    }
+
+    for payout in findings.by_company[id].payouts {
+      :person(person) = payout.recipient else continue
+      support = rows_of(outline, findings.support_for_payout(id, payout))
+      expect over(received(support, company, :person(person)), units) == payout.share
+    }
+  }
+}
