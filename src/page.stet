@@ -1,0 +1,135 @@
+// A page of findings as lines of text, with its chains and its numbered sources. The screen and the
+// written report show the same pages.
+import ./fraction { Fraction }
+import ./network { Network }
+import ./outline { HoldingId }
+import ./percent
+import ./register { PartyId, Terms }
+
+// Chains can double with each layer of companies. Past this many for one conclusion, the page lists
+// the holdings that they're made of, which says as much in far less room.
+const max_listed_chains = 20
+
+pub type Tone = heading | plain | guess | circular | muted
+
+// A line is indented by `depth` steps.
+pub data Line { text: Text, tone: Tone = :plain, depth: Size = 0 }
+
+// What a chain's percentages are shares of.
+pub type Measure = profits | votes
+
+fn Measure.of(self, terms: Terms) -> read Fraction {
+  match self {
+    :profits => terms.profits
+    :votes => terms.votes
+  }
+}
+
+// How each chain of a conclusion begins. If it begins with a part of the first party, such as its
+// unknown remainder, `share` is that part.
+pub data Start { party: PartyId, text: Text, share: Fraction? = none, is_guess: Bool = false }
+
+pub type Page { lines: List<Line> = [], cited: Map<HoldingId, Int> = Map() }
+
+pub fn Page.new() -> Page { Page {} }
+
+pub fn Page.add(edit self, text: Str, tone: Tone = :plain, depth: Size = 0) {
+  @lines.push(Line { text, tone, depth })
+}
+
+pub fn Page.add_heading(edit self, text: Str) {
+  if not @lines.is_empty() { @add("") }
+  @add(text, :heading)
+}
+
+// Returns the mark that leads to a holding's source note, such as "[2]".
+pub fn Page.cite(edit self, holding: HoldingId) -> Text {
+  next_number = @cited.size + 1
+  "[{@cited.get_or_insert(holding, next_number)}]"
+}
+
+// Writes out the chains that these holdings make from `start` down to `company`.
+pub fn Page.add_chains(
+  edit self,
+  network: Network,
+  start: Start,
+  company: PartyId,
+  holdings: [HoldingId],
+  measure: Measure,
+) {
+  chains = network.chains(start.party, company, holdings, max_listed_chains) else {
+    @add(
+      "Over {max_listed_chains} chains lead from {start.text} through these holdings:",
+      :muted,
+      2,
+    )
+    return @add_holdings(network, holdings, measure, 2)
+  }
+
+  for chain in chains {
+    var text = start.text, product = start.share else fraction.whole(), has_guess = start.is_guess
+    for holding in chain {
+      terms = network.outline.stake(holding).terms
+      text.add(" → {@link(network, holding, measure)}")
+      product = product.times(measure.of(terms))
+      has_guess = has_guess or terms.is_guess
+    }
+
+    // Votes aren't multiplied, since a company that's controlled casts all of its own.
+    factors = chain.size + Int(start.share is not none)
+    if measure is :profits and factors > 1 { text.add(" = {percent.text(product)}") }
+    @add(text, if has_guess { :guess } else { :muted }, 2)
+  }
+}
+
+pub fn Page.add_holdings(
+  edit self,
+  network: Network,
+  holdings: [HoldingId],
+  measure: Measure,
+  depth: Size,
+) {
+  for holding in holdings {
+    link = @link(network, holding, measure)
+    tone: Tone = if network.outline.stake(holding).terms.is_guess { :guess } else { :muted }
+    @add("{network.outline.name(network.owner(holding))} → {link}", tone, depth)
+  }
+}
+
+fn Page.link(edit self, network: Network, holding: HoldingId, measure: Measure) -> Text {
+  terms = network.outline.stake(holding).terms
+  var text = "{percent.text(measure.of(terms))} {network.outline.name(holding.company)}"
+  if terms.is_guess { text.add(" (guess)") }
+  if network.is_circular(holding) { text.add(" (circular)") }
+  "{text} {@cite(holding)}"
+}
+
+// Ends the page with the source of each holding that it cites.
+pub fn Page.finish(take self, network: Network) -> List<Line> {
+  if not @cited.is_empty() { @add_heading("Sources") }
+  for holding, number in copy @cited {
+    stake = network.outline.stake(holding)
+    var text =
+      "[{number}] {network.outline.name(stake.owner)} in {network.outline.name(holding.company)}"
+    if stake.terms.is_guess { text.add(" ({guess_label(network, holding)})") }
+    @add("{text}: {stake.terms.source}", if stake.terms.is_guess { :guess } else { :muted }, 1)
+  }
+
+  @lines
+}
+
+// Returns "guess", and the other candidates if there are any.
+pub fn guess_label(network: Network, holding: HoldingId) -> Text {
+  var label = "guess"
+  for rival in network.outline.stake(holding).rivals {
+    label.add(", or {network.outline.name(rival)}")
+  }
+
+  label
+}
+
+pub fn plain_text(lines: [Line]) -> Text {
+  var text = ""
+  for line in lines { text.add("{"  ".repeat(line.depth)}{line.text}\n") }
+  text
+}
