@@ -5,8 +5,10 @@ import random
 import ./findings { Findings }
 import ./fraction { Fraction }
 import ./outline { HoldingId, Outline }
+import ./percent
 import ./profits { Recipient }
 import ./register { PartyId, Terms }
+import ./report
 
 // Parties 0 and 1 are people, and the rest are companies.
 const people = 2
@@ -214,6 +216,40 @@ test "the holdings given in support of a conclusion are enough to reach it" (see
       :person(person) = payout.recipient else continue
       support = rows_of(outline, findings.support_for_payout(id, payout))
       expect over(received(support, company, :person(person)), units) == payout.share
+    }
+  }
+}
+
+// Reads the figure of a chain such as "P0 → 50% P2 [1] → 50% P3 [2] = 25%" or "P0 → 50% P2 [1]".
+fn printed_share(chain: Str) -> Fraction {
+  figure = chain.cut_text(" = ").1 else chain.cut_text(" → ").1 else panic("{chain} has no figure")
+  percent.parse("{figure.cut('%').0}%") else panic("can't read {figure}")
+}
+
+test "a page marks the right conclusions, and the chains that it prints add up" (seed: u64) {
+  (_, outline) = world(seed)
+  findings = Findings(Frozen.of(outline))
+  for company, found in findings.by_company {
+    var marks = List<Bool>(), chains = List<List<Text>>()
+    lines = report.page_for(findings, company)
+    end = lines.find_where(line => line.text == "Shareholders") else panic("every page has them")
+    for line in lines[..end] {
+      if line.depth == 1 {
+        marks.push(line.text.starts_with("? "))
+        chains.push([])
+      }
+
+      if line.depth == 2 { chains[chains.size - 1].push(line.text) }
+    }
+
+    first_payout = max(found.controls.size, 1)
+    expect marks.size == first_payout + found.payouts.size
+    for at, control in found.controls { expect marks[at] == control.depends_on_guess }
+    for at, payout in found.payouts {
+      expect marks[first_payout + at] == payout.depends_on_guess
+      printed = chains[first_payout + at]
+      if printed[0].starts_with("Over 20 chains") { continue }
+      expect fraction.sum(printed.map(chain => printed_share(chain))) == payout.share
     }
   }
 }

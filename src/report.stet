@@ -1,0 +1,209 @@
+// The conclusions in words: a page for each company or person, and the report that has them all.
+import printf
+import ./findings { Conclusions, Control, Findings, Payout }
+import ./fraction
+import ./network { Network }
+import ./outline { Outline }
+import ./page { Line, Page, Start, Tone }
+import ./percent
+import ./register { PartyId }
+
+pub fn page_for(findings: Findings, party: PartyId) -> List<Line> {
+  match findings.network.outline.party(party).kind {
+    :company => company_page(findings, party)
+    :person => person_page(findings, party)
+  }
+}
+
+// Passes the report to `add`, a piece at a time.
+pub fn write<E>(findings: Findings, add: fn([u8]) fails E) {
+  add("""
+    WHO CONTROLS EACH COMPANY, AND WHO GETS ITS PROFITS
+
+    "A → 60% B [1]" means that A holds 60% of B, according to source 1 on that page.
+    Under Control the percentages are of the votes. Under Profits they're of the profits.
+    A conclusion that's marked with ? depends on a guess.
+
+    """)
+
+  for company, _ in findings.by_company {
+    name = findings.network.outline.name(company)
+    text = "\n\n{name}\n{"=".repeat(name.char_count())}\n{page.plain_text(company_page(findings, company))}"
+    for line in text.lines() { add("{printf.replace_control_chars(line)}\n") }
+  }
+}
+
+fn company_page(findings: Findings, company: PartyId) -> List<Line> {
+  network = findings.network
+  found = findings.by_company[company]
+  var sheet = Page.new()
+  sheet.add("Control: {control_summary(network.outline.value, found)}")
+  sheet.add("Profits: {profits_summary(network.outline.value, found)}")
+
+  sheet.add_heading("Control")
+  for control in found.controls { add_control(edit sheet, findings, company, control) }
+  if found.controls.is_empty() { add_no_majority(edit sheet, network.outline.value, found) }
+
+  sheet.add_heading("Profits")
+  for payout in found.payouts { add_payout(edit sheet, findings, company, payout) }
+
+  add_shareholders(edit sheet, network, company)
+  circle = network.circle_through(company)
+  if not circle.is_empty() {
+    sheet.add_heading("Circular holdings, which are left unresolved")
+    sheet.add_holdings(network, circle, :profits, 1)
+  }
+
+  sheet.finish(network)
+}
+
+fn person_page(findings: Findings, person: PartyId) -> List<Line> {
+  var sheet = Page.new(), has_any = false
+  for company, found in findings.by_company {
+    control = found.controls.first_where(one => one.head == person)
+    payout = found.payouts.first_where(one => one.recipient == :person(person))
+    if control is none and payout is none { continue }
+
+    has_any = true
+    sheet.add_heading(findings.network.outline.name(company))
+    if control is some(majority) { add_control(edit sheet, findings, company, majority) }
+    if payout is some(portion) { add_payout(edit sheet, findings, company, portion) }
+  }
+
+  if not has_any {
+    sheet.add("No control and no profits in this reading.", :muted)
+  }
+
+  sheet.finish(findings.network)
+}
+
+// Names whoever is at the top of the chain of control.
+pub fn control_summary(outline: Outline, found: Conclusions) -> Text {
+  top = found.controls.first() else return marked("nobody known", not found.contenders.is_empty())
+  marked(
+    if top.is_unresolved { "unresolved" } else { outline.name(top.head) },
+    top.depends_on_guess,
+  )
+}
+
+fn profits_summary(outline: Outline, found: Conclusions) -> Text {
+  var parts = found.payouts.filter_map(payout => {
+    :person(person) = payout.recipient else return none
+    total_for(outline.name(person), [payout])
+  })
+
+  unknown = found.payouts.filter(payout => payout.recipient is :unknown(_))
+  unresolved = found.payouts.filter(payout => payout.recipient is :circle(_))
+  if not unknown.is_empty() { parts.push(total_for("unknown", unknown)) }
+  if not unresolved.is_empty() { parts.push(total_for("unresolved", unresolved)) }
+  parts.join(" · ")
+}
+
+fn total_for(name: Str, payouts: [Payout]) -> Text {
+  total = fraction.sum(payouts.map(payout => payout.share))
+  marked("{name} {percent.text(total)}", payouts.any(payout => payout.depends_on_guess))
+}
+
+fn marked(text: Str, depends_on_guess: Bool) -> Text {
+  if depends_on_guess { "{text} ?" } else { text }
+}
+
+// `reason` is how it depends on a guess, if it does.
+fn add_conclusion(edit sheet: Page, text: Str, tone: Tone, reason: Text?) {
+  how = reason else return sheet.add(text, tone, 1)
+  sheet.add("? {text} This depends on a guess: {how}.", :guess, 1)
+}
+
+fn add_no_majority(edit sheet: Page, outline: Outline, found: Conclusions) {
+  names = found.contenders.map(party => Text(outline.name(party))).join(" or ")
+  reason: Text? = if names.is_empty() { none } else { "in another reading, {names} would have" }
+  add_conclusion(edit sheet, "Nobody is known to have over half the votes.", :plain, reason)
+}
+
+fn add_control(edit sheet: Page, findings: Findings, company: PartyId, control: Control) {
+  network = findings.network
+  name = network.outline.name(control.head)
+  total = fraction.sum(control.votes)
+  var votes = "{percent.text(total)} of the votes"
+  if control.votes.size > 1 {
+    votes.add(" ({control.votes.map(part => percent.text(part)).join(" + ")})")
+  }
+
+  reason: Text? = if not control.depends_on_guess {
+    none
+  } else if fraction.is_majority([control.votes_without_guesses]) {
+    "without guesses, no circle is in the way"
+  } else {
+    "without guesses it's {percent.text(control.votes_without_guesses)}"
+  }
+
+  support = findings.support_for_control(company, control)
+  if control.is_unresolved {
+    text = "Unresolved: {name} would have {votes} if circular holdings counted."
+    add_conclusion(edit sheet, text, :circular, reason)
+    sheet.add_holdings(network, support, :votes, 2)
+  } else {
+    add_conclusion(edit sheet, "{name} controls it with {votes}.", :plain, reason)
+    sheet.add_chains(network, Start { party: control.head, text: name }, company, support, :votes)
+  }
+}
+
+fn add_payout(edit sheet: Page, findings: Findings, company: PartyId, payout: Payout) {
+  network = findings.network
+  name = network.outline.name(payout.recipient.party())
+  share = percent.text_with_estimate(payout.share)
+  (text, tone): (Text, Tone) = match payout.recipient {
+    :person(_) => ("{name} gets {share}.", :plain)
+    :unknown(_) => ("Unknown owners of {name} get {share}.", :plain)
+    :circle(_) => ("Unresolved: {share} goes to circular holdings in {name}.", :circular)
+  }
+
+  without = "without guesses it's {percent.text(payout.share_without_guesses)}"
+  add_conclusion(edit sheet, text, tone, if payout.depends_on_guess { without } else { none })
+  start = start_of(edit sheet, network, payout)
+  sheet.add_chains(network, start, company, findings.support_for_payout(company, payout), :profits)
+}
+
+fn start_of(edit sheet: Page, network: Network, payout: Payout) -> Start {
+  party = payout.recipient.party()
+  name = network.outline.name(party)
+  match payout.recipient {
+    :person(_) => Start { party, text: name }
+    :unknown(_) => {
+      share = network.outline.party(party).register.unknown_profits
+      Start { party, text: "unknown → {percent.text(share)} {name}", share }
+    }
+    :circle(_) => {
+      circular = network.holdings_in(party).filter(holding => network.is_circular(holding))
+      terms = circular.map(holding => network.outline.stake(holding).terms)
+      share = fraction.sum(terms.map(one => one.profits))
+      is_guess = terms.any(one => one.is_guess)
+      var text =
+        "circular holdings → {percent.text(share)} {name}{if is_guess { " (guess)" } else { "" }} "
+      for holding in circular { text.add(sheet.cite(holding)) }
+      Start { party, text, share, is_guess }
+    }
+  }
+}
+
+fn add_shareholders(edit sheet: Page, network: Network, company: PartyId) {
+  sheet.add_heading("Shareholders")
+  for holding in network.holdings_in(company) {
+    terms = network.outline.stake(holding).terms
+    var text =
+      "{network.outline.name(network.owner(holding))}: {shares_text(terms.profits, terms.votes)}"
+    if terms.is_guess { text.add(" (guess)") }
+    if network.is_circular(holding) { text.add(" (circular)") }
+    sheet.add("{text} {sheet.cite(holding)}", if terms.is_guess { :guess } else { :plain }, 1)
+  }
+
+  register = network.outline.party(company).register
+  if not register.unknown_profits.is_zero() or not register.unknown_votes.is_zero() {
+    sheet.add("Unknown: {shares_text(register.unknown_profits, register.unknown_votes)}", :plain, 1)
+  }
+}
+
+pub fn shares_text(profits: fraction.Fraction, votes: fraction.Fraction) -> Text {
+  if profits == votes { return percent.text(profits) }
+  "{percent.text(profits)} (votes {percent.text(votes)})"
+}

@@ -1,0 +1,87 @@
+import ./helpers { id_of, outline_of }
+import ./outline { HoldingId }
+import ./outline_file
+
+fn page_of(name: Str, outline: Outline) -> Text {
+  page.plain_text(page_for(Findings(Frozen.of(outline)), id_of(outline, name)))
+}
+
+test "a company's page has each conclusion, its chains and its sources" {
+  expect page_of("B", outline_of("ann 10:60 A, bo 80:30 A, A 45 B, ann 10? B")) == """
+    Control: ann ?
+    Profits: bo 36% · ann 14.5% ? · unknown 49.5% ?
+
+    Control
+      ? ann controls it with 55% of the votes (45% + 10%). This depends on a guess: without guesses it's 45%.
+        ann → 60% A [1] → 45% B [2]
+        ann → 10% B (guess) [3]
+
+    Profits
+      ? Unknown owners of B get 45%. This depends on a guess: without guesses it's 55%.
+        unknown → 45% B
+      bo gets 36%.
+        bo → 80% A [4] → 45% B [2] = 36%
+      ? ann gets 14.5%. This depends on a guess: without guesses it's 4.5%.
+        ann → 10% A [1] → 45% B [2] = 4.5%
+        ann → 10% B (guess) [3]
+      Unknown owners of A get 4.5%.
+        unknown → 10% A → 45% B [2] = 4.5%
+
+    Shareholders
+      A: 45% [2]
+      ann: 10% (guess) [3]
+      Unknown: 45%
+
+    Sources
+      [1] ann in A: Filing
+      [2] A in B: Filing
+      [3] ann in B (guess): Filing
+      [4] bo in A: Filing
+
+    """
+}
+
+test "a circle is written out and left unresolved" {
+  text = page_of("Saltmarsh Finance", outline_file.practice())
+  expect text.starts_with("Control: unresolved ?\n")
+  expect text.contains(
+    "  Unresolved: Kestrel Ports would have 55% of the votes (45% + 10%) if circular"
+  )
+  expect text.contains("  Unresolved: 45% goes to circular holdings in Saltmarsh Finance.")
+  expect text.contains("left unresolved\n  Saltmarsh Finance → 25% Tidewater Leasing (circular)")
+}
+
+test "a guess that closes a circle is blamed for it" {
+  text = page_of("B", outline_of("A 90 B, B 1? A"))
+  expect text.contains("This depends on a guess: without guesses, no circle is in the way.")
+}
+
+test "having no controller is marked if another reading gives one" {
+  var outline = outline_of("ann 45 A, bo 30 A, ann 10? A")
+  outline.move_holding(
+    HoldingId { company: id_of(outline, "A"), position: 2 },
+    id_of(outline, "bo"),
+  )
+  text = page_of("A", outline)
+  expect text.starts_with("Control: nobody known ?\n")
+  expect text.contains("in another reading, ann would have.")
+  expect page_of("A", outline_of("ann 50 A")).starts_with("Control: nobody known\n")
+}
+
+test "a person's page has what they control and what they get" {
+  expect page_of("ann", outline_of("ann 0:60 A, bo 5 B, ann 5 C")).starts_with("""
+    A
+      ann controls it with 60% of the votes.
+        ann → 60% A [1]
+
+    C
+      ann gets 5%.
+    """)
+}
+
+test "the report has every company, and nothing that a terminal would obey" {
+  var written = List<u8>()
+  write(Findings(Frozen.of(outline_of("ann 60 A, A 60 B\x1b[2J"))), piece => written.extend(piece))
+  expect written.contains("\nA\n=\nControl: ann\n") and written.contains("=====\nControl: ann\n")
+  expect not written.contains("\x1b")
+}
