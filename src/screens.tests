@@ -1,0 +1,32 @@
+// Runs the view with no terminal.
+import extra/term_ui as ui
+import extra/tui { Frame }
+import ./app { App }
+import ./outline { Outline }
+import ./outline_file
+import ./view
+
+pub const up = "\x1b[A"
+pub const down = "\x1b[B"
+pub const right = "\x1b[C"
+pub const left = "\x1b[D"
+
+pub data Screen { app: App, session: ui.Session }
+
+pub fn Screen.new(take outline: Outline, size: (Int, Int) = (80, 24)) -> Screen {
+  Screen { app: App(outline), session: ui.Session.new(size) }
+}
+
+pub fn Screen.practice() -> Screen { Screen(outline_file.practice()) }
+
+pub fn Screen.frame(edit self) -> Frame {
+  @session.render((edit provider) => with ui.View = edit provider { view.show(edit @app) })
+}
+
+// Types the keys, and returns what's then on the screen.
+pub fn Screen.press(edit self, keys: Str) -> ignorable Text {
+  @session.send_keys(keys, uses_alt: false)
+  @frame().text()
+}
+
+pub fn Screen.selection(edit self) -> Text { ui.highlighted_text(@frame()) }
