@@ -2,11 +2,23 @@
 // terminal.
 import ./findings { Findings }
 import ./network { Network }
-import ./outline { Outline }
+import ./outline { HoldingId, Kind, Outline }
 import ./page { Line }
-import ./register { PartyId }
+import ./register { PartyId, Terms }
 import ./report
 import ./rows { Place, Row }
+
+pub type Change =
+  | add_party(Text, Kind)
+  | rename(PartyId, Text)
+  | add_holding(PartyId, Text, Terms)
+  | amend(HoldingId, Terms)
+  | remove(Place)
+  | move(HoldingId, PartyId)
+  | rule_out(HoldingId, PartyId)
+
+// An outline to go back to, and the row that was selected in it.
+type Version { outline: Frozen<Outline>, place: Place? }
 
 // The large parts are Frozen, because the state is copied for each key.
 pub type App {
@@ -17,7 +29,11 @@ pub type App {
   pub readonly page: Frozen<List<Line>> = Frozen.of([]),
   pub readonly subject: PartyId? = none,
   pub readonly is_pinned: Bool = false,
+  // What the last key did, or why it couldn't.
+  pub notice: Text = "",
   folded: Set<PartyId> = Set(),
+  past: List<Version> = [],
+  undone: List<Version> = [],
 }
 
 pub fn App.new(take outline: Outline) -> App {
@@ -38,8 +54,10 @@ pub fn App.select(edit self, row: Size) {
   if not @is_pinned and @place()?.party() != @subject { @turn_page() }
 }
 
-// Selects a place's row, and unfolds whatever hides it.
-pub fn App.go_to(edit self, place: Place) {
+pub fn App.go_to(edit self, place: Place) { @select(@uncover(place)) }
+
+// Unfolds whatever hides a place, and returns its row.
+fn App.uncover(edit self, place: Place) -> Size {
   var above = rows.parent_of(@network(), place)
   while above is some(parent) {
     _ = @folded.swap_remove(parent.party())
@@ -47,7 +65,7 @@ pub fn App.go_to(edit self, place: Place) {
   }
 
   @lay_out()
-  @select(@rows.value.find_where(row => row.place == place) else panic("every place has a row"))
+  @rows.value.find_where(row => row.place == place) else panic("every place has a row")
 }
 
 // Folds the selected row, or else goes up to its owner.
@@ -71,6 +89,68 @@ pub fn App.go_in(edit self) {
 pub fn App.toggle_pin(edit self) {
   @is_pinned = not @is_pinned and @subject is not none
   @select(@selected)
+}
+
+// Fails with a Refusal, and changes nothing, if the change breaks a rule.
+pub fn App.apply(edit self, change: Change) {
+  var draft = copy @outline()
+  added = make(edit draft, change)
+  place: Place? = if change is :remove(_) { none } else { added else @place() }
+  if draft == @outline() { return }
+
+  @past.push(@version())
+  @undone.clear()
+  @show(Version { outline: Frozen.of(draft), place })
+}
+
+// Returns the row that the change adds, if any.
+fn make(edit draft: Outline, change: Change) -> Place? {
+  match change {
+    :add_party(name, kind) => return :top(draft.add_party(name, kind))
+    :add_holding(owner, company, terms) => return :holding(draft.add_holding(owner, company, terms))
+    :rename(party, name) => draft.rename(party, name)
+    :amend(holding, terms) => draft.amend(holding, terms)
+    :remove(:top(party)) => draft.remove_party(party)
+    :remove(:holding(holding)) => draft.remove_holding(holding)
+    :move(holding, owner) => draft.move_holding(holding, owner)
+    :rule_out(holding, candidate) => draft.rule_out(holding, candidate)
+  }
+
+  none
+}
+
+pub fn App.undo(edit self) {
+  version = @past.pop() else return @tell("There's nothing to undo.")
+  @undone.push(@version())
+  @show(version)
+}
+
+pub fn App.redo(edit self) {
+  version = @undone.pop() else return @tell("There's nothing to redo.")
+  @past.push(@version())
+  @show(version)
+}
+
+pub fn App.tell(edit self, notice: Str) { @notice = notice }
+
+fn App.version(self) -> Version { Version { outline: @network().outline, place: @place() } }
+
+fn App.show(edit self, version: Version) {
+  before = replace(edit @findings, Frozen.of(Findings(version.outline)))
+  @notice = report.changes_of_control(before.value, @findings.value)
+
+  // After an undo, the id of a party that's gone may be given to a new one.
+  @folded.retain(party => version.outline.parties.has(party))
+  if @subject is some(party) and not version.outline.parties.has(party) { @is_pinned = false }
+
+  if version.place is some(place) {
+    @selected = @uncover(place)
+  } else {
+    @lay_out()
+    @selected = min(@selected, max(@rows.size - 1, 0))
+  }
+
+  @turn_page()
 }
 
 fn App.lay_out(edit self) { @rows = Frozen.of(rows.lay_out(@network(), @folded)) }

@@ -77,8 +77,25 @@ fn person_page(findings: Findings, person: PartyId) -> List<Line> {
   sheet.finish(findings.network)
 }
 
+// Says which companies have a different controller than before, if any.
+pub fn changes_of_control(before: Findings, after: Findings) -> Text {
+  changes = after.by_company.filter_map((company, found) => {
+    earlier = try before.by_company.get(company)
+    if top_of(earlier) == top_of(found) { return none }
+    outline = after.network.outline.value
+    "{outline.name(company)}: {control_summary(outline, found)}"
+  })
+
+  if changes.is_empty() { return "" }
+  "Control changes in {changes.size.with_noun("company", "companies")}. {changes.join(" · ")}"
+}
+
+fn top_of(found: Conclusions) -> (PartyId, Bool)? {
+  found.controls.first().map(top => (top.head, top.is_unresolved))
+}
+
 // Names whoever is at the top of the chain of control.
-pub fn control_summary(outline: Outline, found: Conclusions) -> Text {
+fn control_summary(outline: Outline, found: Conclusions) -> Text {
   top = found.controls.first() else return marked("nobody known", not found.contenders.is_empty())
   marked(
     if top.is_unresolved { "unresolved" } else { outline.name(top.head) },
