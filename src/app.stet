@@ -101,6 +101,7 @@ pub fn App.apply(edit self, change: Change) {
   @past.push(@version())
   @undone.clear()
   @show(Version { outline: Frozen.of(draft), place })
+  if change is :remove(_) { @notice = "Deleted. Press u to undo. {@notice}" }
 }
 
 // Returns the row that the change adds, if any.

@@ -8,7 +8,7 @@ import terminal
 import extra/term_ui as ui
 import ./app { App }
 import ./outline_file
-import ./view
+import ./view { Desk }
 
 // Shows an invented tangle of companies.
 data Options is cli.Cli {}
@@ -20,11 +20,13 @@ const time_to_stop = 5s
 fn screen_options() -> ui.Options { ui.Options { uses_mouse: false, uses_alt: false } }
 
 // Takes over the terminal, runs the view until it ends, and then puts the terminal back.
-fn run_on_screen(edit app: App) -> ui.Ending {
+fn run_on_screen(edit desk: Desk) -> ui.Ending {
   (ending, received) = terminal.full_screen(time_to_stop, screen => with ScreenIo = screen.io() {
-    ui.run(edit app, screen_options(), (edit draft, edit provider) => with ui.View = edit provider {
-      view.show(edit draft)
-    })
+    ui.run(
+      edit desk,
+      screen_options(),
+      (edit draft, edit provider) => with ui.View = edit provider { view.show(edit draft) },
+    )
   })
 
   // If a signal stopped the program, it exits by that signal once main has returned.
@@ -34,8 +36,8 @@ fn run_on_screen(edit app: App) -> ui.Ending {
 
 fn main() -> u8 {
   _ = cli.read<Options>("ownership") catch e { return cli.report(e) }
-  var app = App(outline_file.practice())
-  ending = run_on_screen(edit app) catch e {
+  var desk = Desk(App(outline_file.practice()))
+  ending = run_on_screen(edit desk) catch e {
     return io.report(1, "ownership: can't use the terminal: {e}")
   }
 

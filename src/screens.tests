@@ -4,23 +4,25 @@ import extra/tui { Frame }
 import ./app { App }
 import ./outline { Outline }
 import ./outline_file
-import ./view
+import ./view { Desk }
 
 pub const up = "\x1b[A"
 pub const down = "\x1b[B"
 pub const right = "\x1b[C"
 pub const left = "\x1b[D"
+pub const escape = "\x1b"
+pub const clear_field = "\x15"
 
-pub data Screen { app: App, session: ui.Session }
+pub data Screen { desk: Desk, session: ui.Session }
 
 pub fn Screen.new(take outline: Outline, size: (Int, Int) = (80, 24)) -> Screen {
-  Screen { app: App(outline), session: ui.Session.new(size) }
+  Screen { desk: Desk(App(outline)), session: ui.Session.new(size) }
 }
 
 pub fn Screen.practice() -> Screen { Screen(outline_file.practice()) }
 
 pub fn Screen.frame(edit self) -> Frame {
-  @session.render((edit provider) => with ui.View = edit provider { view.show(edit @app) })
+  @session.render((edit provider) => with ui.View = edit provider { view.show(edit @desk) })
 }
 
 // Types the keys, and returns what's then on the screen.

@@ -1,15 +1,23 @@
 // What the screen shows, and what each key does.
 import extra/term_ui as ui
 import extra/tui { Run, Style }
-import ./app { App }
+import ./app { App, Change }
+import ./forms { HoldingForm, NameForm }
 import ./network { Network }
 import ./page { Tone }
 import ./percent
+import ./register { Terms }
 import ./report
 import ./rows { Row }
 
 // On a narrower screen, the findings go below the outline.
 const side_by_side_columns = 140
+
+type Dialog = name(NameForm) | holding(HoldingForm)
+
+pub type Desk { pub app: App, dialog: Dialog? = none }
+
+pub fn Desk.new(take app: App) -> Desk { Desk { app } }
 
 table style_of(tone: Tone) -> Style {
   :heading  => Style { bold: true }
@@ -20,7 +28,76 @@ table style_of(tone: Tone) -> Style {
 }
 
 // This runs again after every key, so the state changes only inside a handler.
-pub fn show(edit app: App) {
+pub fn show(edit desk: Desk) {
+  // A notice stays until the next key.
+  ui.intercept_keys(_ => {
+    desk.app.tell("")
+    false
+  })
+
+  panels(edit desk.app)
+  editing_keys(edit desk)
+  general_keys(edit desk)
+  ui.column(height: :fixed(2), () => if desk.app.notice.is_empty() {
+    ui.key_help()
+  } else {
+    ui.text(desk.app.notice, style: Style { color: :cyan, bold: true })
+  })
+
+  edit dialog = desk.dialog else return
+  is_finished = match edit dialog {
+    :name(form) => form.show(edit desk.app)
+    :holding(form) => form.show(edit desk.app)
+  }
+
+  if is_finished { desk.dialog = none }
+}
+
+fn editing_keys(edit desk: Desk) {
+  place = desk.app.place() else return
+  party = place.party()
+  if ui.is_pressed(:char('a'), help: "add holding") {
+    desk.dialog = :holding(HoldingForm { target: :new_under(party) })
+  }
+
+  if place is :holding(holding) {
+    if ui.is_pressed(:char('e'), help: "edit") or ui.is_pressed(:enter) {
+      desk.dialog = :holding(HoldingForm.editing(desk.app.outline(), holding))
+    }
+
+    terms = copy desk.app.outline().stake(holding).terms
+    if ui.is_pressed(:char('g'), help: if terms.is_guess { "confirm" } else { "guess" }) {
+      attempt(edit desk.app, :amend(holding, Terms { ..terms, is_guess: not terms.is_guess }))
+    }
+  }
+
+  if ui.is_pressed(:char('r')) {
+    desk.dialog = :name(NameForm { named: :existing(party), name: desk.app.outline().name(party) })
+  }
+
+  if ui.is_pressed(:char('d'), help: "delete") { attempt(edit desk.app, :remove(place)) }
+}
+
+fn attempt(edit app: App, change: Change) {
+  app.apply(change) catch e { app.tell(e.message) }
+}
+
+fn general_keys(edit desk: Desk) {
+  if ui.is_pressed(:char('p'), help: "person") {
+    desk.dialog = :name(NameForm { named: :new_party(:person) })
+  }
+
+  if ui.is_pressed(:char('c'), help: "company") {
+    desk.dialog = :name(NameForm { named: :new_party(:company) })
+  }
+
+  if ui.is_pressed(:char('u'), help: "undo") { desk.app.undo() }
+  if ui.is_pressed(:char('U')) { desk.app.redo() }
+  if ui.is_pressed(:char('.')) { desk.app.toggle_pin() }
+  if ui.is_pressed(:char('q'), help: "quit") { ui.quit() }
+}
+
+fn panels(edit app: App) {
   ui.with_size((columns, _) => if columns >= side_by_side_columns {
     ui.row(() => {
       outline_panel(edit app)
@@ -30,14 +107,11 @@ pub fn show(edit app: App) {
     outline_panel(edit app)
     findings_panel(app, if ui.has_focus("findings") { :weighted(4) } else { :fill })
   })
-
-  if ui.is_pressed(:char('.')) { app.toggle_pin() }
-  if ui.is_pressed(:char('q'), help: "quit") { ui.quit() }
-  ui.key_help()
 }
 
 fn outline_panel(edit app: App) {
   ui.panel("Outline", width: :fill, height: :fill, () => {
+    if app.rows.is_empty() { ui.text("Press p to add a person, or c to add a company.") }
     selected = ui.list("outline", app.rows.size, app.selected, at => {
       ui.styled_text(row_runs(app.network(), app.rows.value[at]), wraps: false)
     })

@@ -46,3 +46,18 @@ test "the selected row stays in sight while the findings are read" {
   screen.press(down.repeat(8))
   expect screen.press("\t").contains("└─ 75% (votes 30%) Northgate Capital")
 }
+
+test "g marks a guess, and confirms it again" {
+  var screen = Screen(outline_of("ann 60 A"))
+  expect screen.press("{down}g").contains("Control: ann ?")
+  expect not screen.press("g").contains("ann ?")
+}
+
+test "d deletes a holding, or a party that's in none, and u brings it back" {
+  var screen = Screen(outline_of("ann 60 A"))
+  expect screen.press("d").contains("ann is still part of a holding.")
+  expect screen.press("{down}d").contains("Deleted. Press u to undo. Control changes in 1 company.")
+  expect not screen.press(down).contains("Deleted")
+  expect screen.press("dd").contains("Press p to add a person")
+  expect screen.press("uuu").contains("└─ 60% A")
+}
