@@ -94,17 +94,23 @@ pub fn App.toggle_pin(edit self) {
 // Fails with a Refusal, and changes nothing, if the change breaks a rule.
 pub fn App.apply(edit self, change: Change) {
   var draft = copy @outline()
-  added = make(edit draft, change)
-  place: Place? = if change is :remove(_) { none } else { added else @place() }
+  new_place = make(edit draft, change)
+  place: Place? = if change is :remove(_) { none } else { new_place else @place() }
   if draft == @outline() { return }
 
   @past.push(@version())
   @undone.clear()
   @show(Version { outline: Frozen.of(draft), place })
   if change is :remove(_) { @notice = "Deleted. Press u to undo. {@notice}" }
+  if change is :move(_, owner) { @notice = "Moved to {@outline().name(owner)}. {@notice}" }
 }
 
-// Returns the row that the change adds, if any.
+// Like `apply`, but a refusal becomes the notice.
+pub fn App.attempt(edit self, change: Change) {
+  @apply(change) catch e { @tell(e.message) }
+}
+
+// Returns the row that the change adds or moves, if any.
 fn make(edit draft: Outline, change: Change) -> Place? {
   match change {
     :add_party(name, kind) => return :top(draft.add_party(name, kind))
@@ -113,7 +119,10 @@ fn make(edit draft: Outline, change: Change) -> Place? {
     :amend(holding, terms) => draft.amend(holding, terms)
     :remove(:top(party)) => draft.remove_party(party)
     :remove(:holding(holding)) => draft.remove_holding(holding)
-    :move(holding, owner) => draft.move_holding(holding, owner)
+    :move(holding, owner) => {
+      draft.move_holding(holding, owner)
+      return :holding(holding)
+    }
     :rule_out(holding, candidate) => draft.rule_out(holding, candidate)
   }
 

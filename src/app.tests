@@ -20,7 +20,7 @@ test "a move says whose control it changes, and the pinned page follows it" {
 
   app.apply(:move(guess, id_of(app.outline(), "Dario Quill")))
   expect app.notice.starts_with(
-    "Control changes in 4 companies. Blue Heron Nominees: Dario Quill ? · Kestrel Ports: nobody known ?"
+    "Moved to Dario Quill. Control changes in 4 companies. Blue Heron Nominees: Dario Quill ? · Kestrel Ports: nobody known ?"
   )
   expect app.place() == :holding(guess) and app.page_text().contains("Dario Quill gets 15%")
 }

@@ -1,11 +1,13 @@
 // What the screen shows, and what each key does.
 import extra/term_ui as ui
 import extra/tui { Run, Style }
-import ./app { App, Change }
+import ./app { App }
 import ./forms { HoldingForm, NameForm }
 import ./network { Network }
+import ./outline { HoldingId }
 import ./page { Tone }
 import ./percent
+import ./picker { Picker }
 import ./register { Terms }
 import ./report
 import ./rows { Row }
@@ -13,7 +15,7 @@ import ./rows { Row }
 // On a narrower screen, the findings go below the outline.
 const side_by_side_columns = 140
 
-type Dialog = name(NameForm) | holding(HoldingForm)
+type Dialog = name(NameForm) | holding(HoldingForm) | picker(Picker)
 
 pub type Desk { pub app: App, dialog: Dialog? = none }
 
@@ -48,6 +50,7 @@ pub fn show(edit desk: Desk) {
   is_finished = match edit dialog {
     :name(form) => form.show(edit desk.app)
     :holding(form) => form.show(edit desk.app)
+    :picker(picker) => picker.show(edit desk.app)
   }
 
   if is_finished { desk.dialog = none }
@@ -67,19 +70,37 @@ fn editing_keys(edit desk: Desk) {
 
     terms = copy desk.app.outline().stake(holding).terms
     if ui.is_pressed(:char('g'), help: if terms.is_guess { "confirm" } else { "guess" }) {
-      attempt(edit desk.app, :amend(holding, Terms { ..terms, is_guess: not terms.is_guess }))
+      desk.app.attempt(:amend(holding, Terms { ..terms, is_guess: not terms.is_guess }))
     }
+
+    moving_keys(edit desk, holding)
   }
 
   if ui.is_pressed(:char('r')) {
     desk.dialog = :name(NameForm { named: :existing(party), name: desk.app.outline().name(party) })
   }
 
-  if ui.is_pressed(:char('d'), help: "delete") { attempt(edit desk.app, :remove(place)) }
+  if ui.is_pressed(:char('d'), help: "delete") { desk.app.attempt(:remove(place)) }
 }
 
-fn attempt(edit app: App, change: Change) {
-  app.apply(change) catch e { app.tell(e.message) }
+fn moving_keys(edit desk: Desk, holding: HoldingId) {
+  stake = copy desk.app.outline().stake(holding)
+  if not stake.terms.is_guess {
+    if ui.is_pressed(:char(' ')) or ui.is_pressed(:char('m')) {
+      desk.app.tell("This stake is from the filings. To move it, first make it a guess with g.")
+    }
+
+    return
+  }
+
+  if stake.rivals.first() is some(next) and ui.is_pressed(:char(' '), help: "next candidate") {
+    desk.app.attempt(:move(holding, next))
+  }
+
+  // With no other candidate yet, Space asks for one.
+  if ui.is_pressed(:char('m'), help: "move") or ui.is_pressed(:char(' ')) {
+    desk.dialog = :picker(Picker { purpose: :move(holding) })
+  }
 }
 
 fn general_keys(edit desk: Desk) {
@@ -91,6 +112,7 @@ fn general_keys(edit desk: Desk) {
     desk.dialog = :name(NameForm { named: :new_party(:company) })
   }
 
+  if ui.is_pressed(:char('/'), help: "find") { desk.dialog = :picker(Picker { purpose: :find }) }
   if ui.is_pressed(:char('u'), help: "undo") { desk.app.undo() }
   if ui.is_pressed(:char('U')) { desk.app.redo() }
   if ui.is_pressed(:char('.')) { desk.app.toggle_pin() }
