@@ -29,6 +29,8 @@ pub type App {
   pub readonly page: Frozen<List<Line>> = Frozen.of([]),
   pub readonly subject: PartyId? = none,
   pub readonly is_pinned: Bool = false,
+  // This goes up whenever the outline changes.
+  pub readonly revision: Int = 0,
   // What the last key did, or why it couldn't.
   pub notice: Text = "",
   folded: Set<PartyId> = Set(),
@@ -146,6 +148,7 @@ pub fn App.tell(edit self, notice: Str) { @notice = notice }
 fn App.version(self) -> Version { Version { outline: @network().outline, place: @place() } }
 
 fn App.show(edit self, version: Version) {
+  @revision += 1
   before = replace(edit @findings, Frozen.of(Findings(version.outline)))
   @notice = report.changes_of_control(before.value, @findings.value)
 

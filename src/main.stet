@@ -1,32 +1,55 @@
-// ownership
+// ownership [FOLDER]
 //
 // Shows an outline of companies and shareholdings, with who controls each and who gets its profits.
 import cli
 import io
 import screen_io { ScreenIo }
+import system
 import terminal
 import extra/term_ui as ui
 import ./app { App }
+import ./outline { Outline, Refusal }
 import ./outline_file
 import ./view { Desk }
+import ./workspace { Workspace }
 
-// Shows an invented tangle of companies.
-data Options is cli.Cli {}
+// Traces who controls each company and who gets its profits. The outline is saved in FOLDER. With
+// no FOLDER, it opens an invented tangle, and saves your changes in ./practice.
+data Options { folder: cli.File? }
+
+Options is cli.Cli { folder as "FOLDER" }
 
 // How long the program has to finish after a signal such as SIGTERM.
 const time_to_stop = 5s
+const save_delay = 250ms
 
-// The mouse is left to the terminal, so that reporters can select and copy what they find.
-fn screen_options() -> ui.Options { ui.Options { uses_mouse: false, uses_alt: false } }
+type Failure { message: LogLine }
+type State { desk: Desk, files: Workspace, saved_revision: Int = 0 }
+
+fn State.has_unsaved_changes(self) -> Bool { @desk.app.revision != @saved_revision }
+
+fn State.save(edit self) {
+  @files.save(@desk.app.outline())
+  @saved_revision = @desk.app.revision
+  @desk.save_problem.clear()
+}
+
+// After a failure, the reporter can go on working, and the save is tried again.
+fn show_and_save(edit state: State) {
+  view.show(edit state.desk)
+  if state.has_unsaved_changes() and ui.every("save", save_delay) {
+    state.save() catch e { state.desk.save_problem = "{e}" }
+  }
+}
 
 // Takes over the terminal, runs the view until it ends, and then puts the terminal back.
-fn run_on_screen(edit desk: Desk) -> ui.Ending {
+fn run_on_screen(edit state: State) -> ui.Ending {
+  // The mouse is left to the terminal, so that reporters can select and copy what they find.
+  options = ui.Options { uses_mouse: false, uses_alt: false }
   (ending, received) = terminal.full_screen(time_to_stop, screen => with ScreenIo = screen.io() {
-    ui.run(
-      edit desk,
-      screen_options(),
-      (edit draft, edit provider) => with ui.View = edit provider { view.show(edit draft) },
-    )
+    ui.run(edit state, options, (edit draft, edit provider) => with ui.View = edit provider {
+      show_and_save(edit draft)
+    })
   })
 
   // If a signal stopped the program, it exits by that signal once main has returned.
@@ -34,14 +57,52 @@ fn run_on_screen(edit desk: Desk) -> ui.Ending {
   ending
 }
 
-fn main() -> u8 {
-  _ = cli.read<Options>("ownership") catch e { return cli.report(e) }
-  var desk = Desk(App(outline_file.practice()))
-  ending = run_on_screen(edit desk) catch e {
-    return io.report(1, "ownership: can't use the terminal: {e}")
+fn lock_folder(folder: Path) -> io.Lock {
+  io.make_folders(folder)
+  io.lock("{folder}/", 0s)
+}
+
+fn run(chosen: cli.File?) -> ui.Ending {
+  folder: Path = if chosen is some(named) { named.path() } else { "practice" }
+  _lock = lock_folder(folder) catch e {
+    if e.reason is :busy {
+      fail Failure { message: "that outline is already open in another window" }
+    }
+
+    fail Failure { message: "can't use the folder: {e}" }
   }
 
-  // Save the user's work however it ended, but act on what they chose only after a quit.
+  (files, saved) = workspace.open(folder) catch e {
+    reason: LogLine = match e {
+      io.Error(problem) => "{problem}"
+      Refusal(refusal) => system.unquoted_line(refusal.message)
+    }
+
+    fail Failure { message: "can't read outline.json: {reason}" }
+  }
+
+  outline = saved else if chosen is none { outline_file.practice() } else { Outline.new() }
+  var state = State { desk: Desk(App(outline)), files }
+  ending = run_on_screen(edit state) catch e {
+    save_at_end(edit state)
+    fail Failure { message: "can't use the terminal: {e}" }
+  }
+
+  save_at_end(edit state)
+  ending
+}
+
+fn save_at_end(edit state: State) {
+  if not state.has_unsaved_changes() { return }
+  state.save() catch e {
+    Console.print(outline_file.encode(state.desk.app.outline()))
+    fail Failure { message: "can't save the outline, so it's printed above: {e}" }
+  }
+}
+
+fn main() -> u8 {
+  options = cli.read<Options>("ownership") catch e { return cli.report(e) }
+  ending = run(options.folder) catch failure { return io.report(1, "ownership: {failure.message}") }
   match ending {
     :quit => 0
     :interrupted => 130  // as a shell reports Ctrl-C

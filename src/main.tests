@@ -1,37 +1,134 @@
-// These tests run the real main on a fake terminal. Time is simulated, so waiting takes no time.
-import sockets { FakeSignals }
-import system { FakeEnv, FakeLog, FakeStdin, FakeStdout }
-import unix { FakeTerminal }
-
-with Env = FakeEnv.new(),
-  Log = FakeLog.new(),
-  Signals = FakeSignals.new(),
-  Stdin = FakeStdin { input: [], stays_open: true },
-  Stdout, Console = FakeStdout.new(),
-  Terminal = FakeTerminal.new()
-
-test "q quits, and the terminal is put back" {
-  // If the q were lost, the program would rightly keep running.
-  run_as_written()
-  Stdin.after(2s, "q")
-  expect main() == 0 and Terminal.mode is :normal
-  expect Stdout.out.contains("Marta Voss")
+// These tests run the real main on a simulated machine, where waiting takes no time.
+import extra/tui
+import server/scenarios {
+  HostProcess, becomes_true, main_host, read_file, run_command, start_command, wait, write_file,
 }
 
-test "Ctrl-C isn't a success" {
-  run_as_written()
-  Stdin.after(1s, "\x03")
-  expect main() == 130
+const nobody = `{"people":[],"companies":[],"holdings":[]}`
+
+fn screen(program: HostProcess) -> Text {
+  var pane = tui.Pane.new(80, 24, 0)
+  _ = pane.push(program.terminal_output().bytes)
+  pane.frame(0).text()
 }
 
-test "the terminal is put back after SIGTERM" {
-  run_as_written()  // If the signal were lost, the program would rightly keep running.
-  Signals.after(1s, :term)
-  _ = main()
-  expect Terminal.mode is :normal and Signals.exit_signal == :term
+// Types the keys, and waits for the screen to show the text.
+fn press(program: HostProcess, keys: Str, expected: Str) {
+  program.type_text(keys)
+  expect becomes_true(2s, () => screen(program).contains(expected))
 }
 
-test "it says so if there's no terminal" {
-  Terminal.attached = false
-  expect main() == 1 and Log.lines.any(line => line.contains("can't use the terminal"))
+fn open(arguments: Str) -> HostProcess {
+  program = start_command(arguments, has_terminal: true)
+  press(program, "", "Outline")
+  program
+}
+
+fn quit(program: HostProcess) -> Int? {
+  program.type_text("q")
+  program.wait_for_exit(5s)
+}
+
+fn saved_people() -> List<Text> {
+  saved = outline_file.decode(read_file("case/outline.json") else panic("nothing is saved"))
+  saved.parties.map((_, party) => party.name)
+}
+
+test "with no folder, the practice tangle opens, and is next found as it was left" with scenarios {
+  scenarios.run(main, autostart: false, () => {
+    first = open("")
+    press(first, "/heron\r ", "Moved to Ivo Brandt")
+    expect quit(first) == 0
+    press(open(""), "/kestrel\r", "Control: Ivo Brandt ?")
+  })
+}
+
+test "a change is saved however the program ends, and the terminal is put back" with scenarios {
+  scenarios.run(main, autostart: false, () => {
+    program = open("case")
+    press(program, "pAnn\r", "No control and no profits")
+    if each(true, false) {
+      program.type_text("\x03")
+      expect program.wait_for_exit(5s) == 130
+    } else {
+      program.signal(:term)
+      expect program.wait_for_exit(5s) == 143
+    }
+
+    expect saved_people() == ["Ann"] and not screen(program).contains("Outline")
+  })
+}
+
+test "a change is on the disk within a second" with scenarios {
+  scenarios.run(main, autostart: false, () => {
+    open("case").type_text("pAnn\r")
+    wait(1s)
+    main_host().power_loss()
+    expect saved_people() == ["Ann"]
+  })
+}
+
+test "whatever fails during a save, the file has the old outline or the new one" with scenarios {
+  scenarios.run(main, autostart: false, () => {
+    first = open("case")
+    first.type_text("pAnn\r")
+    expect quit(first) == 0
+
+    second = open("case")
+    simulate(() => {
+      second.type_text("pBo\r")
+      wait(600ms)
+      _ = quit(second)
+    })
+
+    expect saved_people() == ["Ann", "Bo"]
+      or (saved_people() == ["Ann"] and second.exit_code() != 0)
+  })
+}
+
+test "of two copies that start together, only one opens the outline" with scenarios {
+  scenarios.run(main, autostart: false, () => {
+    copies = [start_command("case", has_terminal: true), start_command("case", has_terminal: true)]
+    wait(1s)
+    expect copies.count(one => screen(one).contains("Press p to add")) == 1
+    expect copies.count(one => one.exit_code() == 1 and screen(one).contains("already open")) == 1
+  })
+}
+
+test "a file that's changed from outside isn't overwritten, and the work is printed"
+    with scenarios {
+  scenarios.run(main, autostart: false, () => {
+    program = open("case")
+    write_file("case/outline.json", nobody)
+    press(program, "pAnn\r", "Not saved: outline.json was changed by something else")
+    expect quit(program) == 1 and program.stdout().contains(`"people": [`)
+    expect read_file("case/outline.json") == nobody
+  })
+}
+
+test "a full disk is shown until there's room, and then the outline is saved" with scenarios {
+  scenarios.run(main, autostart: false, () => {
+    program = open("case")
+    main_host().edit_disk(disk => disk.free_bytes = 0)
+    press(program, "pAnn\r", "Not saved")
+    main_host().edit_disk(disk => disk.free_bytes = 1 << 20)
+    expect becomes_true(2s, () => not screen(program).contains("Not saved"))
+    expect saved_people() == ["Ann"]
+  })
+}
+
+test "a file that isn't an outline is left alone" with scenarios {
+  scenarios.run(main, autostart: false, () => {
+    write_file("case/outline.json", "shopping list")
+    program = start_command("case", has_terminal: true)
+    expect program.wait_for_exit(1s) == 1 and screen(program).contains("can't read outline.json")
+    expect read_file("case/outline.json") == "shopping list"
+  })
+}
+
+test "it says so if there's no terminal" with scenarios {
+  scenarios.run(main, autostart: false, () => {
+    outcome = run_command("case")
+    expect outcome.exit_code == 1 and outcome.stderr.contains("can't use the terminal")
+  })
 }

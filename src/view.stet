@@ -17,7 +17,12 @@ const side_by_side_columns = 140
 
 type Dialog = name(NameForm) | holding(HoldingForm) | picker(Picker)
 
-pub type Desk { pub app: App, dialog: Dialog? = none }
+pub type Desk {
+  pub app: App,
+  // Why the outline isn't saved, for as long as saving fails.
+  pub save_problem: Text = "",
+  dialog: Dialog? = none,
+}
 
 pub fn Desk.new(take app: App) -> Desk { Desk { app } }
 
@@ -36,6 +41,10 @@ pub fn show(edit desk: Desk) {
     desk.app.tell("")
     false
   })
+
+  if not desk.save_problem.is_empty() {
+    ui.text("Not saved: {desk.save_problem}", style: Style { color: :red, bold: true })
+  }
 
   panels(edit desk.app)
   editing_keys(edit desk)
