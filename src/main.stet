@@ -34,9 +34,18 @@ fn State.save(edit self) {
   @desk.save_problem.clear()
 }
 
+fn State.write_report(edit self) {
+  name = @files.write_report(@desk.app.findings.value) catch e {
+    return @desk.app.tell("The report wasn't written: {e}")
+  }
+
+  @desk.app.tell("The conclusions of this reading are in {name}.")
+}
+
 // After a failure, the reporter can go on working, and the save is tried again.
 fn show_and_save(edit state: State) {
   view.show(edit state.desk)
+  if replace(edit state.desk.wants_report, false) { state.write_report() }
   if state.has_unsaved_changes() and ui.every("save", save_delay) {
     state.save() catch e { state.desk.save_problem = "{e}" }
   }

@@ -132,3 +132,17 @@ test "it says so if there's no terminal" with scenarios {
     expect outcome.exit_code == 1 and outcome.stderr.contains("can't use the terminal")
   })
 }
+
+test "w writes the report for the reading that's on the screen, or says why it can't"
+    with scenarios {
+  scenarios.run(main, autostart: false, () => {
+    program = open("")
+    press(program, "/heron\r w", "are in practice/findings.txt.")
+    written = read_file("practice/findings.txt") else panic("there's no report")
+    expect written.contains("Kestrel Ports\n=============\nControl: Ivo Brandt ?\n")
+
+    main_host().edit_disk(disk => disk.free_bytes = 0)
+    press(program, " w", "The report wasn't written")
+    expect read_file("practice/findings.txt") == written
+  })
+}

@@ -21,6 +21,8 @@ pub type Desk {
   pub app: App,
   // Why the outline isn't saved, for as long as saving fails.
   pub save_problem: Text = "",
+  // The view has no files of its own, so its caller writes the report and clears this.
+  pub wants_report: Bool = false,
   dialog: Dialog? = none,
 }
 
@@ -125,6 +127,7 @@ fn general_keys(edit desk: Desk) {
   if ui.is_pressed(:char('u'), help: "undo") { desk.app.undo() }
   if ui.is_pressed(:char('U')) { desk.app.redo() }
   if ui.is_pressed(:char('.')) { desk.app.toggle_pin() }
+  if ui.is_pressed(:char('w'), help: "write report") { desk.wants_report = true }
   if ui.is_pressed(:char('q'), help: "quit") { ui.quit() }
 }
 

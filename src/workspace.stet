@@ -1,7 +1,9 @@
 // The folder that holds one investigation's files.
 import io
+import ./findings { Findings }
 import ./outline { Outline }
 import ./outline_file
+import ./report
 
 pub type Workspace {
   folder: Path,
@@ -43,4 +45,11 @@ pub fn Workspace.save(edit self, outline: Outline) {
   })
 
   @expected = [attempt]
+}
+
+// Returns the name of the file, to show to the reporter.
+pub fn Workspace.write_report(self, findings: Findings) -> Text {
+  path: Path = "{@folder}/findings.txt"
+  io.save_with(path, add => report.write(findings, add))
+  path.display()
 }
