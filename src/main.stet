@@ -23,6 +23,8 @@ Options is cli.Cli { folder as "FOLDER" }
 const time_to_stop = 5s
 const save_delay = 250ms
 
+const practice_hint = "Everyone here is invented. Who controls Kestrel Ports? Go down to the guess at Blue Heron Nominees, and press Space to try another reading. Press ? for help."
+
 type Failure { message: LogLine }
 type State { desk: Desk, files: Workspace, saved_revision: Int = 0 }
 
@@ -90,8 +92,10 @@ fn run(chosen: cli.File?) -> ui.Ending {
     fail Failure { message: "can't read outline.json: {reason}" }
   }
 
+  is_new = saved is none
   outline = saved else if chosen is none { outline_file.practice() } else { Outline.new() }
   var state = State { desk: Desk(App(outline)), files }
+  if chosen is none and is_new { state.desk.app.tell(practice_hint) }
   ending = run_on_screen(edit state) catch e {
     save_at_end(edit state)
     fail Failure { message: "can't use the terminal: {e}" }

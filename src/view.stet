@@ -3,6 +3,7 @@ import extra/term_ui as ui
 import extra/tui { Run, Style }
 import ./app { App }
 import ./forms { HoldingForm, NameForm }
+import ./help
 import ./network { Network }
 import ./outline { HoldingId }
 import ./page { Tone }
@@ -15,7 +16,7 @@ import ./rows { Row }
 // On a narrower screen, the findings go below the outline.
 const side_by_side_columns = 140
 
-type Dialog = name(NameForm) | holding(HoldingForm) | picker(Picker)
+type Dialog = name(NameForm) | holding(HoldingForm) | picker(Picker) | help
 
 pub type Desk {
   pub app: App,
@@ -62,6 +63,7 @@ pub fn show(edit desk: Desk) {
     :name(form) => form.show(edit desk.app)
     :holding(form) => form.show(edit desk.app)
     :picker(picker) => picker.show(edit desk.app)
+    :help => help.show()
   }
 
   if is_finished { desk.dialog = none }
@@ -128,6 +130,7 @@ fn general_keys(edit desk: Desk) {
   if ui.is_pressed(:char('U')) { desk.app.redo() }
   if ui.is_pressed(:char('.')) { desk.app.toggle_pin() }
   if ui.is_pressed(:char('w'), help: "write report") { desk.wants_report = true }
+  if ui.is_pressed(:char('?'), help: "help") { desk.dialog = :help }
   if ui.is_pressed(:char('q'), help: "quit") { ui.quit() }
 }
 

@@ -1,7 +1,8 @@
+import ./findings { Findings }
 import ./helpers { outline_of }
 import ./outline { Outline }
 import ./outline_file
-import ./screens { Screen, down, left, right }
+import ./screens { Screen, down, escape, left, right }
 
 test "a row has its percentage, its flags, the remainder and the source" {
   var screen = Screen(outline_of("ann 10:60 A, A 1/3? B, B 5 A"))
@@ -60,4 +61,69 @@ test "d deletes a holding, or a party that's in none, and u brings it back" {
   expect not screen.press(down).contains("Deleted")
   expect screen.press("dd").contains("Press p to add a person")
   expect screen.press("uuu").contains("└─ 60% A")
+}
+
+test "the help fits on a small screen" {
+  var screen = Screen.practice()
+  text = screen.press("?")
+  expect text.contains("pin the findings while you move") and text.contains("Esc closes")
+  expect not screen.press(escape).contains("Keys and marks")
+}
+
+test "the longest list of keys fits too" {
+  var screen = Screen.practice()
+  screen.press("/heron\r")
+  expect screen.press("").contains("q quit")
+}
+
+// Single keys, and whole dialogs, since random letters would seldom fill one in.
+const moves: List<Text> = [
+  down,
+  down,
+  screens.up,
+  left,
+  right,
+  "\t",
+  escape,
+  "\r",
+  " ",
+  ".",
+  "g",
+  "g",
+  "d",
+  "u",
+  "U",
+  "m",
+  "\x18",
+  "e\x1510\r",
+  "aKestrel Ports\r5\rTip\r\x1b",
+  "aNorthgate Capital\r5\rTip\r\x1b",
+  "aNew\r60\rTip\r\x1b",
+  "pZed\r\x1b",
+  "cShell\r\x1b",
+  "rx\r\x1b",
+  "mNobody\r",
+  "/heron\r",
+  "/salt\r",
+]
+
+test "after any keys, the findings are current, the outline reads back and undo restores it" (
+  choices: List<u8>,
+) {
+  var screen = Screen.practice()
+  steps = choices.first_items(30)
+  for choice in steps { screen.press(moves[choice % moves.size]) }
+
+  app = copy screen.desk.app
+  expect app.place() is not none
+  subject = app.subject else panic("the outline isn't empty")
+  expect app.is_pinned or app.place()?.party() == subject
+  expect app.page.value == report.page_for(Findings(Frozen.of(app.outline())), subject)
+
+  saved = outline_file.encode(app.outline())
+  expect outline_file.encode(outline_file.decode(saved)) == saved
+
+  screen.press(escape)
+  screen.press("u".repeat(app.revision))
+  expect screen.desk.app.outline() == outline_file.practice()
 }

@@ -1,0 +1,37 @@
+// The dialog that explains the keys and the marks.
+import extra/term_ui as ui
+import ./forms
+
+const guide = """
+  ↑ ↓     choose a row                ← →     fold, or go to its holdings
+  Tab     scroll the findings         .       pin the findings while you move
+  p  c    add a person or a company   a       add a holding under this row
+  e       edit this holding           r       rename
+  g       mark or confirm a guess     d       delete
+  m       move a guess to an owner    Space   try a guess's next candidate
+  u  U    undo or redo                /       find by name
+  w       write the report            q       quit, with everything saved
+
+  Profits are multiplied along each chain. Control takes over half the
+  votes, counting those of companies that are already controlled.
+
+  ?           This conclusion depends on a guess.
+  (circular)  This holding leads back to its owner, and is left unresolved.
+  →           After a company: its holdings are under another of its rows.
+  [1]         The source is at the end of the findings.
+  """
+
+// Returns true once it's closed.
+pub fn show() -> Bool {
+  var is_closed = false
+  ui.dialog("help", "Keys and marks", width: :fixed(80), () => {
+    ui.text(guide)
+    if ui.is_pressed(:escape) or ui.is_pressed(:char('?')) or ui.is_pressed(:char('q')) {
+      is_closed = true
+    }
+
+    forms.footer("", "Esc closes")
+  })
+
+  is_closed
+}
