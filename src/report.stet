@@ -154,13 +154,20 @@ fn add_control(edit sheet: Page, findings: Findings, company: PartyId, control: 
     "without guesses it's {percent.text(control.votes_without_guesses)}"
   }
 
+  // A majority that stands without the guesses may still be swelled by them.
+  var aside = ""
+  if not control.depends_on_guess and total != control.votes_without_guesses {
+    aside =
+      " It doesn't need a guess: without them it's {percent.text(control.votes_without_guesses)}."
+  }
+
   support = findings.support_for_control(company, control)
   if control.is_unresolved {
-    text = "Unresolved: {name} would have {votes} if circular holdings counted."
+    text = "Unresolved: {name} would have {votes} if circular holdings counted.{aside}"
     add_conclusion(edit sheet, text, :circular, reason)
     sheet.add_holdings(network, support, :votes, 2)
   } else {
-    add_conclusion(edit sheet, "{name} controls it with {votes}.", :plain, reason)
+    add_conclusion(edit sheet, "{name} controls it with {votes}.{aside}", :plain, reason)
     sheet.add_chains(network, Start { party: control.head, text: name }, company, support, :votes)
   }
 }

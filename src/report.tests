@@ -85,3 +85,9 @@ test "the report has every company, and nothing that a terminal would obey" {
   expect written.contains("\nA\n=\nControl: ann\n") and written.contains("=====\nControl: ann\n")
   expect not written.contains("\x1b")
 }
+
+test "a majority that includes a guess but doesn't need it says so" {
+  expect page_of("A", outline_of("ann 51 A, ann 6? A")).contains(
+    "\n  ann controls it with 57% of the votes (51% + 6%). It doesn't need a guess: without them it's 51%.\n"
+  )
+}
