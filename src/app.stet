@@ -100,10 +100,18 @@ pub fn App.apply(edit self, change: Change) {
   place: Place? = if change is :remove(_) { none } else { new_place else @place() }
   if draft == @outline() { return }
 
+  drops_candidates = change is :amend(holding, terms)
+    and not terms.is_guess
+    and not @outline().stake(holding).rivals.is_empty()
+
   @past.push(@version())
   @undone.clear()
   @show(Version { outline: Frozen.of(draft), place })
   if change is :remove(_) { @notice = "Deleted. Press u to undo. {@notice}" }
+  if drops_candidates {
+    @notice = "Confirmed, so its other candidates are dropped. Press u to undo. {@notice}"
+  }
+
   if change is :move(_, owner) { @notice = "Moved to {@outline().name(owner)}. {@notice}" }
 }
 

@@ -44,3 +44,9 @@ test "find unfolds what hides a party, and stays open while nothing matches" {
   screen.press("\x7f\r")
   expect screen.selection().contains("60% Bolt")
 }
+
+test "confirming a guess says that its other candidates are dropped" {
+  var screen = Screen.practice()
+  expect screen.press("/heron\rg").contains("its other candidates are dropped")
+  expect screen.press("u").contains("(guess, or Ivo Brandt, or Dario Quill)")
+}
