@@ -12,3 +12,20 @@
 5. Circular holdings are flagged, and no share or control is concluded through one.
 6. Trying another reading changes only who holds the guessed stake. A stake from the filings doesn't move.
 7. Reporters' work isn't lost or overwritten without their being told.
+
+## Other rules
+- Only a company can be owned. Profits end with a person, with a company's unknown remainder or at a circular holding. A company can be a controller, and each one along a chain of control is named, the topmost first.
+- Exactly half isn't control. Unknown and circular votes still count toward the whole.
+- A company's stake in itself is circular.
+- A share is marked if one of its chains has a guess, or if it differs with every guess struck out. Control is marked if it doesn't stand with every guess struck out. Having no controller is marked if moving guesses among their candidates would give someone a majority.
+- A person's share is what's known to reach them in this reading. It isn't marked just because they're a candidate for a stake that someone else holds now.
+- A conclusion with over 20 chains lists the holdings that make them up instead. Its figure still counts every chain.
+- A holding needs a source note, and some profits or some votes. One owner may have several holdings in a company.
+- Names that differ only in case or spacing are the same name.
+- A company with several owners has a row under each. Its own holdings are nested under the owner with the most votes, leaving circular holdings aside.
+- Whoever has held a guess stays a candidate for it, until they're ruled out or deleted, or the guess is confirmed.
+- A person or a company can be deleted only when it's in no holding. Deleting a holding keeps its company.
+- Undo goes back as far as the start of the session.
+- findings.txt is the reading at the time of the last `w`, which replaces it.
+- Only one copy of the program can have a folder open. An outline.json that breaks a rule is refused and left alone, and one that's changed from outside while it's open isn't overwritten.
+- While saving fails, the screen says so and it's tried again. If it still fails at the end, the outline is printed and the exit code is 1.
