@@ -1,6 +1,7 @@
 import ./helpers { filed, id_of, outline_of }
 import ./outline { Refusal }
 import ./outline_file
+import ./register { Stake }
 
 fn App.page_text(self) -> Text { page.plain_text(@page.value) }
 
@@ -54,4 +55,64 @@ test "removing the last party leaves nothing selected or pinned" {
   app.toggle_pin()
   app.apply(:remove(:top(id_of(app.outline(), "Ann"))))
   expect app.place() is none and app.subject is none and not app.is_pinned
+}
+
+type Person = ann | bo | cy | di
+type Step = move(Person) | rule_out(Person) | delete(Person) | toggle_guess
+type Steps = List<(u8, Step)> where it.size <= 24
+
+// A holding as a reporter would describe it. `rivals` are in the order that Space tries them.
+data Held { owner: Person, is_guess: Bool, rivals: List<Person> = [] }
+
+// Returns whether the step is allowed.
+fn take_step(edit model: List<Held>, at: Size, step: Step) -> Bool {
+  match step {
+    :move(person) => {
+      if not model[at].is_guess { return false }
+      model[at].rivals = (model[at].rivals + [model[at].owner]).filter(rival => rival != person)
+      model[at].owner = person
+    }
+    :rule_out(person) => model[at].rivals.retain(rival => rival != person)
+    :delete(person) => {
+      if model.any(held => held.owner == person) { return false }
+      for edit held in model { held.rivals.retain(rival => rival != person) }
+    }
+    :toggle_guess => model[at] = Held { owner: model[at].owner, is_guess: not model[at].is_guess }
+  }
+
+  true
+}
+
+test "a stake changes hands only when it's moved as a guess, and keeps its terms" (steps: Steps) {
+  start = outline_of("ann 10:20? A, bo 30 A, cy 5? B, di 50? B")
+  holdings = ["A", "B"].flat_map(name => {
+    List.filled_by(2, position => HoldingId { company: id_of(start, name), position })
+  })
+
+  var app = App(start)
+  var model = Person.all.map(owner => Held { owner, is_guess: owner is not :bo })
+  for (choice, step) in steps {
+    at = choice % holdings.size
+    terms = copy app.outline().stake(holdings[at]).terms
+    change: Change = match step {
+      :move(person) => :move(holdings[at], id_of(app.outline(), person.name))
+      :rule_out(person) => :rule_out(holdings[at], id_of(app.outline(), person.name))
+      :delete(person) => :remove(:top(id_of(app.outline(), person.name)))
+      :toggle_guess => :amend(holdings[at], Terms { ..terms, is_guess: not terms.is_guess })
+    }
+
+    var was_allowed = true
+    app.apply(change) catch _ { was_allowed = false }
+    expect was_allowed == take_step(edit model, at, step)
+
+    // A namesake stands in for whoever was deleted, and inherits nothing.
+    if was_allowed and step is :delete(person) { app.apply(:add_party(person.name, :person)) }
+    for index, held in model {
+      expect app.outline().stake(holdings[index]) == Stake {
+        owner: id_of(app.outline(), held.owner.name),
+        terms: Terms { ..start.stake(holdings[index]).terms, is_guess: held.is_guess },
+        rivals: held.rivals.map(rival => id_of(app.outline(), rival.name)),
+      }
+    }
+  }
 }

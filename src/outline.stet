@@ -101,7 +101,28 @@ pub fn Outline.add_holding(
   HoldingId { company, position }
 }
 
+// Says that nothing differs from before, unless it's in this company's register.
+pub spec fn Outline.is_same_outside(self, before: Outline, company: PartyId) -> Bool {
+  @parties.has(company)
+    and before.parties.has(company)
+    and @parties[company]
+      == Party { ..before.parties[company], register: @parties[company].register }
+    and every id: PartyId { id == company or @parties.get(id) == before.parties.get(id) }
+}
+
 pub fn Outline.amend(edit self, holding: HoldingId, terms: Terms) {
+  // Editing, guessing or confirming a stake doesn't move it, or touch any other.
+  claim @is_same_outside(old self, holding.company)
+  spec before = (old @parties)[holding.company].register
+  claim if fails {
+    @parties[holding.company].register == before
+  } else {
+    @parties[holding.company].register.stakes == before.stakes.with_item_at(
+      holding.position,
+      before.stakes[holding.position].amended(checked(terms)),
+    )
+  }
+
   edit shareholders = @parties[holding.company].register
   shareholders.amend(holding.position, checked(terms)) catch Overfull(measure) {
     var others = copy shareholders
@@ -111,6 +132,8 @@ pub fn Outline.amend(edit self, holding: HoldingId, terms: Terms) {
 }
 
 fn checked(terms: Terms) -> Terms {
+  claim if succeeds { result == Terms { ..terms, source: result.source } }
+
   if terms.profits.is_zero() and terms.votes.is_zero() {
     fail Refusal { message: "A holding needs some of the profits or some of the votes." }
   }
@@ -138,12 +161,30 @@ pub fn Outline.remove_holding(edit self, holding: HoldingId) {
 pub fn Outline.move_holding(edit self, holding: HoldingId, owner: PartyId) {
   require @parties.has(owner)
 
+  // Only a guess moves, and nothing in the outline changes but who holds it.
+  spec before = (old @parties)[holding.company].register
+  claim fails == not before.stakes[holding.position].terms.is_guess
+  claim @is_same_outside(old self, holding.company)
+  claim @parties[holding.company].register.is_reading_of(before, holding.position)
+  claim if fails {
+    @parties[holding.company].register == before
+  } else {
+    @parties[holding.company].register.stakes[holding.position].owner == owner
+  }
+
   @parties[holding.company].register.move_to(holding.position, owner) catch _ {
     fail Refusal { message: "Only a guess can be moved, and this stake is from the filings." }
   }
 }
 
 pub fn Outline.rule_out(edit self, holding: HoldingId, candidate: PartyId) {
+  // Ruling a candidate out moves nothing.
+  spec before = (old @parties)[holding.company].register
+  claim @is_same_outside(old self, holding.company)
+  claim @parties[holding.company].register.is_reading_of(before, holding.position)
+  claim @parties[holding.company].register.stakes[holding.position].owner
+    == before.stakes[holding.position].owner
+
   @parties[holding.company].register.rule_out(holding.position, candidate)
 }
 

@@ -54,10 +54,18 @@ pub fn Register.add(edit self, stake: Stake) {
   self = Register.of(stakes)
 }
 
-// A guess that becomes a fact has no rivals any more.
+// The same owner holds it. A guess that becomes a fact has no rivals any more.
+pub spec fn Stake.amended(self, terms: Terms) -> Stake {
+  Stake { owner: @owner, terms, rivals: if terms.is_guess { @rivals } else { [] } }
+}
+
 pub fn Register.amend(edit self, position: Size, terms: Terms) {
   require position < @stakes.size
-  claim if fails { self == old self } else { @stakes[position].terms == terms }
+
+  // New terms are refused only if they don't fit, and they change no other stake.
+  spec amended = (old @stakes).with_item_at(position, (old @stakes)[position].amended(terms))
+  claim fails == is_overfull(amended)
+  claim if fails { self == old self } else { @stakes == amended }
 
   var stakes = @stakes
   stakes[position].terms = terms
@@ -81,6 +89,24 @@ pub fn Register.without_guesses(self) -> Register {
   Register.of(filed) catch _ { panic("fewer stakes can't add up to more") }
 }
 
+pub spec fn Stake.has_candidate(self, party: PartyId) -> Bool {
+  party == @owner or @rivals.has(party)
+}
+
+// Says that every share is as it was, and so is everything about each stake but this one.
+pub spec fn Register.is_reading_of(self, before: Register, position: Size) -> Bool {
+  @stakes.size == before.stakes.size
+    and @unknown_profits == before.unknown_profits
+    and @unknown_votes == before.unknown_votes
+    and every at, stake in @stakes {
+      if at == position {
+        stake.terms == before.stakes[at].terms
+      } else {
+        stake == before.stakes[at]
+      }
+    }
+}
+
 pub data NotAGuess {}
 
 // Gives a guessed stake to another candidate. Whoever held it becomes the last of its rivals.
@@ -89,10 +115,16 @@ pub fn Register.move_to(edit self, position: Size, owner: PartyId) {
 
   // Only a guess moves, and nothing changes but who holds it.
   claim fails == not (old @stakes)[position].terms.is_guess
-  claim @stakes.size == (old @stakes).size
+  claim @is_reading_of(old self, position)
   claim if fails { self == old self } else { @stakes[position].owner == owner }
-  claim @stakes[position].terms == (old @stakes)[position].terms
-  claim every at, stake in @stakes { at == position or stake == (old @stakes)[at] }
+
+  // No candidate is forgotten or made up.
+  claim if succeeds {
+    every party: PartyId {
+      @stakes[position].has_candidate(party)
+        == (party == owner or (old @stakes)[position].has_candidate(party))
+    }
+  }
 
   edit stake = @stakes[position]
   if not stake.terms.is_guess { fail NotAGuess {} }
@@ -103,6 +135,12 @@ pub fn Register.move_to(edit self, position: Size, owner: PartyId) {
 
 pub fn Register.rule_out(edit self, position: Size, candidate: PartyId) {
   require position < @stakes.size
+
+  // The stake stays where it is, and loses just that rival.
+  claim @is_reading_of(old self, position)
+  claim @stakes[position].owner == (old @stakes)[position].owner
+  claim @stakes[position].rivals
+    == (old @stakes)[position].rivals.filter(rival => rival != candidate)
 
   @stakes[position].rivals.retain(rival => rival != candidate)
 }
