@@ -2,6 +2,7 @@
 
 ## Open questions about the spec
 - **How much does a circle leave unresolved?** Here every holding on the circle is flagged, and none of them is followed, even a 90% stake whose way back is only 1%. The profits that reach one are shown as unresolved. If control would follow from counting them, it's shown as unresolved too, with the name of who would have it.
+- **Does a conclusion depend on a guess that could only undo it?** Here it doesn't, if it's the same in this reading and in the filings alone. So control stays unmarked even if giving a guess to another candidate would close a circle and leave it unresolved.
 - **Can votes differ from profits?** The spec gives a holding one percentage, but its point is to tell the two apart. So a holding may have a second percentage for its votes, as with non-voting shares. It's the same as the first unless it's filled in.
 
 ## Rules that must always hold
@@ -17,7 +18,8 @@
 - Only a company can be owned. Profits end with a person, with a company's unknown remainder or at a circular holding. A company can be a controller, and each one along a chain of control is named, the topmost first.
 - Exactly half isn't control. Unknown and circular votes still count toward the whole.
 - A company's stake in itself is circular.
-- A share is marked if one of its chains has a guess, or if it differs with every guess struck out. Control is marked if it doesn't stand with every guess struck out. Having no controller is marked if moving guesses among their candidates would give someone a majority.
+- A share is marked if one of its chains has a guess, or if it differs with every guess struck out. Control is marked if it doesn't stand with every guess struck out. Having no controller is marked if moving guesses among their candidates would give someone a majority. Unresolved control is also marked if that could resolve it.
+- "In another reading, X would have" means that some reading gives X control. It adds "if circular holdings counted" if X's majority needs one in every reading. If a guess with several candidates could make or break the circle, it may only say "unless a circle is in the way", since the readings aren't tried one by one.
 - A person's share is what's known to reach them in this reading. It isn't marked just because they're a candidate for a stake that someone else holds now.
 - A conclusion with over 20 chains lists the holdings that make them up instead. Its figure still counts every chain.
 - A holding needs a source note, and some profits or some votes. One owner may have several holdings in a company.

@@ -1,6 +1,7 @@
 // The conclusions about each company, and whether they depend on a guess. That's found by working
 // everything out a second time with the guesses struck out, since a guess can also matter from
 // outside a conclusion's chains, by closing a circle or by shrinking a remainder.
+import ./contenders { Contender }
 import ./control { Ballots, Vote }
 import ./fraction { Fraction }
 import ./network { Network }
@@ -28,9 +29,9 @@ pub data Payout {
 pub data Conclusions {
   // The head of the largest bloc comes first.
   controls: List<Control>,
-  // If there's no majority, these parties would have one with the guesses moved to other
+  // If nobody controls it, these parties would do better with the guesses moved to other
   // candidates.
-  contenders: List<PartyId>,
+  contenders: List<Contender>,
   // The largest comes first.
   payouts: List<Payout>,
 }
@@ -41,8 +42,8 @@ pub type Findings {
   majorities: Majorities,
 }
 
-// Which stakes are counted in a vote, and for whom.
-type Counting = without_circles | with_circles | for_any_candidate
+// Which stakes are counted in a vote.
+type Counting = without_circles | with_circles
 
 // `blocs` has every party's bloc, and `heads` says whose blocs each company is in.
 type Count {
@@ -59,9 +60,7 @@ fn Count.new(network: Network, counting: Counting) -> Count {
       if stake.terms.votes.is_zero() { continue }
       if counting is :without_circles and network.is_circular(holding) { continue }
 
-      var holders: List<PartyId> = [stake.owner]
-      if counting is :for_any_candidate { holders.extend(stake.rivals) }
-      ballots.add(company, Vote { holders, share: stake.terms.votes })
+      ballots.add(company, Vote { holders: [stake.owner], share: stake.terms.votes })
     }
   }
 
@@ -108,16 +107,20 @@ pub fn Findings.new(outline: Frozen<Outline>) -> Findings {
   filed = Network(Frozen.of(outline.without_guesses()))
   (majorities, filed_majorities) = (Majorities(network), Majorities(filed))
   (divisions, filed_divisions) = (profits.divide_all(network), profits.divide_all(filed))
-  other_readings = Count(network, :for_any_candidate)
+  others = contenders.find(outline.value, company => majorities.resolved.heads[company].is_empty())
 
   var by_company = Map<PartyId, Conclusions>()
   for company, party in outline.parties {
     if party.kind is :person { continue }
 
     controls = controls_of(company, majorities, filed_majorities)
-    contenders: List<PartyId> = if controls.is_empty() { other_readings.heads[company] } else { [] }
+
+    // Another majority that needs a circle would leave an unresolved company just as it is.
+    hopefuls = (others.get(company) else []).filter(
+      one => controls.is_empty() or one.prospect is not :only_if_circular
+    )
     payouts = payouts_of(divisions[company], filed_divisions[company])
-    by_company[company] = Conclusions { controls, contenders, payouts }
+    by_company[company] = Conclusions { controls, contenders: hopefuls, payouts }
   }
 
   Findings { network, by_company, majorities }

@@ -52,5 +52,6 @@ test "with no majority, the contenders are those whom another candidate would gi
 
   findings = Findings(Frozen.of(outline))
   found = findings.by_company[holding.company]
-  expect found.controls.is_empty() and found.contenders == [id_of(outline, "ann")]
+  expect found.controls.is_empty()
+  expect found.contenders == [Contender { head: id_of(outline, "ann"), prospect: :majority }]
 }

@@ -15,11 +15,12 @@ pub fn id_of(outline: Outline, name: Str) -> PartyId {
 }
 
 // Builds an outline from holdings such as "ann 60 Acme, Acme 10:51? Bolt". A name in lower case is
-// a person's, the votes come after a colon, and a question mark makes a guess.
+// a person's, the votes come after a colon, and a question mark makes a guess. In
+// "bo/ann 15? Acme", bo holds the guess and ann is another candidate.
 pub fn outline_of(holdings: Str) -> Outline {
   var outline = Outline.new()
   for holding in holdings.split(',') {
-    [name, figures, company] = holding.words().list() else panic("can't read {holding}")
+    [names, figures, company] = holding.words().list() else panic("can't read {holding}")
     (profits, votes) = figures.trim_suffix("?").cut(':')
     terms = Terms {
       ..filed(profits),
@@ -27,9 +28,15 @@ pub fn outline_of(holdings: Str) -> Outline {
       is_guess: figures.ends_with("?"),
     }
 
-    owner = outline.find(name)
-      else outline.add_party(name, if name == name.lower_ascii() { :person } else { :company })
-    _ = outline.add_holding(owner, company, terms)
+    owners = names.split('/').map(name => {
+      outline.find(name)
+        else outline.add_party(name, if name == name.lower_ascii() { :person } else { :company })
+    })
+
+    added = outline.add_holding(owners[0], company, terms)
+    if owners.size > 1 {
+      for owner in owners[1..] + owners[..1] { outline.move_holding(added, owner) }
+    }
   }
 
   outline

@@ -17,7 +17,14 @@ const parties = 7
 // Stakes are in twelfths, so this many units divide evenly along the longest chain.
 const units = 12 * 12 * 12 * 12 * 12 * 12
 
-data Row { owner: Int, company: Int, profits: Int, votes: Int, is_guess: Bool }
+data Row {
+  owner: Int,
+  company: Int,
+  profits: Int,
+  votes: Int,
+  is_guess: Bool,
+  rivals: List<Int> = [],
+}
 
 fn reaches(rows: [Row], from: Int, to: Int) -> Bool {
   var reached = Set.of([from])
@@ -69,28 +76,60 @@ fn received(rows: [Row], company: Int, recipient: Recipient) -> Int {
     .sum(trail => trail.amount)
 }
 
+// Returns the head and the companies that it controls, if all of these rows count.
+fn bloc_of(rows: [Row], head: Int) -> Set<Int> {
+  var bloc = Set.of([head])
+  loop {
+    size = bloc.size
+    for company in people..parties {
+      if votes_from(rows, bloc, company) > 6 { bloc.add(company) }
+    }
+
+    if bloc.size == size { return bloc }
+  }
+}
+
+fn votes_from(rows: [Row], bloc: Set<Int>, company: Int) -> Int {
+  rows.sum(row => if row.company == company and bloc.has(row.owner) { row.votes } else { 0 })
+}
+
 // Returns the twelfths of a company's votes that the head has, with the companies that it controls.
 fn votes_of(rows: [Row], head: Int, company: Int) -> Int {
-  var bloc = Set.of([head])
-  for _ in 0..parties {
-    for other in people..parties {
-      votes = rows.filter(row => row.company == other and bloc.has(row.owner)).sum(row => row.votes)
-      if votes > 6 { bloc.add(other) }
-    }
-  }
-
-  rows.filter(row => row.company == company and bloc.has(row.owner)).sum(row => row.votes)
+  votes_from(rows, bloc_of(rows, head), company)
 }
 
 type Standing = controls | unresolved | no_majority
 
-fn standing(rows: [Row], head: Int, company: Int) -> Standing {
-  if head == company { return :no_majority }
-  if votes_of(rows.filter(row => not is_circular(rows, row)), head, company) > 6 {
-    return :controls
+// Has an entry for each head and company.
+type Standings = Map<(Int, Int), Standing>
+
+fn standings(rows: [Row]) -> Standings {
+  straight = rows.filter(row => not is_circular(rows, row))
+  var found = Map<(Int, Int), Standing>()
+  for head in 0..parties {
+    (resolved, with_circles) = (bloc_of(straight, head), bloc_of(rows, head))
+    for company in people..parties {
+      found[(head, company)] = if head == company {
+        :no_majority
+      } else if resolved.has(company) {
+        :controls
+      } else if with_circles.has(company) {
+        :unresolved
+      } else {
+        :no_majority
+      }
+    }
   }
 
-  if votes_of(rows, head, company) > 6 { :unresolved } else { :no_majority }
+  found
+}
+
+// Returns every way of giving each guess to one of its candidates.
+fn readings(rows: [Row]) -> List<List<Row>> {
+  last = rows.last() else return [[]]
+  readings(rows[..rows.size - 1]).flat_map(earlier => {
+    ([last.owner] + last.rivals).map(owner => earlier + [Row { ..last, owner }])
+  })
 }
 
 fn over(top: Int, bottom: Int) -> Fraction {
@@ -134,6 +173,22 @@ fn world(seed: u64) -> (List<Row>, Outline) {
     if fits { rows.push(row) }
   }
 
+  // Up to four other candidates in all, since the model tries every reading.
+  for _ in 0..rng.below(5) {
+    at = rng.choice(List.filled_by(rows.size, at => at).filter(at => rows[at].is_guess)) else break
+    edit row = rows[at]
+    rival = if rng.below(4) == 0 { rng.below(parties) } else { rng.below(row.company) }
+    if rival == row.owner or row.rivals.has(rival) { continue }
+    row.rivals = [rival] + row.rivals
+  }
+
+  for at, row in rows {
+    if row.rivals.is_empty() { continue }
+    position = rows[..at].count(other => other.company == row.company)
+    holding = HoldingId { company: PartyId(row.company), position }
+    for owner in row.rivals + [row.owner] { outline.move_holding(holding, PartyId(owner)) }
+  }
+
   (rows, outline)
 }
 
@@ -160,25 +215,60 @@ test "profits and their marks agree with the model" (seed: u64) {
 test "control and its marks agree with the model" (seed: u64) {
   (rows, outline) = world(seed)
   findings = Findings(Frozen.of(outline))
-  filed = rows.filter(row => not row.is_guess)
+  (current, filed) = (standings(rows), standings(rows.filter(row => not row.is_guess)))
   for company in people..parties {
     controls = findings.by_company[PartyId(company)].controls
     for head in 0..parties {
-      expected = standing(rows, head, company)
+      expected = current[(head, company)]
       found = controls.first_where(control => control.head == PartyId(head)) else {
         expect expected is :no_majority
         continue
       }
 
       expect expected == if found.is_unresolved { :unresolved } else { :controls }
-      expect found.depends_on_guess == (standing(filed, head, company) != expected)
+      expect found.depends_on_guess == (filed[(head, company)] != expected)
       counted = rows.filter(row => found.is_unresolved or not is_circular(rows, row))
       expect fraction.sum(found.votes) == over(votes_of(counted, head, company), 12)
     }
 
     // Two rivals never both control a company: the first one named controls any other.
     heads = controls.filter(control => not control.is_unresolved).map(control => Int(control.head))
-    for at in 1..max(heads.size, 1) { expect standing(rows, heads[0], heads[at]) is :controls }
+    for at in 1..max(heads.size, 1) { expect current[(heads[0], heads[at])] is :controls }
+  }
+}
+
+test "what's said of other readings agrees with trying each of them" (seed: u64) {
+  (rows, outline) = world(seed)
+  findings = Findings(Frozen.of(outline))
+  all = readings(rows)
+  (current, others) = (standings(rows), all.map(reading => standings(reading)))
+  can_move_a_circle = all.any(reading => {
+    reading.any(row => not row.rivals.is_empty() and is_circular(reading, row))
+  })
+
+  for company in people..parties {
+    now = List.filled_by(parties, head => current[(head, company)])
+    contenders = findings.by_company[PartyId(company)].contenders
+    if now.has(:controls) {
+      expect contenders.is_empty()
+      continue
+    }
+
+    for head in 0..parties {
+      outcomes = others.map(other => other[(head, company)])
+      found = contenders.first_where(one => one.head == PartyId(head)) else {
+        expect not outcomes.has(:controls)
+        expect now.has(:unresolved) or not outcomes.has(:unresolved)
+        continue
+      }
+
+      expect outcomes.any(outcome => outcome is not :no_majority)
+      match found.prospect {
+        :majority => expect outcomes.has(:controls)
+        :unless_circular => expect can_move_a_circle
+        :only_if_circular => expect not outcomes.has(:controls) and not now.has(:unresolved)
+      }
+    }
   }
 }
 
@@ -242,7 +332,8 @@ test "a page marks the right conclusions, and the chains that it prints add up" 
       if line.depth == 2 { chains[chains.size - 1].push(line.text) }
     }
 
-    first_payout = max(found.controls.size, 1)
+    first_payout =
+      found.controls.size + Int(found.controls.is_empty() or not found.contenders.is_empty())
     expect marks.size == first_payout + found.payouts.size
     for at, control in found.controls { expect marks[at] == control.depends_on_guess }
     for at, payout in found.payouts {

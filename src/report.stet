@@ -1,5 +1,6 @@
 // The conclusions in words: a page for each company or person, and the report that has them all.
 import printf
+import ./contenders { Prospect }
 import ./findings { Conclusions, Control, Findings, Payout }
 import ./fraction
 import ./network { Network }
@@ -42,7 +43,9 @@ fn company_page(findings: Findings, company: PartyId) -> List<Line> {
 
   sheet.add_heading("Control")
   for control in found.controls { add_control(edit sheet, findings, company, control) }
-  if found.controls.is_empty() { add_no_majority(edit sheet, network.outline.value, found) }
+  if found.controls.is_empty() or not found.contenders.is_empty() {
+    add_no_majority(edit sheet, network.outline.value, found)
+  }
 
   sheet.add_heading("Profits")
   for payout in found.payouts { add_payout(edit sheet, findings, company, payout) }
@@ -99,7 +102,7 @@ fn control_summary(outline: Outline, found: Conclusions) -> Text {
   top = found.controls.first() else return marked("nobody known", not found.contenders.is_empty())
   marked(
     if top.is_unresolved { "unresolved" } else { outline.name(top.head) },
-    top.depends_on_guess,
+    top.depends_on_guess or not found.contenders.is_empty(),
   )
 }
 
@@ -131,10 +134,23 @@ fn add_conclusion(edit sheet: Page, text: Str, tone: Tone, reason: Text?) {
   sheet.add("? {text} This depends on a guess: {how}.", :guess, 1)
 }
 
+table outlook(prospect: Prospect) -> Str {
+  :majority         => "would have"
+  :unless_circular  => "would have unless a circle is in the way"
+  :only_if_circular => "would have if circular holdings counted"
+}
+
 fn add_no_majority(edit sheet: Page, outline: Outline, found: Conclusions) {
-  names = found.contenders.map(party => Text(outline.name(party))).join(" or ")
-  reason: Text? = if names.is_empty() { none } else { "in another reading, {names} would have" }
-  add_conclusion(edit sheet, "Nobody is known to have over half the votes.", :plain, reason)
+  clauses = Prospect.all.filter_map(prospect => {
+    names = found.contenders
+      .filter(one => one.prospect == prospect)
+      .map(one => Text(outline.name(one.head)))
+    if names.is_empty() { none } else { "{names.join(" or ")} {outlook(prospect)}" }
+  })
+
+  reason: Text? = if clauses.is_empty() { none } else { "in another reading, {clauses.join("; ")}" }
+  apart = if found.controls.is_empty() { "" } else { " without circular holdings" }
+  add_conclusion(edit sheet, "Nobody is known to have over half the votes{apart}.", :plain, reason)
 }
 
 fn add_control(edit sheet: Page, findings: Findings, company: PartyId, control: Control) {

@@ -68,6 +68,42 @@ test "having no controller is marked if another reading gives one" {
   expect page_of("A", outline_of("ann 50 A")).starts_with("Control: nobody known\n")
 }
 
+test "another reading isn't said to give a majority that needs a circular holding" {
+  (holdings, expected) = each(
+    ("ann 60 Top, Top 40 Sub, bo/ann 15? Sub", "ann would have"),
+    (
+      "ann 60 Top, Top 40 Sub, Sub 1 Top, bo/ann 15? Sub",
+      "ann would have if circular holdings counted",
+    ),
+    (
+      "ann 60 Top, Top 40 Sub, Sub 1? Top, bo/ann 15? Sub",
+      "ann would have if circular holdings counted",
+    ),
+    (
+      "ann 60 Top, Top 40 Sub, Sub/bo 1? Top, bo/ann 15? Sub",
+      "ann would have unless a circle is in the way",
+    ),
+    (
+      "Sub 1 Top, Top 30 Sub, ann 30 Sub, bo/ann/Top 25? Sub",
+      "ann would have; Top would have if circular holdings counted",
+    ),
+  )
+
+  text = page_of("Sub", outline_of(holdings))
+  expect text.starts_with("Control: nobody known ?\n")
+  expect text.contains("This depends on a guess: in another reading, {expected}.\n")
+}
+
+test "unresolved control is marked if another reading resolves it" {
+  tangle = "ann 60 Top, Top 20 Sub, Sub 1 Top, ann 40 Sub"
+  text = page_of("Sub", outline_of("{tangle}, bo/ann 15? Sub"))
+  expect text.starts_with("Control: unresolved ?\n")
+  expect text.contains(
+    "  ? Nobody is known to have over half the votes without circular holdings. This depends on a guess: in another reading, ann would have.\n"
+  )
+  expect page_of("Sub", outline_of("{tangle}, bo/ann 10? Sub")).starts_with("Control: unresolved\n")
+}
+
 test "a person's page has what they control and what they get" {
   expect page_of("ann", outline_of("ann 0:60 A, bo 5 B, ann 5 C")).starts_with("""
     A
