@@ -12,7 +12,7 @@ Changes are saved as you go, in the folder's outline.json. `w` writes the conclu
 In the practice tangle, type `/kestrel` and Enter, and then `.` to pin the findings about Kestrel Ports:
 
     Control: Marta Voss ?
-    Profits: Ivo Brandt 35% · Lena Okafor 18.975% · Marta Voss 17.53% ? · unknown 28.495%
+    Profits: Ivo Brandt 35% · Lena Okafor 18.975% · Marta Voss 17.53% ? · unknown 28.495% ?
 
     Control
       ? Marta Voss controls it with 55% of the votes (30% + 10% + 15%). This depends on a guess: without guesses it's 40%.

@@ -34,6 +34,9 @@ pub data Conclusions {
   contenders: List<Contender>,
   // The largest comes first.
   payouts: List<Payout>,
+  // If some of the profits are unknown, these are the unknown remainders that would add to them
+  // but for a guess. Each one's share is zero.
+  displaced: List<Payout>,
 }
 
 pub type Findings {
@@ -120,7 +123,8 @@ pub fn Findings.new(outline: Frozen<Outline>) -> Findings {
       one => controls.is_empty() or one.prospect is not :only_if_circular
     )
     payouts = payouts_of(divisions[company], filed_divisions[company])
-    by_company[company] = Conclusions { controls, contenders: hopefuls, payouts }
+    displaced = displaced_in(divisions[company], filed_divisions[company])
+    by_company[company] = Conclusions { controls, contenders: hopefuls, payouts, displaced }
   }
 
   Findings { network, by_company, majorities }
@@ -154,6 +158,19 @@ fn payouts_of(current: profits.Division, filed: profits.Division) -> List<Payout
 
   payouts.sort_with((a, b) => a.share.is_over(b.share))
   payouts
+}
+
+fn displaced_in(current: profits.Division, filed: profits.Division) -> List<Payout> {
+  if not current.any((recipient, _) => recipient is :unknown(_)) { return [] }
+  filed.filter_map((recipient, portion) => {
+    if recipient is not :unknown(_) or current.has(recipient) { return none }
+    Payout {
+      recipient,
+      share: fraction.zero(),
+      share_without_guesses: portion.share,
+      depends_on_guess: true,
+    }
+  })
 }
 
 // Returns the holdings whose votes make up a majority, and those that control their holders.

@@ -11,13 +11,13 @@ import ./register { PartyId, Terms }
 import ./report
 
 // Parties 0 and 1 are people, and the rest are companies.
-const people = 2
-const parties = 7
+pub const people = 2
+pub const parties = 7
 
 // Stakes are in twelfths, so this many units divide evenly along the longest chain.
-const units = 12 * 12 * 12 * 12 * 12 * 12
+pub const units = 12 * 12 * 12 * 12 * 12 * 12
 
-data Row {
+pub data Row {
   owner: Int,
   company: Int,
   profits: Int,
@@ -37,12 +37,12 @@ fn reaches(rows: [Row], from: Int, to: Int) -> Bool {
   reached.has(to)
 }
 
-fn is_circular(rows: [Row], row: Row) -> Bool { reaches(rows, row.company, row.owner) }
+pub fn is_circular(rows: [Row], row: Row) -> Bool { reaches(rows, row.company, row.owner) }
 
-data Trail { recipient: Recipient, amount: Int, has_guess: Bool }
+pub data Trail { recipient: Recipient, amount: Int, has_guess: Bool }
 
 // Follows an amount up every chain from this party.
-fn trails(rows: [Row], party: Int, amount: Int, has_guess: Bool) -> List<Trail> {
+pub fn trails(rows: [Row], party: Int, amount: Int, has_guess: Bool) -> List<Trail> {
   if amount == 0 { return [] }
   if party < people {
     return [Trail { recipient: :person(PartyId(party)), amount, has_guess }]
@@ -98,12 +98,12 @@ fn votes_of(rows: [Row], head: Int, company: Int) -> Int {
   votes_from(rows, bloc_of(rows, head), company)
 }
 
-type Standing = controls | unresolved | no_majority
+pub type Standing = controls | unresolved | no_majority
 
 // Has an entry for each head and company.
-type Standings = Map<(Int, Int), Standing>
+pub type Standings = Map<(Int, Int), Standing>
 
-fn standings(rows: [Row]) -> Standings {
+pub fn standings(rows: [Row]) -> Standings {
   straight = rows.filter(row => not is_circular(rows, row))
   var found = Map<(Int, Int), Standing>()
   for head in 0..parties {
@@ -125,20 +125,26 @@ fn standings(rows: [Row]) -> Standings {
 }
 
 // Returns every way of giving each guess to one of its candidates.
-fn readings(rows: [Row]) -> List<List<Row>> {
+pub fn readings(rows: [Row]) -> List<List<Row>> {
   last = rows.last() else return [[]]
   readings(rows[..rows.size - 1]).flat_map(earlier => {
     ([last.owner] + last.rivals).map(owner => earlier + [Row { ..last, owner }])
   })
 }
 
-fn over(top: Int, bottom: Int) -> Fraction {
+pub fn can_move_a_circle(rows: [Row]) -> Bool {
+  readings(rows).any(reading => {
+    reading.any(row => not row.rivals.is_empty() and is_circular(reading, row))
+  })
+}
+
+pub fn over(top: Int, bottom: Int) -> Fraction {
   Fraction(Nat.from_u64(u64(top)), Nat.from_u64(u64(bottom)))
 }
 
 // Tries some holdings on both sides. Most of them point down the list of parties, since a world
 // that's one large circle has nothing to conclude.
-fn world(seed: u64) -> (List<Row>, Outline) {
+pub fn world(seed: u64) -> (List<Row>, Outline) {
   var rng = random.new(seed), rows = List<Row>(), outline = Outline.new()
   for party in 0..parties {
     expect outline.add_party("P{party}", if party < people { :person } else { :company })
@@ -240,12 +246,7 @@ test "control and its marks agree with the model" (seed: u64) {
 test "what's said of other readings agrees with trying each of them" (seed: u64) {
   (rows, outline) = world(seed)
   findings = Findings(Frozen.of(outline))
-  all = readings(rows)
-  (current, others) = (standings(rows), all.map(reading => standings(reading)))
-  can_move_a_circle = all.any(reading => {
-    reading.any(row => not row.rivals.is_empty() and is_circular(reading, row))
-  })
-
+  (current, others) = (standings(rows), readings(rows).map(reading => standings(reading)))
   for company in people..parties {
     now = List.filled_by(parties, head => current[(head, company)])
     contenders = findings.by_company[PartyId(company)].contenders
@@ -265,7 +266,7 @@ test "what's said of other readings agrees with trying each of them" (seed: u64)
       expect outcomes.any(outcome => outcome is not :no_majority)
       match found.prospect {
         :majority => expect outcomes.has(:controls)
-        :unless_circular => expect can_move_a_circle
+        :unless_circular => expect can_move_a_circle(rows)
         :only_if_circular => expect not outcomes.has(:controls) and not now.has(:unresolved)
       }
     }
@@ -334,7 +335,7 @@ test "a page marks the right conclusions, and the chains that it prints add up" 
 
     first_payout =
       found.controls.size + Int(found.controls.is_empty() or not found.contenders.is_empty())
-    expect marks.size == first_payout + found.payouts.size
+    expect marks.size == first_payout + found.payouts.size + found.displaced.size
     for at, control in found.controls { expect marks[at] == control.depends_on_guess }
     for at, payout in found.payouts {
       expect marks[first_payout + at] == payout.depends_on_guess

@@ -48,7 +48,9 @@ fn company_page(findings: Findings, company: PartyId) -> List<Line> {
   }
 
   sheet.add_heading("Profits")
-  for payout in found.payouts { add_payout(edit sheet, findings, company, payout) }
+  for payout in found.payouts + found.displaced {
+    add_payout(edit sheet, findings, company, payout)
+  }
 
   add_shareholders(edit sheet, network, company)
   circle = network.circle_through(company)
@@ -112,7 +114,7 @@ fn profits_summary(outline: Outline, found: Conclusions) -> Text {
     total_for(outline.name(person), [payout])
   })
 
-  unknown = found.payouts.filter(payout => payout.recipient is :unknown(_))
+  unknown = found.payouts.filter(payout => payout.recipient is :unknown(_)) + found.displaced
   unresolved = found.payouts.filter(payout => payout.recipient is :circle(_))
   if not unknown.is_empty() { parts.push(total_for("unknown", unknown)) }
   if not unresolved.is_empty() { parts.push(total_for("unresolved", unresolved)) }
@@ -200,6 +202,8 @@ fn add_payout(edit sheet: Page, findings: Findings, company: PartyId, payout: Pa
 
   without = "without guesses it's {percent.text(payout.share_without_guesses)}"
   add_conclusion(edit sheet, text, tone, if payout.depends_on_guess { without } else { none })
+  if payout.share.is_zero() { return }
+
   start = start_of(edit sheet, network, payout)
   sheet.add_chains(network, start, company, findings.support_for_payout(company, payout), :profits)
 }

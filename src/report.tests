@@ -104,6 +104,14 @@ test "unresolved control is marked if another reading resolves it" {
   expect page_of("Sub", outline_of("{tangle}, bo/ann 10? Sub")).starts_with("Control: unresolved\n")
 }
 
+test "the unknown total is marked if a guess fills a remainder further up" {
+  text = page_of("B", outline_of("ann 100? A, A 40 B"))
+  expect text.contains("Profits: ann 40% ? · unknown 60% ?\n")
+  expect text.contains(
+    "  ? Unknown owners of A get 0%. This depends on a guess: without guesses it's 40%.\n\n"
+  )
+}
+
 test "a person's page has what they control and what they get" {
   expect page_of("ann", outline_of("ann 0:60 A, bo 5 B, ann 5 C")).starts_with("""
     A
