@@ -18,6 +18,8 @@ pub const parties = 7
 pub const units = 12 * 12 * 12 * 12 * 12 * 12
 
 pub data Row {
+  // Its source note is "Filing" and this number.
+  number: Int,
   owner: Int,
   company: Int,
   profits: Int,
@@ -26,7 +28,7 @@ pub data Row {
   rivals: List<Int> = [],
 }
 
-fn reaches(rows: [Row], from: Int, to: Int) -> Bool {
+pub fn reaches(rows: [Row], from: Int, to: Int) -> Bool {
   var reached = Set.of([from])
   for _ in 0..parties {
     for row in rows {
@@ -39,13 +41,20 @@ fn reaches(rows: [Row], from: Int, to: Int) -> Bool {
 
 pub fn is_circular(rows: [Row], row: Row) -> Bool { reaches(rows, row.company, row.owner) }
 
-pub data Trail { recipient: Recipient, amount: Int, has_guess: Bool }
+// `chain` runs down from the recipient, and leaves out a circular holding that it starts with.
+pub data Trail { recipient: Recipient, amount: Int, has_guess: Bool, chain: List<Row> }
 
 // Follows an amount up every chain from this party.
-pub fn trails(rows: [Row], party: Int, amount: Int, has_guess: Bool) -> List<Trail> {
+pub fn trails(
+  rows: [Row],
+  party: Int,
+  amount: Int,
+  has_guess: Bool,
+  chain: [Row] = [],
+) -> List<Trail> {
   if amount == 0 { return [] }
   if party < people {
-    return [Trail { recipient: :person(PartyId(party)), amount, has_guess }]
+    return [Trail { recipient: :person(PartyId(party)), amount, has_guess, chain }]
   }
 
   var found = List<Trail>(), left = amount
@@ -57,27 +66,28 @@ pub fn trails(rows: [Row], party: Int, amount: Int, has_guess: Bool) -> List<Tra
         recipient: :circle(PartyId(party)),
         amount: part,
         has_guess: has_guess or row.is_guess,
+        chain,
       })
     } else {
-      found.append(trails(rows, row.owner, part, has_guess or row.is_guess))
+      found.append(trails(rows, row.owner, part, has_guess or row.is_guess, [row] + chain))
     }
   }
 
   if left > 0 {
-    found.push(Trail { recipient: :unknown(PartyId(party)), amount: left, has_guess })
+    found.push(Trail { recipient: :unknown(PartyId(party)), amount: left, has_guess, chain })
   }
 
   found
 }
 
-fn received(rows: [Row], company: Int, recipient: Recipient) -> Int {
+pub fn received(rows: [Row], company: Int, recipient: Recipient) -> Int {
   trails(rows, company, units, false)
     .filter(trail => trail.recipient == recipient)
     .sum(trail => trail.amount)
 }
 
 // Returns the head and the companies that it controls, if all of these rows count.
-fn bloc_of(rows: [Row], head: Int) -> Set<Int> {
+pub fn bloc_of(rows: [Row], head: Int) -> Set<Int> {
   var bloc = Set.of([head])
   loop {
     size = bloc.size
@@ -94,7 +104,7 @@ fn votes_from(rows: [Row], bloc: Set<Int>, company: Int) -> Int {
 }
 
 // Returns the twelfths of a company's votes that the head has, with the companies that it controls.
-fn votes_of(rows: [Row], head: Int, company: Int) -> Int {
+pub fn votes_of(rows: [Row], head: Int, company: Int) -> Int {
   votes_from(rows, bloc_of(rows, head), company)
 }
 
@@ -151,17 +161,22 @@ pub fn world(seed: u64) -> (List<Row>, Outline) {
       == PartyId(party)
   }
 
-  for _ in 0..rng.below(25) {
+  // In some worlds each company is held in small pieces by those just before it, for many chains.
+  is_splintered = rng.below(5) == 0
+  for number in 0..if is_splintered { 30 } else { rng.below(25) } {
     company = people + rng.below(parties - people)
-    owner = if rng.below(6) == 0 { rng.below(parties) } else { rng.below(company) }
-    profits = rng.below(10)
+    var owner = if rng.below(6) == 0 { rng.below(parties) } else { rng.below(company) }
+    if is_splintered and rng.below(8) > 0 { owner = company - 1 }
+
+    most = if is_splintered { 4 } else { 9 }
+    profits = rng.below(most + 1)
     votes = if profits == 0 or rng.below(3) == 0 {
-      rng.below(9) + Int(profits == 0)
+      rng.below(most) + Int(profits == 0)
     } else {
       profits
     }
 
-    row = Row { owner, company, profits, votes, is_guess: rng.below(4) == 0 }
+    row = Row { number, owner, company, profits, votes, is_guess: rng.below(4) == 0 }
 
     others = rows.filter(other => other.company == company)
     fits = others.sum(other => other.profits) + profits <= 12
@@ -169,7 +184,7 @@ pub fn world(seed: u64) -> (List<Row>, Outline) {
     terms = Terms {
       profits: over(profits, 12),
       votes: over(votes, 12),
-      source: "Filing",
+      source: "Filing {number}",
       is_guess: row.is_guess,
     }
 
@@ -201,6 +216,7 @@ pub fn world(seed: u64) -> (List<Row>, Outline) {
 test "profits and their marks agree with the model" (seed: u64) {
   (rows, outline) = world(seed)
   findings = Findings(Frozen.of(outline))
+  divisions = profits.divide_all(findings.network)
   filed = rows.filter(row => not row.is_guess)
   for company in people..parties {
     payouts = findings.by_company[PartyId(company)].payouts
@@ -214,6 +230,9 @@ test "profits and their marks agree with the model" (seed: u64) {
       expect amount > 0 and payout.share == over(amount, units)
       expect payout.share_without_guesses == over(filed_amount, units)
       expect payout.depends_on_guess == (has_guess or amount != filed_amount)
+
+      // A guess nearly always changes the amount too, which would hide a slip in finding it.
+      expect divisions[PartyId(company)][payout.recipient].has_guess == has_guess
     }
   }
 }
@@ -278,6 +297,7 @@ fn rows_of(outline: Outline, holdings: [HoldingId]) -> List<Row> {
   holdings.map(holding => {
     stake = outline.stake(holding)
     Row {
+      number: stake.terms.source.trim_prefix("Filing ").to_int() else panic("each is numbered"),
       owner: Int(stake.owner),
       company: Int(holding.company),
       profits: twelfths(stake.terms.profits),

@@ -112,6 +112,24 @@ test "the unknown total is marked if a guess fills a remainder further up" {
   )
 }
 
+test "the Control line has the mark of the controller that it names" {
+  text = page_of("B", outline_of("ann 60 A, A 45 B, ann 10 B, A 6? B"))
+  expect text.starts_with("Control: ann\n") and text.contains("  ? A controls it")
+}
+
+test "a share with a guess in its chain is marked, even if it's the same without guesses" {
+  text = page_of("Z", outline_of("ann 50 A, A 20 B, B 1? A, ann 10? B, B 50 Z"))
+  expect text.contains("  ? ann gets 5%. This depends on a guess: without guesses it's 5%.\n")
+}
+
+test "too many chains of control are given as their holdings, with their votes" {
+  text = page_of("Z", outline_of("ann 1:11 A, ".repeat(5) + "A 2:12 Z, ".repeat(4) + "A 2:12 Z"))
+  expect text.contains(
+    "    Over 20 chains lead from ann through these holdings:\n    ann → 11% A [1]\n"
+  )
+  expect text.contains("    A → 12% Z [10]\n  A controls it")
+}
+
 test "a person's page has what they control and what they get" {
   expect page_of("ann", outline_of("ann 0:60 A, bo 5 B, ann 5 C")).starts_with("""
     A
