@@ -26,6 +26,13 @@ test "a move says whose control it changes, and the pinned page follows it" {
   expect app.place() == :holding(guess) and app.page_text().contains("Dario Quill gets 15%")
 }
 
+test "a move says so when a circle leaves the same party's control unresolved" {
+  var app = App(outline_of("A 90 B, bo/B 1? A"))
+  guess = HoldingId { company: id_of(app.outline(), "A"), position: 0 }
+  app.apply(:move(guess, id_of(app.outline(), "B")))
+  expect app.notice == "Moved to B. Control changes in 1 company. B: unresolved ?"
+}
+
 test "changes are undone and redone in order, and one that's refused isn't among them" {
   first = outline_of("ann 60 A")
   var app = App(first)

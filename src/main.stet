@@ -74,6 +74,10 @@ fn lock_folder(folder: Path) -> io.Lock {
 }
 
 fn run(chosen: cli.File?) -> ui.Ending {
+  // There's a last try at saving, even if the terminal fails.
+  claim after run_on_screen(_) returned _ { save_at_end called }
+  claim after run_on_screen(_) failed _ { save_at_end called }
+
   folder: Path = if chosen is some(named) { named.path() } else { "practice" }
   _lock = lock_folder(folder) catch e {
     if e.reason is :busy {
@@ -106,6 +110,11 @@ fn run(chosen: cli.File?) -> ui.Ending {
 }
 
 fn save_at_end(edit state: State) {
+  // Work that isn't saved yet is either saved or printed.
+  claim if (old state).has_unsaved_changes() {
+    if succeeds { Workspace.save returned _ } else { Console.print called }
+  }
+
   if not state.has_unsaved_changes() { return }
   state.save() catch e {
     Console.print(outline_file.encode(state.desk.app.outline()))

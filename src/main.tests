@@ -86,6 +86,42 @@ test "whatever fails during a save, the file has the old outline or the new one"
   })
 }
 
+test "a save that fails after it's written isn't taken for someone else's change" with scenarios {
+  scenarios.run(main, autostart: false, () => {
+    program = open("case")
+    simulate(only: [:error], () => {
+      program.type_text("pAnn\r")
+      wait(600ms)
+    })
+
+    program.type_text("pBo\r")
+    expect quit(program) == 0 and saved_people() == ["Ann", "Bo"]
+  })
+}
+
+test "an undo is saved, and so is the change that takes its place" with scenarios {
+  scenarios.run(main, autostart: false, () => {
+    program = open("case")
+    for (keys, expected) in [("pAnn\r", "Ann"), ("upBo\r", "Bo"), ("u", ""), ("U", "Bo")] {
+      program.type_text(keys)
+      wait(1s)
+      expect saved_people().join(" ") == expected
+    }
+  })
+}
+
+test "an earlier version that's put back from outside isn't overwritten" with scenarios {
+  scenarios.run(main, autostart: false, () => {
+    write_file("case/outline.json", nobody)
+    program = open("case")
+    program.type_text("pAnn\r")
+    wait(1s)
+    write_file("case/outline.json", nobody)
+    press(program, "pBo\r", "Not saved: outline.json was changed by something else")
+    expect quit(program) == 1 and read_file("case/outline.json") == nobody
+  })
+}
+
 test "of two copies that start together, only one opens the outline" with scenarios {
   scenarios.run(main, autostart: false, () => {
     copies = [start_command("case", has_terminal: true), start_command("case", has_terminal: true)]

@@ -1,4 +1,5 @@
 import ./helpers { filed, id_of }
+import ./model
 import ./outline { HoldingId }
 
 fn problem_with(holding: Str) -> Text {
@@ -14,6 +15,11 @@ test "the practice tangle reads back the same, with its candidates in order" {
   guess = outline.stake(HoldingId { company: id_of(outline, "Blue Heron Nominees"), position: 0 })
   expect outline.name(guess.owner) == "Marta Voss"
   expect guess.rivals.map(rival => Text(outline.name(rival))) == ["Ivo Brandt", "Dario Quill"]
+}
+
+test "any tangle reads back the same, with its votes, guesses and candidates" (seed: u64) {
+  (_, outline) = model.world(seed)
+  expect decode(encode(outline)) == outline
 }
 
 test "any name or note that's accepted reads back the same" (
