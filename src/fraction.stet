@@ -1,10 +1,13 @@
 // Exact fractions that are zero or more. They have no size limit, since each link of a chain makes
 // the denominator longer.
 import big { Nat }
+import ./ratio { Ratio }
 
 // A fraction is kept in its lowest terms, so `==` compares values.
 pub type Fraction { pub readonly top: Nat, pub readonly bottom: Nat }
   claim @bottom.value() > 0
+
+pub spec fn Fraction.value(self) -> Ratio { ratio.of(@top.value(), @bottom.value()) }
 
 // Says that this fraction equals top / bottom.
 pub spec fn Fraction.is_worth(self, top: Int, bottom: Int) -> Bool {
@@ -14,6 +17,9 @@ pub spec fn Fraction.is_worth(self, top: Int, bottom: Int) -> Bool {
 pub fn Fraction.new(top: Nat, bottom: Nat) -> Fraction {
   require not bottom.is_zero()
   claim result.is_worth(top.value(), bottom.value())
+  claim result.value() == ratio.of(top.value(), bottom.value()) by {
+    ratio.compare(result.top.value(), result.bottom.value(), top.value(), bottom.value())
+  }
 
   common = top.gcd(bottom)
   Fraction { top: divide_exactly(top, common), bottom: divide_exactly(bottom, common) }
@@ -30,7 +36,13 @@ fn divide_exactly(number: Nat, divisor: Nat) -> Nat {
 pub fn zero() -> Fraction { Fraction { top: Nat.from_u64(0), bottom: Nat.from_u64(1) } }
 pub fn whole() -> Fraction { Fraction { top: Nat.from_u64(1), bottom: Nat.from_u64(1) } }
 
-pub fn Fraction.is_zero(self) -> Bool { @top.is_zero() }
+pub fn Fraction.is_zero(self) -> Bool {
+  claim result == (@value() == ratio.zero()) by {
+    ratio.compare(@top.value(), @bottom.value(), 0, 1)
+  }
+
+  @top.is_zero()
+}
 
 pub fn Fraction.is_over(self, other: Fraction) -> Bool {
   claim result == (@top.value() * other.bottom.value() > other.top.value() * @bottom.value())
@@ -43,12 +55,18 @@ pub fn Fraction.plus(self, other: Fraction) -> Fraction {
     @top.value() * other.bottom.value() + other.top.value() * @bottom.value(),
     @bottom.value() * other.bottom.value(),
   )
+  claim result.value() == @value().plus(other.value()) by {
+    ratio.adding(@top.value(), @bottom.value(), other.top.value(), other.bottom.value())
+  }
 
   Fraction(@top.mul(other.bottom).add(other.top.mul(@bottom)), @bottom.mul(other.bottom))
 }
 
 pub fn Fraction.times(self, other: Fraction) -> Fraction {
   claim result.is_worth(@top.value() * other.top.value(), @bottom.value() * other.bottom.value())
+  claim result.value() == @value().times(other.value()) by {
+    ratio.multiplying(@top.value(), @bottom.value(), other.top.value(), other.bottom.value())
+  }
 
   Fraction(@top.mul(other.top), @bottom.mul(other.bottom))
 }
@@ -69,6 +87,19 @@ pub spec fn sum_bottom(parts: [Fraction]) -> Int {
   sum_bottom(parts[..parts.size - 1]) * last.bottom.value()
 }
 
+pub spec fn total_of(parts: [Fraction]) -> Ratio { ratio.sum(parts.map(part => part.value())) }
+
+pub proof fn totals_agree(parts: [Fraction]) {
+  claim total_of(parts) == ratio.of(sum_top(parts), sum_bottom(parts))
+
+  if parts.last() is some(last) {
+    earlier = parts[..parts.size - 1]
+    totals_agree(earlier)
+    prove parts.map(part => part.value()) == earlier.map(part => part.value()) + [last.value()]
+    ratio.adding(sum_top(earlier), sum_bottom(earlier), last.top.value(), last.bottom.value())
+  }
+}
+
 pub fn sum(parts: [Fraction]) -> Fraction {
   claim result.is_worth(sum_top(parts), sum_bottom(parts))
 
@@ -85,6 +116,16 @@ pub fn sum(parts: [Fraction]) -> Fraction {
 // Says that the parts and the rest add up to exactly the whole.
 pub spec fn fills_whole(parts: [Fraction], rest: Fraction) -> Bool {
   rest.is_worth(sum_bottom(parts) - sum_top(parts), sum_bottom(parts))
+}
+
+pub proof fn filling_the_whole(parts: [Fraction], rest: Fraction) {
+  require fills_whole(parts, rest)
+  claim total_of(parts).plus(rest.value()) == ratio.one()
+
+  (top, bottom) = (rest.top.value(), rest.bottom.value())
+  totals_agree(parts)
+  ratio.adding(sum_top(parts), sum_bottom(parts), top, bottom)
+  ratio.compare(sum_top(parts) * bottom + top * sum_bottom(parts), sum_bottom(parts) * bottom, 1, 1)
 }
 
 pub spec fn exceeds_whole(parts: [Fraction]) -> Bool { sum_top(parts) > sum_bottom(parts) }
