@@ -1,7 +1,7 @@
 // One reading of an outline as a graph: who holds what, and which holdings are circular.
 import graph
 import ./outline { HoldingId, Outline }
-import ./register { PartyId }
+import ./register { PartyId, Stake }
 
 pub type Network {
   pub readonly outline: Frozen<Outline>,
@@ -11,8 +11,30 @@ pub type Network {
   groups: Map<PartyId, Size>,
   by_owner: Map<PartyId, List<HoldingId>>,
 }
+  // No holding leads back to an earlier group.
+  claim every company: PartyId {
+    every stake in @stakes_in(company) { @rank(stake.owner) <= @rank(company) }
+  }
+
+pub spec fn Network.rank(self, party: PartyId) -> Int {
+  claim result >= 0
+
+  @groups.get(party) else 0
+}
+
+pub spec fn Network.stakes_in(self, company: PartyId) -> [Stake] {
+  party = @outline.parties.get(company) else return []
+  party.register.stakes
+}
+
+// Says that a stake in this company is flagged as circular.
+pub spec fn Network.is_flagged(self, stake: Stake, company: PartyId) -> Bool {
+  @rank(stake.owner) == @rank(company)
+}
 
 pub fn Network.new(outline: Frozen<Outline>) -> Network {
+  claim identical(result.outline, outline)
+
   var edges = List<(PartyId, PartyId)>(), by_owner = Map<PartyId, List<HoldingId>>()
   for company, party in outline.parties {
     for position, stake in party.register.stakes {
@@ -27,6 +49,11 @@ pub fn Network.new(outline: Frozen<Outline>) -> Network {
     for member in members { groups[member] = group }
   }
 
+  is_ordered = outline.parties.all((company, party) => {
+    party.register.stakes.all(stake => groups[stake.owner] <= groups[company])
+  })
+
+  if not is_ordered { panic("a group comes after those that hold it") }
   Network { outline, order, groups, by_owner }
 }
 
@@ -41,7 +68,25 @@ pub fn Network.owner(self, holding: HoldingId) -> PartyId { @outline.stake(holdi
 
 // A holding is circular if its company is its owner, or holds some of its owner through any chain.
 pub fn Network.is_circular(self, holding: HoldingId) -> Bool {
+  claim result == @is_flagged(@stakes_in(holding.company)[holding.position], holding.company)
+
   @groups[@owner(holding)] == @groups[holding.company]
+}
+
+// Says that each of these parties has a stake in the next.
+pub spec fn Network.is_chain(self, parties: [PartyId]) -> Bool {
+  every at in 1..parties.size {
+    any stake in @stakes_in(parties[at]) { stake.owner == parties[at - 1] }
+  }
+}
+
+// No circle is missed: a stake is flagged if its company is its owner, or has a chain to its owner.
+pub proof fn Network.flags_every_circle(self, chain: [PartyId], stake: Stake) {
+  require chain.size > 0, @is_chain(chain)
+  require @stakes_in(chain[0]).has(stake), stake.owner == chain[chain.size - 1]
+  claim @is_flagged(stake, chain[0])
+
+  prove every at in 0..chain.size { @rank(chain[0]) <= @rank(chain[at]) }
 }
 
 // Returns the holdings that make up the circles through this company.
