@@ -89,6 +89,10 @@ pub spec fn sum_bottom(parts: [Fraction]) -> Int {
 
 pub spec fn total_of(parts: [Fraction]) -> Ratio { ratio.sum(parts.map(part => part.value())) }
 
+pub proof fn total_grows(parts: [Fraction], next: Fraction) {
+  claim total_of(parts + [next]) == total_of(parts).plus(next.value())
+}
+
 pub proof fn totals_agree(parts: [Fraction]) {
   claim total_of(parts) == ratio.of(sum_top(parts), sum_bottom(parts))
 

@@ -95,16 +95,26 @@ pub proof fn multiplying(a: Int, b: Int, c: Int, d: Int) {
 
 proof fn is_lowest(a: Ratio) { claim of(a.top, a.bottom) == a }
 
-pub proof fn identities(a: Ratio) {
-  claim a.plus(zero()) == a and zero().plus(a) == a
-  claim one().times(a) == a and zero().times(a) == zero()
+pub proof fn zero_adds_nothing(a: Ratio, b: Ratio) {
+  about a.plus(b)
+  claim if b == zero() { a.plus(b) == a }
+  claim if a == zero() { a.plus(b) == b }
 
   is_lowest(a)
+  is_lowest(b)
   adding(a.top, a.bottom, 0, 1)
-  adding(0, 1, a.top, a.bottom)
-  multiplying(1, 1, a.top, a.bottom)
-  multiplying(0, 1, a.top, a.bottom)
-  compare(0, a.bottom, 0, 1)
+  adding(0, 1, b.top, b.bottom)
+}
+
+pub proof fn none_or_all(a: Ratio, b: Ratio) {
+  about a.times(b)
+  claim if a == zero() { a.times(b) == zero() }
+  claim if a == one() { a.times(b) == b }
+
+  is_lowest(b)
+  multiplying(1, 1, b.top, b.bottom)
+  multiplying(0, 1, b.top, b.bottom)
+  compare(0, b.bottom, 0, 1)
 }
 
 pub proof fn plus_commutes(a: Ratio, b: Ratio) { claim a.plus(b) == b.plus(a) }
