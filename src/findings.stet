@@ -6,7 +6,8 @@ import ./control { Ballots, Vote }
 import ./fraction { Fraction }
 import ./network { Network }
 import ./outline { HoldingId, Outline }
-import ./profits { Recipient }
+import ./profits { Due, Recipient, credited, divides, due }
+import ./ratio
 import ./register { PartyId }
 
 // `head` has a majority of a company's votes. If it `is_unresolved`, that's only so when circular
@@ -43,6 +44,31 @@ pub type Findings {
   pub readonly network: Network,
   pub readonly by_company: Map<PartyId, Conclusions>,
   majorities: Majorities,
+  // The network with every guess struck out.
+  filed: ProofOnly<Network>,
+}
+  claim @filed.outline.is_filed_part_of(@network.outline.value)
+  claim every id, party in @network.outline.parties { party.kind is :person or @by_company.has(id) }
+  claim every company, found in @by_company { pays_out(found.payouts, @network, @filed, company) }
+
+spec fn pays_out(payouts: [Payout], network: Network, filed: Network, company: PartyId) -> Bool {
+  // The profits are all accounted for, and none is counted twice.
+  fraction.total_of(payouts.map(payout => payout.share)) == ratio.one()
+    and payouts.all_distinct(payout => payout.recipient)
+    and every payout in payouts {
+      payout.states(due(network, company, payout.recipient), due(filed, company, payout.recipient))
+    }
+    and every recipient: Recipient {
+      due(network, company, recipient) == profits.nothing()
+        or any payout in payouts { payout.recipient == recipient }
+    }
+}
+
+// Says that both figures are right, and that the payout is marked if a guess matters to it.
+spec fn Payout.states(self, current: Due, filed: Due) -> Bool {
+  @share.value() == current.share
+    and @share_without_guesses.value() == filed.share
+    and if current.has_guess or current.share != filed.share { @depends_on_guess }
 }
 
 // Which stakes are counted in a vote.
@@ -106,6 +132,8 @@ fn Count.votes(self, head: PartyId, company: PartyId) -> List<Fraction> {
 }
 
 pub fn Findings.new(outline: Frozen<Outline>) -> Findings {
+  claim identical(result.network.outline, outline)
+
   network = Network(outline)
   filed = Network(Frozen.of(outline.without_guesses()))
   (majorities, filed_majorities) = (Majorities(network), Majorities(filed))
@@ -114,6 +142,8 @@ pub fn Findings.new(outline: Frozen<Outline>) -> Findings {
 
   var by_company = Map<PartyId, Conclusions>()
   for company, party in outline.parties {
+    invariant every done, found in by_company { pays_out(found.payouts, network, filed, done) }
+
     if party.kind is :person { continue }
 
     controls = controls_of(company, majorities, filed_majorities)
@@ -123,11 +153,14 @@ pub fn Findings.new(outline: Frozen<Outline>) -> Findings {
       one => controls.is_empty() or one.prospect is not :only_if_circular
     )
     payouts = payouts_of(divisions[company], filed_divisions[company])
+    prove divides(divisions[company], network, company)
+      and divides(filed_divisions[company], filed, company)
+    prove pays_out(payouts, network, filed, company)
     displaced = displaced_in(divisions[company], filed_divisions[company])
     by_company[company] = Conclusions { controls, contenders: hopefuls, payouts, displaced }
   }
 
-  Findings { network, by_company, majorities }
+  Findings { network, by_company, majorities, filed: proof_only(filed) }
 }
 
 fn controls_of(company: PartyId, current: Majorities, filed: Majorities) -> List<Control> {
@@ -150,13 +183,51 @@ fn controls_of(company: PartyId, current: Majorities, filed: Majorities) -> List
 }
 
 fn payouts_of(current: profits.Division, filed: profits.Division) -> List<Payout> {
-  var payouts = current.map((recipient, portion) => {
+  claim fraction.total_of(result.map(payout => payout.share)) == profits.total(current.values())
+  claim result.all_distinct(payout => payout.recipient)
+  claim every payout in result {
+    payout.states(credited(current, payout.recipient), credited(filed, payout.recipient))
+  }
+
+  claim every recipient, _ in current {
+    any payout in result { payout.recipient == recipient }
+  }
+
+  var payouts = List<Payout>()
+  for recipient, portion in current {
+    invariant payouts.size <= current.size
+      and _rest.entry_list() == current.entry_list()[payouts.size..]
+    invariant every at, payout in payouts {
+      payout.recipient == current.entry_list()[at].key
+        and payout.share == current.entry_list()[at].value.share
+    }
+
+    invariant every payout in payouts {
+      payout.states(credited(current, payout.recipient), credited(filed, payout.recipient))
+    }
+
     share_without_guesses = filed.get(recipient)?.share else fraction.zero()
     depends_on_guess = portion.has_guess or portion.share != share_without_guesses
-    Payout { recipient, share: portion.share, share_without_guesses, depends_on_guess }
-  })
+    payouts.push(Payout {
+      recipient,
+      share: portion.share,
+      share_without_guesses,
+      depends_on_guess,
+    })
+  }
 
+  spec unsorted = payouts
+  prove unsorted.all_distinct(payout => payout.recipient)
+  prove unsorted.map(payout => payout.share).map(share => share.value())
+    == current.values().map(portion => portion.share.value())
   payouts.sort_with((a, b) => a.share.is_over(b.share))
+  proof permutation_has_same_items(payouts, unsorted)
+  proof permutation_distinct(payouts, unsorted, payout => payout.recipient)
+  proof permutation_map(payouts, unsorted, payout => payout.share)
+  proof fraction.total_ignores_order(
+    payouts.map(payout => payout.share),
+    unsorted.map(payout => payout.share),
+  )
   payouts
 }
 

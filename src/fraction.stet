@@ -93,6 +93,14 @@ pub proof fn total_grows(parts: [Fraction], next: Fraction) {
   claim total_of(parts + [next]) == total_of(parts).plus(next.value())
 }
 
+pub proof fn total_ignores_order(a: [Fraction], b: [Fraction]) {
+  require is_permutation(a, b)
+  claim total_of(a) == total_of(b)
+
+  permutation_map(a, b, part => part.value())
+  ratio.sum_ignores_order(a.map(part => part.value()), b.map(part => part.value()))
+}
+
 pub proof fn totals_agree(parts: [Fraction]) {
   claim total_of(parts) == ratio.of(sum_top(parts), sum_bottom(parts))
 

@@ -188,8 +188,21 @@ pub fn Outline.rule_out(edit self, holding: HoldingId, candidate: PartyId) {
   @parties[holding.company].register.rule_out(holding.position, candidate)
 }
 
+pub spec fn Outline.is_filed_part_of(self, whole: Outline) -> Bool {
+  every id: PartyId {
+    match (@parties.get(id), whole.parties.get(id)) {
+      (some(filed), some(party)) => filed.kind == party.kind
+        and filed.register.stakes == party.register.stakes.filter(stake => not stake.terms.is_guess)
+      (none, none) => true
+      else => false
+    }
+  }
+}
+
 // Returns what the filings say by themselves. Every party keeps its id.
 pub fn Outline.without_guesses(self) -> Outline {
+  claim result.is_filed_part_of(self)
+
   var filed = self
   for _, edit party in filed.parties { party.register = party.register.without_guesses() }
   filed
