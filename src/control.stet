@@ -25,9 +25,19 @@ spec fn is_listed(
   companies.has(holder) and companies[holder].has(company)
 }
 
+pub spec fn Ballots.cast_in(self, company: PartyId) -> [Vote] {
+  cast = @votes.get(company) else return []
+  cast
+}
+
 pub fn Ballots.new() -> Ballots { Ballots {} }
 
 pub fn Ballots.add(edit self, company: PartyId, vote: Vote) {
+  claim @cast_in(company) == (old self).cast_in(company) + [vote]
+  claim every other: PartyId {
+    other == company or @cast_in(other) == (old self).cast_in(other)
+  }
+
   for at, holder in vote.holders {
     invariant every done in vote.holders[..at] { is_listed(@companies, done, company) }
     invariant every party: PartyId {
@@ -48,7 +58,10 @@ spec fn is_held(vote: Vote, parties: [PartyId]) -> Bool {
 
 // The shares of a company's votes that some parties hold.
 pub spec fn Ballots.held(self, company: PartyId, parties: [PartyId]) -> [Fraction] {
-  cast = @votes.get(company) else return []
+  held_among(@cast_in(company), parties)
+}
+
+pub spec fn held_among(cast: [Vote], parties: [PartyId]) -> [Fraction] {
   cast.filter(vote => is_held(vote, parties)).map(vote => vote.share)
 }
 

@@ -2,8 +2,8 @@
 // everything out a second time with the guesses struck out, since a guess can also matter from
 // outside a conclusion's chains, by closing a circle or by shrinking a remainder.
 import ./contenders { Contender }
-import ./control { Ballots, Vote }
 import ./fraction { Fraction }
+import ./majorities { Majorities }
 import ./network { Network }
 import ./outline { HoldingId, Outline }
 import ./profits { Due, Recipient, credited, divides, due }
@@ -71,66 +71,6 @@ spec fn Payout.states(self, current: Due, filed: Due) -> Bool {
     and if current.has_guess or current.share != filed.share { @depends_on_guess }
 }
 
-// Which stakes are counted in a vote.
-type Counting = without_circles | with_circles
-
-// `blocs` has every party's bloc, and `heads` says whose blocs each company is in.
-type Count {
-  ballots: Ballots,
-  blocs: Map<PartyId, Set<PartyId>>,
-  heads: Map<PartyId, List<PartyId>>,
-}
-
-fn Count.new(network: Network, counting: Counting) -> Count {
-  var ballots = Ballots.new()
-  for company in network.order {
-    for holding in network.holdings_in(company) {
-      stake = network.outline.stake(holding)
-      if stake.terms.votes.is_zero() { continue }
-      if counting is :without_circles and network.is_circular(holding) { continue }
-
-      ballots.add(company, Vote { holders: [stake.owner], share: stake.terms.votes })
-    }
-  }
-
-  var blocs = Map<PartyId, Set<PartyId>>()
-  var heads = Map.of(network.order, party => (party, List<PartyId>()))
-  for head in network.order {
-    bloc = ballots.bloc(head)
-    for company in bloc {
-      if company != head { heads[company].push(head) }
-    }
-
-    blocs[head] = bloc
-  }
-
-  Count { ballots, blocs, heads }
-}
-
-type Majorities { resolved: Count, with_circles: Count }
-
-fn Majorities.new(network: Network) -> Majorities {
-  Majorities {
-    resolved: Count(network, :without_circles),
-    with_circles: Count(network, :with_circles),
-  }
-}
-
-fn Majorities.count(self, is_unresolved: Bool) -> read Count {
-  if is_unresolved { @with_circles } else { @resolved }
-}
-
-type Standing = controls | unresolved | no_majority
-
-fn Majorities.standing(self, head: PartyId, company: PartyId) -> Standing {
-  if @resolved.blocs[head].has(company) { return :controls }
-  if @with_circles.blocs[head].has(company) { :unresolved } else { :no_majority }
-}
-
-fn Count.votes(self, head: PartyId, company: PartyId) -> List<Fraction> {
-  @ballots.shares_of(company, @blocs[head])
-}
-
 pub fn Findings.new(outline: Frozen<Outline>) -> Findings {
   claim identical(result.network.outline, outline)
 
@@ -138,7 +78,7 @@ pub fn Findings.new(outline: Frozen<Outline>) -> Findings {
   filed = Network(Frozen.of(outline.without_guesses()))
   (majorities, filed_majorities) = (Majorities(network), Majorities(filed))
   (divisions, filed_divisions) = (profits.divide_all(network), profits.divide_all(filed))
-  others = contenders.find(outline.value, company => majorities.resolved.heads[company].is_empty())
+  others = contenders.find(outline.value, company => not majorities.has_controller(company))
 
   var by_company = Map<PartyId, Conclusions>()
   for company, party in outline.parties {
@@ -164,20 +104,20 @@ pub fn Findings.new(outline: Frozen<Outline>) -> Findings {
 }
 
 fn controls_of(company: PartyId, current: Majorities, filed: Majorities) -> List<Control> {
-  var controls = current.with_circles.heads[company].map(head => {
+  var controls = current.heads(company).map(head => {
     standing = current.standing(head, company)
     is_unresolved = standing is :unresolved
     Control {
       head,
       is_unresolved,
-      votes: current.count(is_unresolved).votes(head, company),
-      votes_without_guesses: fraction.sum(filed.count(is_unresolved).votes(head, company)),
+      votes: current.votes(head, company, is_unresolved),
+      votes_without_guesses: fraction.sum(filed.votes(head, company, is_unresolved)),
       depends_on_guess: filed.standing(head, company) != standing,
     }
   })
 
   controls.sort_by(
-    found => (found.is_unresolved, -current.count(found.is_unresolved).blocs[found.head].size)
+    found => (found.is_unresolved, -current.bloc(found.head, found.is_unresolved).size)
   )
   controls
 }
@@ -246,7 +186,7 @@ fn displaced_in(current: profits.Division, filed: profits.Division) -> List<Payo
 
 // Returns the holdings whose votes make up a majority, and those that control their holders.
 pub fn Findings.support_for_control(self, company: PartyId, found: Control) -> List<HoldingId> {
-  bloc = @majorities.count(found.is_unresolved).blocs[found.head]
+  bloc = @majorities.bloc(found.head, found.is_unresolved)
   @network.between(found.head, company, holding => {
     bloc.has(@network.owner(holding))
       and holding.company != found.head
