@@ -1,5 +1,7 @@
 // Exact fractions that are zero or more. They have no size limit, since each link of a chain makes
 // the denominator longer.
+part proofs/fraction
+
 import big { Nat }
 import ./ratio { Ratio }
 
@@ -158,55 +160,4 @@ pub fn is_majority(parts: [Fraction]) -> Bool {
 
   total = sum(parts)
   total.top.add(total.top).compare(total.bottom) > 0
-}
-
-pub proof fn more_parts_keep_a_majority<T: Exact>(
-  items: [T],
-  share: fn(T) -> Fraction,
-  few: fn(T) -> Bool,
-  many: fn(T) -> Bool,
-) {
-  require every item in items { not few(item) or many(item) }
-  claim if exceeds_half(items.filter(few).map(share)) {
-    exceeds_half(items.filter(many).map(share))
-  }
-
-  more_parts_add_up_to_more(items, share, few, many)
-}
-
-spec fn is_at_most(a: [Fraction], b: [Fraction]) -> Bool {
-  sum_top(a) * sum_bottom(b) <= sum_top(b) * sum_bottom(a)
-}
-
-proof fn more_parts_add_up_to_more<T: Exact>(
-  items: [T],
-  share: fn(T) -> Fraction,
-  few: fn(T) -> Bool,
-  many: fn(T) -> Bool,
-) {
-  require every item in items { not few(item) or many(item) }
-  claim is_at_most(items.filter(few).map(share), items.filter(many).map(share))
-
-  if items.last() is some(last) {
-    earlier = items[..items.size - 1]
-    more_parts_add_up_to_more(earlier, share, few, many)
-    (a, b) = (earlier.filter(few).map(share), earlier.filter(many).map(share))
-    prove items.filter(few).map(share) == if few(last) { a + [share(last)] } else { a }
-    prove items.filter(many).map(share) == if many(last) { b + [share(last)] } else { b }
-    one_more_part(a, b, share(last))
-  }
-}
-
-proof fn one_more_part(a: [Fraction], b: [Fraction], part: Fraction) {
-  require is_at_most(a, b)
-  claim is_at_most(a, b + [part]) and is_at_most(a + [part], b + [part])
-
-  summing(a, part)
-  summing(b, part)
-}
-
-proof fn summing(parts: [Fraction], part: Fraction) {
-  claim sum_top(parts + [part])
-    == sum_top(parts) * part.bottom.value() + part.top.value() * sum_bottom(parts)
-  claim sum_bottom(parts + [part]) == sum_bottom(parts) * part.bottom.value()
 }

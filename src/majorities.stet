@@ -243,6 +243,9 @@ fn Majorities.count(self, is_unresolved: Bool) -> read Count {
   if is_unresolved { @with_circles } else { @resolved }
 }
 
+// The size of the head's bloc, without circular holdings.
+pub spec fn Majorities.reach(self, head: PartyId) -> Int { @resolved.blocs.get(head)?.size else 0 }
+
 pub fn Majorities.bloc(self, head: PartyId, is_unresolved: Bool) -> read Set<PartyId> {
   @count(is_unresolved).blocs[head]
 }
@@ -256,7 +259,9 @@ pub fn Majorities.votes(
   @count(is_unresolved).ballots.shares_of(company, @bloc(head, is_unresolved))
 }
 
-pub fn Majorities.has_controller(self, company: PartyId) -> Bool { @resolved.heads.has(company) }
+pub fn Majorities.has_controller(self, company: PartyId) -> Bool {
+  @resolved.heads.get(company) is some(heads) and not heads.is_empty()
+}
 
 // Returns those who have a majority in the company, whether or not it's resolved.
 pub fn Majorities.heads(self, company: PartyId) -> [PartyId] {
@@ -274,7 +279,7 @@ pub fn Majorities.heads(self, company: PartyId) -> [PartyId] {
 }
 
 pub fn Majorities.standing(self, head: PartyId, company: PartyId) -> Standing {
-  claim result == standing_in(@network, head, company)
+  claim result == standing_in(@network, head, company) and @reach(head) > 0
 
   (resolved, with_circles) = (@resolved.blocs[head], @with_circles.blocs[head])
   proof bloc_is_what_is_won(@network, :without_circles, head, resolved.keys(), company)
@@ -282,4 +287,25 @@ pub fn Majorities.standing(self, head: PartyId, company: PartyId) -> Standing {
   if head == company { return :no_majority }
   if resolved.has(company) { return :controls }
   if with_circles.has(company) { :unresolved } else { :no_majority }
+}
+
+// Two rivals never both control a company: the one with the larger bloc controls the other.
+pub proof fn Majorities.larger_bloc_wins(self, head: PartyId, other: PartyId, company: PartyId) {
+  require @reach(head) >= @reach(other) > 0
+  require standing_in(@network, head, company) is :controls,
+    standing_in(@network, other, company) is :controls
+  claim wins(@network, :without_circles, head, other)
+
+  (large, small) = (@resolved.blocs[head].keys(), @resolved.blocs[other].keys())
+  bloc_is_what_is_won(@network, :without_circles, head, large, company)
+  bloc_is_what_is_won(@network, :without_circles, other, small, company)
+  bloc_is_what_is_won(@network, :without_circles, head, large, other)
+  if not large.has(other) {
+    if small.has(head) {
+      takeover_stays_in(@network, :without_circles, head, large, small, large.size)
+      part_is_smaller(large, small, other)
+    } else {
+      rivals_stay_apart(@network, large, small, large.size)
+    }
+  }
 }

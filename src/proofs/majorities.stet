@@ -162,3 +162,39 @@ proof fn listed_heads(network: Network, count: Count, head: PartyId, company: Pa
     prove bloc.has(company) == wins(network, :with_circles, head, company)
   }
 }
+
+proof fn part_is_smaller(inner: [PartyId], outer: [PartyId], extra: PartyId) {
+  require inner.all_distinct(party => party), every party in inner { outer.has(party) }
+  require outer.has(extra), not inner.has(extra)
+  claim inner.size < outer.size
+
+  pigeonhole(inner + [extra], party => party, outer)
+}
+
+// If neither bloc has the other's head, they have nothing in common.
+proof fn rivals_stay_apart(network: Network, ours: [PartyId], theirs: [PartyId], count: Int) {
+  require 1 <= count <= ours.size, theirs.size > 0, not ours.has(theirs[0]), not theirs.has(ours[0])
+  require is_takeover(network, :without_circles, ours[0], ours)
+  require is_takeover(network, :without_circles, theirs[0], theirs)
+  claim every party in ours[..count] { not theirs.has(party) }
+
+  if count > 1 {
+    rivals_stay_apart(network, ours, theirs, count - 1)
+    if theirs.find(ours[count - 1]) is some(at) {
+      one_majority(network, ours[count - 1], ours[..count - 1], theirs[..at])
+    }
+  }
+}
+
+proof fn one_majority(network: Network, company: PartyId, ours: [PartyId], theirs: [PartyId]) {
+  require every party in ours { not theirs.has(party) }
+  claim not exceeds_half(votes_of(network, :without_circles, company, ours))
+    or not exceeds_half(votes_of(network, :without_circles, company, theirs))
+
+  fraction.majorities_overlap(
+    network.stakes_in(company),
+    stake => stake.terms.votes,
+    stake => is_counted(network, :without_circles, company, stake) and ours.has(stake.owner),
+    stake => is_counted(network, :without_circles, company, stake) and theirs.has(stake.owner),
+  )
+}
