@@ -3,7 +3,7 @@
 // outside a conclusion's chains, by closing a circle or by shrinking a remainder.
 import ./contenders { Contender }
 import ./fraction { Fraction }
-import ./majorities { Majorities }
+import ./majorities { Majorities, standing_in, wins }
 import ./network { Network }
 import ./outline { HoldingId, Outline }
 import ./profits { Due, Recipient, credited, divides, due }
@@ -50,6 +50,43 @@ pub type Findings {
   claim @filed.outline.is_filed_part_of(@network.outline.value)
   claim every id, party in @network.outline.parties { party.kind is :person or @by_company.has(id) }
   claim every company, found in @by_company { pays_out(found.payouts, @network, @filed, company) }
+  claim every company, found in @by_company {
+    lists_majorities(found.controls, @network, @filed, company)
+  }
+
+spec fn lists_majorities(
+  controls: [Control],
+  network: Network,
+  filed: Network,
+  company: PartyId,
+) -> Bool {
+  opaque
+
+  // Everyone who's named has a majority, and everyone who has one is named.
+  (every control in controls { control.states(network, filed, company) })
+    and (every head, _ in network.outline.parties {
+      standing_in(network, head, company) is :no_majority
+        or any control in controls { control.head == head }
+    })
+    and is_topmost_first(controls, network)
+}
+
+// Says that the head has this standing, and that it's marked just if the filings alone differ.
+spec fn Control.states(self, network: Network, filed: Network, company: PartyId) -> Bool {
+  standing = standing_in(network, @head, company)
+  standing == (if @is_unresolved { :unresolved } else { :controls })
+    and @depends_on_guess == (standing_in(filed, @head, company) != standing)
+}
+
+// The first is what the Control line reports. If there's any controller, that's one, and it
+// controls all the others.
+spec fn is_topmost_first(controls: [Control], network: Network) -> Bool {
+  every control in controls {
+    control.is_unresolved
+      or (not controls[0].is_unresolved
+        and wins(network, :without_circles, controls[0].head, control.head))
+  }
+}
 
 spec fn pays_out(payouts: [Payout], network: Network, filed: Network, company: PartyId) -> Bool {
   // The profits are all accounted for, and none is counted twice.
@@ -83,6 +120,9 @@ pub fn Findings.new(outline: Frozen<Outline>) -> Findings {
   var by_company = Map<PartyId, Conclusions>()
   for company, party in outline.parties {
     invariant every done, found in by_company { pays_out(found.payouts, network, filed, done) }
+    invariant every done, found in by_company {
+      lists_majorities(found.controls, network, filed, done)
+    }
 
     if party.kind is :person { continue }
 
@@ -104,22 +144,65 @@ pub fn Findings.new(outline: Frozen<Outline>) -> Findings {
 }
 
 fn controls_of(company: PartyId, current: Majorities, filed: Majorities) -> List<Control> {
-  var controls = current.heads(company).map(head => {
-    standing = current.standing(head, company)
-    is_unresolved = standing is :unresolved
-    Control {
-      head,
-      is_unresolved,
-      votes: current.votes(head, company, is_unresolved),
-      votes_without_guesses: fraction.sum(filed.votes(head, company, is_unresolved)),
-      depends_on_guess: filed.standing(head, company) != standing,
-    }
-  })
+  claim lists_majorities(result, current.network, filed.network, company)
 
+  heads = current.heads(company)
+  var controls = List<Control>()
+  for at, head in heads {
+    invariant controls.size == at
+    invariant every index, control in controls {
+      control.head == heads[index]
+        and control.states(current.network, filed.network, company)
+        and current.reach(control.head) > 0
+    }
+
+    controls.push(control_by(head, company, current, filed))
+  }
+
+  spec unsorted = controls
   controls.sort_by(
-    found => (found.is_unresolved, -current.bloc(found.head, found.is_unresolved).size)
+    found => (found.is_unresolved, -current.bloc_size(found.head, found.is_unresolved))
   )
+  proof permutation_has_same_items(controls, unsorted)
+  prove every control in controls {
+    control.states(current.network, filed.network, company) and current.reach(control.head) > 0
+  }
+
+  prove every control in controls {
+    control.is_unresolved
+      or (not controls[0].is_unresolved
+        and current.reach(controls[0].head) >= current.reach(control.head))
+  }
+
+  prove every control in controls {
+    if not control.is_unresolved {
+      wins(current.network, :without_circles, controls[0].head, control.head)
+    }
+  } by {
+    current.larger_bloc_wins(controls[0].head, control.head, company)
+  }
+
+  prove every head in heads {
+    any control in controls { control.head == head }
+  }
+
   controls
+}
+
+fn control_by(head: PartyId, company: PartyId, current: Majorities, filed: Majorities) -> Control {
+  proved require standing_in(current.network, head, company) is not :no_majority
+  claim result.head == head and result.states(current.network, filed.network, company)
+  claim current.reach(head) > 0
+
+  standing = current.standing(head, company)
+  is_unresolved = standing is :unresolved
+  Control {
+    head,
+    is_unresolved,
+    votes: current.votes(head, company, is_unresolved),
+    votes_without_guesses: fraction.sum(filed.votes(head, company, is_unresolved)),
+    depends_on_guess: filed.standing(head, company) != standing,
+  }
 }
 
 fn payouts_of(current: profits.Division, filed: profits.Division) -> List<Payout> {

@@ -250,6 +250,12 @@ pub fn Majorities.bloc(self, head: PartyId, is_unresolved: Bool) -> read Set<Par
   @count(is_unresolved).blocs[head]
 }
 
+pub fn Majorities.bloc_size(self, head: PartyId, is_unresolved: Bool) -> Size {
+  claim is_unresolved or result == @reach(head)
+
+  @bloc(head, is_unresolved).size
+}
+
 pub fn Majorities.votes(
   self,
   head: PartyId,
