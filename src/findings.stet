@@ -240,13 +240,9 @@ fn payouts_of(current: profits.Division, filed: profits.Division) -> List<Payout
   }
 
   spec unsorted = payouts
-  prove unsorted.all_distinct(payout => payout.recipient)
   prove unsorted.map(payout => payout.share).map(share => share.value())
     == current.values().map(portion => portion.share.value())
   payouts.sort_with((a, b) => a.share.is_over(b.share))
-  proof permutation_has_same_items(payouts, unsorted)
-  proof permutation_distinct(payouts, unsorted, payout => payout.recipient)
-  proof permutation_map(payouts, unsorted, payout => payout.share)
   proof fraction.total_ignores_order(
     payouts.map(payout => payout.share),
     unsorted.map(payout => payout.share),

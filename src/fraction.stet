@@ -40,9 +40,7 @@ pub fn whole() -> Fraction { Fraction { top: Nat.from_u64(1), bottom: Nat.from_u
 
 pub fn Fraction.is_zero(self) -> Bool {
   claim result == (@top.value() == 0)
-  claim result == (@value() == ratio.zero()) by {
-    ratio.compare(@top.value(), @bottom.value(), 0, 1)
-  }
+  claim result == (@value() == ratio.zero())
 
   @top.is_zero()
 }
@@ -100,7 +98,6 @@ pub proof fn total_ignores_order(a: [Fraction], b: [Fraction]) {
   require is_permutation(a, b)
   claim total_of(a) == total_of(b)
 
-  permutation_map(a, b, part => part.value())
   ratio.sum_ignores_order(a.map(part => part.value()), b.map(part => part.value()))
 }
 
@@ -110,7 +107,6 @@ pub proof fn totals_agree(parts: [Fraction]) {
   if parts.last() is some(last) {
     earlier = parts[..parts.size - 1]
     totals_agree(earlier)
-    prove parts.map(part => part.value()) == earlier.map(part => part.value()) + [last.value()]
     ratio.adding(sum_top(earlier), sum_bottom(earlier), last.top.value(), last.bottom.value())
   }
 }

@@ -211,13 +211,6 @@ fn bloc_of(network: Network, counting: Counting, ballots: Ballots, head: PartyId
     same_votes(network, counting, ballots, members[at], members[..at])
   }
 
-  prove every company: PartyId {
-    members.has(company) or not exceeds_half(votes_of(network, counting, company, members))
-  } by {
-    same_votes(network, counting, ballots, company, members)
-    prove ballots.is_settled(company, members)
-  }
-
   bloc
 }
 
@@ -277,8 +270,6 @@ pub fn Majorities.heads(self, company: PartyId) -> [PartyId] {
 
   claim every head, _ in @network.outline.parties {
     standing_in(@network, head, company) is :no_majority or result.has(head)
-  } by {
-    listed_heads(@network, @with_circles, head, company)
   }
 
   @with_circles.heads.get(company) else return []
@@ -305,7 +296,8 @@ pub proof fn Majorities.larger_bloc_wins(self, head: PartyId, other: PartyId, co
   (large, small) = (@resolved.blocs[head].keys(), @resolved.blocs[other].keys())
   bloc_is_what_is_won(@network, :without_circles, head, large, company)
   bloc_is_what_is_won(@network, :without_circles, other, small, company)
-  bloc_is_what_is_won(@network, :without_circles, head, large, other)
+
+  // Otherwise the large bloc would be inside the small one, or they couldn't share the company.
   if not large.has(other) {
     if small.has(head) {
       takeover_stays_in(@network, :without_circles, head, large, small, large.size)

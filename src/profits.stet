@@ -150,6 +150,7 @@ fn pass_on(edit division: Division, of_owner: Division, terms: Terms) {
 
   spec var done = 0
   for recipient, portion in of_owner {
+    // `done` counts the owner's portions that have been passed on.
     invariant 0 <= done <= of_owner.size and _rest.entry_list() == of_owner.entry_list()[done..]
     invariant total(division.values()) == total((old division).values())
       .plus(total(of_owner.values()[..done]).times(terms.profits.value()))
@@ -168,7 +169,6 @@ fn pass_on(edit division: Division, of_owner: Division, terms: Terms) {
       has_guess: portion.has_guess or terms.is_guess,
     })
 
-    prove identical(portion, of_owner.values()[done])
     proof passing_on_one_more(
       total((old division).values()),
       of_owner.values(),
@@ -227,7 +227,6 @@ proof fn raising_one(portions: [Portion], at: Int, raised: Portion, extra: Ratio
   before = portions.map(portion => portion.share.value())
   after = portions.with_item_at(at, raised).map(portion => portion.share.value())
   prove after.without(at) == before.without(at)
-  ratio.sum_takes_out(before, at)
   ratio.sum_takes_out(after, at)
   ratio.plus_associates(ratio.sum(before.without(at)), before[at], extra)
 }
@@ -240,7 +239,6 @@ proof fn passing_on_one_more(start: Ratio, portions: [Portion], done: Int, stake
       .plus(portions[done].share.value().times(stake))
 
   (earlier, next) = (total(portions[..done]), portions[done].share.value())
-  prove portions[..done + 1] == portions[..done] + [portions[done]]
   total_grows(portions[..done], portions[done])
   ratio.times_distributes(earlier, next, stake)
   ratio.plus_associates(start, earlier.times(stake), next.times(stake))

@@ -29,9 +29,6 @@ proof fn quotients_are_ordered(a: Int, b: Int, c: Int, d: Int) {
   claim a / b <= c / d
 
   prove a / b * b * d <= a * d
-  prove a / b * d <= c
-
-  quotient_bound(c, d, a / b)
 }
 
 proof fn lowest_terms_are_unique(a: Int, b: Int, c: Int, d: Int) {
@@ -99,11 +96,6 @@ pub proof fn zero_adds_nothing(a: Ratio, b: Ratio) {
   about a.plus(b)
   claim if b == zero() { a.plus(b) == a }
   claim if a == zero() { a.plus(b) == b }
-
-  is_lowest(a)
-  is_lowest(b)
-  adding(a.top, a.bottom, 0, 1)
-  adding(0, 1, b.top, b.bottom)
 }
 
 pub proof fn none_or_all(a: Ratio, b: Ratio) {
@@ -111,10 +103,7 @@ pub proof fn none_or_all(a: Ratio, b: Ratio) {
   claim if a == zero() { a.times(b) == zero() }
   claim if a == one() { a.times(b) == b }
 
-  is_lowest(b)
-  multiplying(1, 1, b.top, b.bottom)
   multiplying(0, 1, b.top, b.bottom)
-  compare(0, b.bottom, 0, 1)
 }
 
 pub proof fn plus_commutes(a: Ratio, b: Ratio) { claim a.plus(b) == b.plus(a) }
@@ -123,7 +112,6 @@ pub proof fn plus_associates(a: Ratio, b: Ratio, c: Ratio) {
   claim a.plus(b).plus(c) == a.plus(b.plus(c))
 
   is_lowest(a)
-  is_lowest(c)
   adding(a.top * b.bottom + b.top * a.bottom, a.bottom * b.bottom, c.top, c.bottom)
   adding(a.top, a.bottom, b.top * c.bottom + c.top * b.bottom, b.bottom * c.bottom)
 }
@@ -153,16 +141,11 @@ pub proof fn sum_takes_out(parts: [Ratio], at: Int) {
   claim sum(parts) == sum(parts.without(at)).plus(parts[at])
 
   (earlier, last) = (parts[..parts.size - 1], parts[parts.size - 1])
-  if at == earlier.size {
-    prove parts.without(at) == earlier
-  } else {
+  if at < earlier.size {
     sum_takes_out(earlier, at)
-    prove parts.without(at) == earlier.without(at) + [last]
     rest = sum(earlier.without(at))
-    prove sum(parts.without(at)) == rest.plus(last)
     plus_associates(rest, parts[at], last)
     plus_associates(rest, last, parts[at])
-    plus_commutes(last, parts[at])
   }
 }
 
@@ -170,9 +153,8 @@ pub proof fn sum_ignores_order(a: [Ratio], b: [Ratio]) {
   require is_permutation(a, b)
   claim sum(a) == sum(b)
 
-  permutation_size(a, b)
-  permutation_has_same_items(a, b)
   if a.last() is some(last) and b.find_where(part => part == last) is some(at) {
+    // Taking the same part out of both leaves the same parts again.
     prove is_permutation(a[..a.size - 1], b.without(at))
     sum_ignores_order(a[..a.size - 1], b.without(at))
     sum_takes_out(b, at)

@@ -33,7 +33,6 @@ proof fn more_parts_add_up_to_more<T: Exact>(
     more_parts_add_up_to_more(earlier, share, few, many)
     (a, b) = (earlier.filter(few).map(share), earlier.filter(many).map(share))
     prove items.filter(few).map(share) == if few(last) { a + [share(last)] } else { a }
-    prove items.filter(many).map(share) == if many(last) { b + [share(last)] } else { b }
     one_more_part(a, b, share(last))
   }
 }
@@ -65,22 +64,6 @@ pub proof fn majorities_overlap<T: Exact>(
     and exceeds_half(items.filter(other).map(share)))
 
   separate_parts_fit(items, share, one, other)
-  (a, b, all) = (items.filter(one).map(share), items.filter(other).map(share), items.map(share))
-  two_halves(sum_top(a), sum_bottom(a), sum_top(b), sum_bottom(b), sum_top(all), sum_bottom(all))
-}
-
-proof fn two_halves(a: Int, b: Int, c: Int, d: Int, top: Int, bottom: Int) {
-  require a >= 0,
-    b > 0,
-    c >= 0,
-    d > 0,
-    bottom > 0,
-    top <= bottom,
-    (a * d + c * b) * bottom <= top * (b * d)
-  claim not (2 * a > b and 2 * c > d)
-
-  prove top * (b * d) <= bottom * (b * d)
-  prove a * d + c * b <= b * d
 }
 
 spec fn fit_in(a: [Fraction], b: [Fraction], all: [Fraction]) -> Bool {

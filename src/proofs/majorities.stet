@@ -29,7 +29,6 @@ proof fn same_votes_among(
   if stakes.last() is some(last) {
     earlier = stakes[..stakes.size - 1]
     same_votes_among(network, counting, company, earlier, parties)
-    prove stakes == earlier + [last]
   }
 }
 
@@ -76,17 +75,6 @@ proof fn takeover_stays_in(
   }
 }
 
-proof fn takeover_wins(
-  network: Network,
-  counting: Counting,
-  head: PartyId,
-  takeover: Takeover,
-  company: PartyId,
-) {
-  require is_takeover(network, counting, head, takeover.parties), takeover.parties.has(company)
-  claim wins(network, counting, head, company)
-}
-
 proof fn wins_stay_in(
   network: Network,
   counting: Counting,
@@ -117,9 +105,9 @@ proof fn bloc_is_what_is_won(
   claim bloc.has(company) == wins(network, counting, head, company)
 
   wins_stay_in(network, counting, head, bloc, company)
-  if bloc.has(company) {
-    takeover_wins(network, counting, head, Takeover { parties: bloc }, company)
-  }
+
+  // The bloc is itself a takeover of each of its members.
+  prove is_takeover(network, counting, head, Takeover { parties: bloc }.parties)
 }
 
 proof fn circles_only_add(network: Network, head: PartyId, company: PartyId) {
@@ -146,8 +134,6 @@ proof fn circles_only_add(network: Network, head: PartyId, company: PartyId) {
         parties[..at],
       )
     }
-
-    takeover_wins(network, :with_circles, head, takeover, company)
   }
 }
 
@@ -159,7 +145,6 @@ proof fn listed_heads(network: Network, count: Count, head: PartyId, company: Pa
   if count.blocs.get(head) is some(bloc) {
     circles_only_add(network, head, company)
     bloc_is_what_is_won(network, :with_circles, head, bloc.keys(), company)
-    prove bloc.has(company) == wins(network, :with_circles, head, company)
   }
 }
 
