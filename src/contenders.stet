@@ -17,16 +17,19 @@ pub data Contender { head: PartyId, prospect: Prospect }
 
 // Returns the contenders for each company that `is_open` and has any.
 pub fn find(outline: Outline, is_open: fn(PartyId) -> Bool) -> Map<PartyId, List<Contender>> {
-  (always, sometimes) = (circles(outline, false), circles(outline, true))
   with_circles = ballots(outline, (_, _) => true)
-  possible = ballots(outline, (holder, company) => always[holder] != always[company])
-  certain = ballots(outline, (holder, company) => sometimes[holder] != sometimes[company])
+  hopes = outline.parties.filter_map((head, _) => {
+    companies = with_circles.bloc(head).filter(company => company != head and is_open(company))
+    if companies.is_empty() { none } else { (head, companies) }
+  })
 
   var found = Map<PartyId, List<Contender>>()
-  for head, _ in outline.parties {
-    companies = with_circles.bloc(head).filter(company => company != head and is_open(company))
-    if companies.is_empty() { continue }
+  if hopes.is_empty() { return found }
 
+  (always, sometimes) = (circles(outline, false), circles(outline, true))
+  possible = ballots(outline, (holder, company) => always[holder] != always[company])
+  certain = ballots(outline, (holder, company) => sometimes[holder] != sometimes[company])
+  for (head, companies) in hopes {
     (possibly_won, certainly_won) = (possible.bloc(head), certain.bloc(head))
     for company in companies {
       prospect: Prospect = if certainly_won.has(company) {
