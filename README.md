@@ -40,12 +40,20 @@ Type `/heron` and Enter to go to the guess, and press Space. Control passes to I
 A share can be typed as `25`, `12.5%`, `33 1/3%` or `1/3`, which is a third of the whole. A holding's votes are the same as its profits unless you fill them in.
 
 ## What's proved
-- A company's stakes never exceed the whole, in profits or in votes, and its unknown remainder is exactly what they leave. The total is checked on every change to a share, and that check is proved to refuse just the totals that are too large.
-- Adding and multiplying fractions is exact. Reducing one to its lowest terms is checked on every call.
-- Given who holds which votes, a party is found to control a company exactly when it has over half of them, counting those of the companies that it already controls. Choosing which stakes go into that count, and reporting the result, are only tested.
-- Moving a stake within its company's register changes no share and no other stake, and is refused exactly when the stake isn't a guess.
+The proofs go from the stakes in an outline to the findings that the pages are written from. They stop short of the words on a page, and they don't rule out a crash.
+
+- **Stakes.** A company's stakes never exceed the whole, in profits or in votes, and its unknown remainder is exactly what they leave. The total is checked on every change to a share, and that check is proved to refuse just the totals that are too large.
+- **Fractions.** Adding and multiplying them is exact. The division that reduces one is checked on every call.
+- **Profits.** Each company's payouts add up to exactly the whole, and no recipient has two. Each is just what multiplying the stakes along every chain gives, and nobody who's due something is left out.
+- **Control.** A party is listed as a company's controller exactly when it has over half the votes, counting those of the companies that it already controls. It's listed as unresolved exactly when that's so only with circular holdings. The controller who's listed first, and so is named on the "Control:" line, controls all the others.
+- **Guesses.** A payout is marked if one of its chains has a guess, or if it differs with the guesses struck out. A majority is marked exactly when it stands differently with them struck out.
+- **Circles.** Every holding on a circle is flagged, and no share or control is concluded through a flagged one. That rests on the order in which a library lists the circles, which is checked on every change. That no other holding is flagged is only tested.
+- **Readings.** Only a guess can be moved, and that changes no share, no other stake and no other party. It forgets no candidate. Editing or confirming a stake, or ruling out a candidate, changes no owner and no other stake.
+- **Saving.** When the screen closes or the terminal fails, changes that are pending are saved, or else something is printed. Knowing that there are some, and what's written or printed, are only tested.
 
 ## What's only tested
-- The division of profits, the finding of circles, the marks on guesses and the supporting chains are compared with a slow model on generated outlines (src/model.tests).
-- The wording, the screen, undo, and reading and writing percentages and files have example tests and generated ones. Saving is tried against kills, power cuts, a full disk and a second copy of the program.
+- The pages are compared with a slow model on generated outlines (src/model.tests and src/printed.tests). That covers the "Control:" and "Profits:" lines with their totals and marks, the votes that are quoted for a majority, and each chain, flag and source.
+- "In another reading, X would have", and the mark that it puts on the "Control:" line, are compared with trying every reading.
+- That a key makes the right change, and that deleting a party moves no stake.
+- The screen, undo, and reading and writing percentages and files have example tests and generated ones. Saving is tried against kills, power cuts, disk errors, a full disk, changes from outside and a second copy of the program.
 - test/large.py checks the built program's report against Python's fractions, for 2,000 companies and for more chains than could ever be listed. At 2,000 companies a change takes about 0.1 s.

@@ -41,6 +41,13 @@ test "a company's page has each conclusion, its chains and its sources" {
     """
 }
 
+test "the practice tangle reads as README.md says" {
+  expect page_of("Kestrel Ports", outline_file.practice()).starts_with("""
+    Control: Marta Voss ?
+    Profits: Ivo Brandt 35% · Lena Okafor 18.975% · Marta Voss 17.53% ? · unknown 28.495% ?
+    """)
+}
+
 test "a circle is written out and left unresolved" {
   text = page_of("Saltmarsh Finance", outline_file.practice())
   expect text.starts_with("Control: unresolved ?\n")
