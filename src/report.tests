@@ -124,6 +124,17 @@ test "the Control line has the mark of the controller that it names" {
   expect text.starts_with("Control: ann\n") and text.contains("  ? A controls it")
 }
 
+test "the Control line is marked if a guess cuts off the controller that the filings give" {
+  (holdings, filed, guessed) = each(
+    ("ann 60 A, A 60 B, B 60 Z, B 1? A", "ann", "B ?"),
+    ("ann 60 A, ann 30 B, A 30 B, B 1 A, B 90 Z, Z 1? B", "B", "unresolved ?"),
+  )
+
+  outline = outline_of(holdings)
+  expect page_of("Z", outline.without_guesses()).lines()[0] == "Control: {filed}"
+  expect page_of("Z", outline).lines()[0] == "Control: {guessed}"
+}
+
 test "a share with a guess in its chain is marked, even if it's the same without guesses" {
   text = page_of("Z", outline_of("ann 50 A, A 20 B, B 1? A, ann 10? B, B 50 Z"))
   expect text.contains("  ? ann gets 5%. This depends on a guess: without guesses it's 5%.\n")
