@@ -27,7 +27,14 @@ pub data Payout {
   depends_on_guess: Bool,
 }
 
+// Who is at the top of a company's chain of control.
+pub type Verdict = controller(PartyId) | unresolved | nobody_known
+
+// What the Control line says.
+pub data Headline { verdict: Verdict, depends_on_guess: Bool }
+
 pub data Conclusions {
+  headline: Headline,
   // The head of the largest bloc comes first.
   controls: List<Control>,
   // If nobody controls it, these parties would do better with the guesses moved to other
@@ -54,6 +61,32 @@ pub type Findings {
     lists_majorities(found.controls, @network, @filed, company)
   }
 
+  claim every company, found in @by_company { found.headline.states(@network, @filed, company) }
+
+// Says that the verdict is right, and that the filings alone bear it out unless it's marked.
+spec fn Headline.states(self, network: Network, filed: Network, company: PartyId) -> Bool {
+  @verdict.holds_in(network, company) and (@depends_on_guess or @verdict.holds_in(filed, company))
+}
+
+spec fn Verdict.holds_in(self, network: Network, company: PartyId) -> Bool {
+  opaque
+
+  parties = network.outline.parties
+  match self {
+    :controller(top) => standing_in(network, top, company) is :controls
+      and every head, _ in parties {
+        standing_in(network, head, company) is not :controls
+          or wins(network, :without_circles, top, head)
+      }
+    :unresolved => (every head, _ in parties {
+      standing_in(network, head, company) is not :controls
+    }) and any head: PartyId { standing_in(network, head, company) is :unresolved }
+    :nobody_known => every head, _ in parties {
+      standing_in(network, head, company) is :no_majority
+    }
+  }
+}
+
 spec fn lists_majorities(
   controls: [Control],
   network: Network,
@@ -78,8 +111,7 @@ spec fn Control.states(self, network: Network, filed: Network, company: PartyId)
     and @depends_on_guess == (standing_in(filed, @head, company) != standing)
 }
 
-// The first is what the Control line reports. If there's any controller, that's one, and it
-// controls all the others.
+// If there's any controller, the first is one, and it controls all the others.
 spec fn is_topmost_first(controls: [Control], network: Network) -> Bool {
   every control in controls {
     control.is_unresolved
@@ -124,6 +156,8 @@ pub fn Findings.new(outline: Frozen<Outline>) -> Findings {
       lists_majorities(found.controls, network, filed, done)
     }
 
+    invariant every done, found in by_company { found.headline.states(network, filed, done) }
+
     if party.kind is :person { continue }
 
     controls = controls_of(company, majorities, filed_majorities)
@@ -132,15 +166,38 @@ pub fn Findings.new(outline: Frozen<Outline>) -> Findings {
     hopefuls = (others.get(company) else []).filter(
       one => controls.is_empty() or one.prospect is not :only_if_circular
     )
+    verdict = verdict_of(controls)
+    headline = Headline {
+      verdict,
+      depends_on_guess: (controls.first()?.depends_on_guess else false) or not hopefuls.is_empty(),
+    }
+
+    proof verdict_is_right(controls, network, filed, company)
     payouts = payouts_of(divisions[company], filed_divisions[company])
     prove divides(divisions[company], network, company)
       and divides(filed_divisions[company], filed, company)
     prove pays_out(payouts, network, filed, company)
     displaced = displaced_in(divisions[company], filed_divisions[company])
-    by_company[company] = Conclusions { controls, contenders: hopefuls, payouts, displaced }
+    by_company[company] = Conclusions {
+      headline,
+      controls,
+      contenders: hopefuls,
+      payouts,
+      displaced,
+    }
   }
 
   Findings { network, by_company, majorities, filed: proof_only(filed) }
+}
+
+fn verdict_of(controls: [Control]) -> Verdict {
+  top = controls.first() else return :nobody_known
+  if top.is_unresolved { :unresolved } else { :controller(top.head) }
+}
+
+proof fn verdict_is_right(controls: [Control], network: Network, filed: Network, company: PartyId) {
+  require lists_majorities(controls, network, filed, company)
+  claim verdict_of(controls).holds_in(network, company)
 }
 
 fn controls_of(company: PartyId, current: Majorities, filed: Majorities) -> List<Control> {

@@ -1,6 +1,8 @@
 // Compares what the pages print with the model in model.tests, since that's what gets quoted.
 import ./findings { Findings }
-import ./model { Row, Trail, is_circular, over, parties, people, standings, trails, units, world }
+import ./model {
+  Row, Standings, Trail, is_circular, over, parties, people, standings, trails, units, world,
+}
 import ./page { Line }
 import ./percent
 import ./profits { Recipient }
@@ -13,6 +15,15 @@ fn mark(is_marked: Bool) -> Str {
   if is_marked { " ?" } else { "" }
 }
 
+// Returns those who control the company, and aren't controlled by another who does.
+fn topmost(found: Standings, company: Int) -> List<Int> {
+  everyone = List.filled_by(parties, party => party)
+  controllers = everyone.filter(head => found[(head, company)] is :controls)
+  controllers.filter(head => {
+    head < people or controllers.all(other => found[(other, head)] is not :controls)
+  })
+}
+
 test "the Control line names the topmost controller, and is marked if a guess matters" (seed: u64) {
   (rows, outline) = world(seed)
   findings = Findings(Frozen.of(outline))
@@ -21,22 +32,19 @@ test "the Control line names the topmost controller, and is marked if a guess ma
   everyone = List.filled_by(parties, party => party)
   for company in people..parties {
     line = copy report.page_for(findings, PartyId(company))[0].text
-    controllers = everyone.filter(head => current[(head, company)] is :controls)
+    (tops, filed_tops) = (topmost(current, company), topmost(filed, company))
     unresolved = everyone.filter(head => current[(head, company)] is :unresolved)
     elsewhere = others.flat_map(other => everyone.map(head => other[(head, company)]))
-    if not controllers.is_empty() {
-      tops = controllers.filter(head => {
-        head < people or controllers.all(other => current[(other, head)] is not :controls)
-      })
-
+    if everyone.any(head => current[(head, company)] is :controls) {
       expect tops.size == 1
-      expect line == "Control: P{tops[0]}{mark(filed[(tops[0], company)] is not :controls)}"
+      expect line == "Control: P{tops[0]}{mark(filed_tops != tops)}"
     } else if unresolved.is_empty() {
       expect line == "Control: nobody known{mark(elsewhere.any(one => one is not :no_majority))}"
     } else {
       // Which of a circle's heads is the topmost is open, and so is a circle that a guess can move.
       is_doubted = unresolved.map(head => filed[(head, company)] is not :unresolved)
-      needs_mark = is_doubted.all(one => one) or elsewhere.has(:controls)
+      needs_mark =
+        is_doubted.all(one => one) or elsewhere.has(:controls) or not filed_tops.is_empty()
       allows_mark = needs_mark or is_doubted.has(true) or model.can_move_a_circle(rows)
       expect line == "Control: unresolved{mark(needs_mark)}"
         or line == "Control: unresolved{mark(allows_mark)}"

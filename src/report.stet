@@ -1,7 +1,7 @@
 // The conclusions in words: a page for each company or person, and the report that has them all.
 import printf
 import ./contenders { Prospect }
-import ./findings { Conclusions, Control, Findings, Payout }
+import ./findings { Conclusions, Control, Findings, Headline, Payout }
 import ./fraction
 import ./network { Network }
 import ./outline { Outline }
@@ -38,7 +38,7 @@ fn company_page(findings: Findings, company: PartyId) -> List<Line> {
   network = findings.network
   found = findings.by_company[company]
   var sheet = Page.new()
-  sheet.add("Control: {control_summary(network.outline.value, found)}")
+  sheet.add("Control: {control_summary(network.outline.value, found.headline)}")
   sheet.add("Profits: {profits_summary(network.outline.value, found)}")
 
   sheet.add_heading("Control")
@@ -88,7 +88,7 @@ pub fn changes_of_control(before: Findings, after: Findings) -> Text {
     earlier = try before.by_company.get(company)
     if top_of(earlier) == top_of(found) { return none }
     outline = after.network.outline.value
-    "{outline.name(company)}: {control_summary(outline, found)}"
+    "{outline.name(company)}: {control_summary(outline, found.headline)}"
   })
 
   if changes.is_empty() { return "" }
@@ -99,13 +99,14 @@ fn top_of(found: Conclusions) -> (PartyId, Bool)? {
   found.controls.first().map(top => (top.head, top.is_unresolved))
 }
 
-// Names whoever is at the top of the chain of control.
-fn control_summary(outline: Outline, found: Conclusions) -> Text {
-  top = found.controls.first() else return marked("nobody known", not found.contenders.is_empty())
-  marked(
-    if top.is_unresolved { "unresolved" } else { outline.name(top.head) },
-    top.depends_on_guess or not found.contenders.is_empty(),
-  )
+fn control_summary(outline: Outline, headline: Headline) -> Text {
+  words = match headline.verdict {
+    :controller(top) => outline.name(top)
+    :unresolved => "unresolved"
+    :nobody_known => "nobody known"
+  }
+
+  marked(words, headline.depends_on_guess)
 }
 
 fn profits_summary(outline: Outline, found: Conclusions) -> Text {
