@@ -18,7 +18,7 @@
 - Only a company can be owned. Profits end with a person, with a company's unknown remainder or at a circular holding. A company can be a controller, and each one along a chain of control is named, the topmost first.
 - Exactly half isn't control. Unknown and circular votes still count toward the whole.
 - A company's stake in itself is circular.
-- A share is marked if one of its chains has a guess, or if it differs with every guess struck out. Control is marked if it doesn't stand with every guess struck out. Having no controller is marked if moving guesses among their candidates would give someone a majority. Unresolved control is also marked if that could resolve it.
+- A share is marked if one of its chains has a guess, or if it differs with every guess struck out. Control is marked if it doesn't stand with every guess struck out. The "Control:" line is also marked if it would then name someone else, as when a guess closes a circle further up. Having no controller is marked if moving guesses among their candidates would give someone a majority. Unresolved control is also marked if that could resolve it.
 - "In another reading, X would have" means that some reading gives X control. It adds "if circular holdings counted" if X's majority needs one in every reading. If a guess with several candidates could make or break the circle, it may only say "unless a circle is in the way", since the readings aren't tried one by one.
 - The "unknown" and "unresolved" totals are marked if any of their parts is. An unknown remainder that a guess displaces is such a part, and is listed at 0%.
 - A person's share is what's known to reach them in this reading. It isn't marked just because they're a candidate for a stake that someone else holds now.

@@ -167,12 +167,16 @@ pub fn Findings.new(outline: Frozen<Outline>) -> Findings {
       one => controls.is_empty() or one.prospect is not :only_if_circular
     )
     verdict = verdict_of(controls)
+    filed_controls = controls_of(company, filed_majorities, filed_majorities)
     headline = Headline {
       verdict,
-      depends_on_guess: (controls.first()?.depends_on_guess else false) or not hopefuls.is_empty(),
+      depends_on_guess: verdict != verdict_of(filed_controls)
+        or (controls.first()?.depends_on_guess else false)
+        or not hopefuls.is_empty(),
     }
 
     proof verdict_is_right(controls, network, filed, company)
+    proof verdict_is_right(filed_controls, filed, filed, company)
     payouts = payouts_of(divisions[company], filed_divisions[company])
     prove divides(divisions[company], network, company)
       and divides(filed_divisions[company], filed, company)
