@@ -182,3 +182,11 @@ test "w writes the report for the reading that's on the screen, or says why it c
     expect read_file("practice/findings.txt") == written
   })
 }
+
+test "Alt-D in a form deletes a word, and not the holding" with scenarios {
+  scenarios.run(main, autostart: false, () => {
+    program = open("case")
+    press(program, "pAnn\raAcme\r60\rDraft return\r", "60% Acme")
+    press(program, "e\t\t\x01\x1bdAnnual\r", "60% Acme · 40% unknown · Annual return")
+  })
+}
