@@ -36,6 +36,19 @@ test "Escape changes nothing, and letters in a form aren't commands" {
   expect screen.desk.app.outline() == outline_of("ann 60 A")
 }
 
+test "no key that's held with Alt closes a dialog or runs a command" {
+  before = outline_of("ann 60? A")
+  var screen = Screen(before)
+  screen.press("{down}{each("", "a", "e", "r", "p", "c", "m", "/")}")
+  had_dialog = screen.press("").contains("Esc cancels")
+
+  // A terminal sends Alt as an Esc before the key.
+  for key in ' '..='\x7f' {
+    expect screen.press("{escape}{Char(key)}").contains("Esc cancels") == had_dialog
+    expect screen.desk.app.outline() == before and not screen.session.has_quit()
+  }
+}
+
 test "a name that's taken is refused" {
   var screen = Screen(outline_of("ann 60 A"))
   expect screen.press("r{clear_field}a\r").contains("A is already in the outline.")

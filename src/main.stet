@@ -55,10 +55,8 @@ fn show_and_save(edit state: State) {
 
 // Takes over the terminal, runs the view until it ends, and then puts the terminal back.
 fn run_on_screen(edit state: State) -> ui.Ending {
-  // The mouse is left to the terminal, so that reporters can select and copy what they find.
-  options = ui.Options { uses_mouse: false, uses_alt: false }
   (ending, received) = terminal.full_screen(time_to_stop, screen => with ScreenIo = screen.io() {
-    ui.run(edit state, options, (edit draft, edit provider) => with ui.View = edit provider {
+    ui.run(edit state, view.options(), (edit draft, edit provider) => with ui.View = edit provider {
       show_and_save(edit draft)
     })
   })

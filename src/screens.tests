@@ -27,7 +27,7 @@ pub fn Screen.frame(edit self) -> Frame {
 
 // Types the keys, and returns what's then on the screen.
 pub fn Screen.press(edit self, keys: Str) -> ignorable Text {
-  @session.send_keys(keys, uses_alt: false)
+  @session.send_keys(keys, uses_alt: view.options().uses_alt)
   @frame().text()
 }
 
