@@ -30,7 +30,7 @@ pub type Desk {
 pub fn Desk.new(take app: App) -> Desk { Desk { app } }
 
 // The mouse is left to the terminal, so that reporters can select and copy what they find.
-pub fn options() -> ui.Options { ui.Options { uses_mouse: false, uses_alt: false } }
+pub fn options() -> ui.Options { ui.Options { uses_mouse: false } }
 
 table style_of(tone: Tone) -> Style {
   :heading  => Style { bold: true }
