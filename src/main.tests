@@ -1,4 +1,5 @@
 // These tests run the real main on a simulated machine, where waiting takes no time.
+import file_details
 import extra/tui
 import server/scenarios {
   HostProcess, becomes_true, main_host, read_file, run_command, start_command, wait, write_file,
@@ -188,5 +189,20 @@ test "Alt-D in a form deletes a word, and not the holding" with scenarios {
     program = open("case")
     press(program, "pAnn\raAcme\r60\rDraft return\r", "60% Acme")
     press(program, "e\t\t\x01\x1bdAnnual\r", "60% Acme · 40% unknown · Annual return")
+  })
+}
+
+test "the report isn't written over the outline through a link" with scenarios {
+  scenarios.run(main, autostart: false, () => {
+    write_file("case/outline.json", nobody)
+    main_host().edit_disk(disk => with Fs, Disk, FileInfo, FileControl = edit disk {
+      file_details.make_symlink("outline.json", "case/findings.txt") catch e { panic("{e}") }
+    })
+
+    program = open("case")
+    program.type_text("w")
+    wait(1s)
+    expect read_file("case/outline.json") == nobody
+    expect screen(program).contains("The report wasn't written: findings.txt and outline.json are")
   })
 }
