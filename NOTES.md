@@ -29,6 +29,6 @@
 - Whoever has held a guess stays a candidate for it, until they're ruled out or deleted, or the guess is confirmed.
 - A person or a company can be deleted only when it's in no holding. Deleting a holding keeps its company.
 - Undo goes back as far as the start of the session.
-- findings.txt is the reading at the time of the last `w`, which replaces it.
+- findings.txt is the reading at the time of the last `w`, which replaces it. That's refused if a link makes it the same file as outline.json.
 - Only one copy of the program can have a folder open. An outline.json that breaks a rule is refused and left alone, and one that's changed from outside while it's open isn't overwritten.
 - While saving fails, the screen says so and it's tried again. If it still fails at the end, the outline is printed and the exit code is 1.

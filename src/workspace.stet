@@ -20,6 +20,12 @@ ChangedElsewhere is Shown {
   }
 }
 
+pub data LinkedToOutline {}
+
+LinkedToOutline is Shown {
+  fn text(self) -> LogLine { "findings.txt and outline.json are the same file" }
+}
+
 fn outline_path(folder: Path) -> Path { "{folder}/outline.json" }
 
 // Returns the saved outline too, if there is one.
@@ -50,6 +56,7 @@ pub fn Workspace.save(edit self, outline: Outline) {
 // Returns the name of the file, to show to the reporter.
 pub fn Workspace.write_report(self, findings: Findings) -> Text {
   path: Path = "{@folder}/findings.txt"
+  if io.is_same_file(path, outline_path(@folder)) { fail LinkedToOutline {} }
   io.save_with(path, add => report.write(findings, add))
   path.display()
 }
