@@ -2,7 +2,11 @@
 
 ## Open questions about the spec
 - **How much does a circle leave unresolved?** Here every holding on the circle is flagged, and none of them is followed, even a 90% stake whose way back is only 1%. The profits that reach one are shown as unresolved. If control would follow from counting them, it's shown as unresolved too, with the name of who would have it.
-- **Does a conclusion depend on a guess that could only undo it?** Here it doesn't, if it's the same in this reading and in the filings alone. So control stays unmarked even if giving a guess to another candidate would close a circle and leave it unresolved.
+- **Does a conclusion depend on a guess that could only undo it?** Here it doesn't, if it's the same in this reading and in the filings alone. So control stays unmarked even if giving a guess to another candidate would close a circle and leave it unresolved. Likewise "Control: B" stays unmarked if another reading would put someone above B.
+- **Should a person whom a guess cuts off be listed at 0%?** If a guess closes a circle between Ann and a company, her share there becomes part of "unresolved ?", and neither its Profits nor her own page says what the filings alone give her.
+- **Should work that can't be saved go to a second file?** Once outline.json is changed from outside, nothing more can be saved, and quitting only prints the outline. Closing the window instead loses that work, with only the "Not saved" line as a warning.
+- **Should quitting notice a change from outside?** Here only a save does. So if outline.json is replaced or deleted after the last change, `q` says nothing, and what was on the screen is gone.
+- **Should votes be shown wherever they differ?** The remainder on an outline's row and the list of circular holdings give profits alone, so a circular holding that only has votes is listed at 0%. The Shareholders list has both.
 - **Can votes differ from profits?** The spec gives a holding one percentage, but its point is to tell the two apart. So a holding may have a second percentage for its votes, as with non-voting shares. It's the same as the first unless it's filled in.
 
 ## Rules that must always hold
@@ -31,4 +35,4 @@
 - Undo goes back as far as the start of the session.
 - findings.txt is the reading at the time of the last `w`, which replaces it. That's refused if a link makes it the same file as outline.json.
 - Only one copy of the program can have a folder open. An outline.json that breaks a rule is refused and left alone, and one that's changed from outside while it's open isn't overwritten.
-- While saving fails, the screen says so and it's tried again. If it still fails at the end, the outline is printed and the exit code is 1.
+- While saving fails, the screen says so and it's tried again. If it still fails at the end, the outline is printed and the exit code is 1, unless a signal ended the program.

@@ -45,11 +45,11 @@ The proofs go from the stakes in an outline to the findings that the pages are w
 - **Stakes.** A company's stakes never exceed the whole, in profits or in votes, and its unknown remainder is exactly what they leave. The total is checked on every change to a share, and that check is proved to refuse just the totals that are too large.
 - **Fractions.** Adding and multiplying them is exact. The division that reduces one is checked on every call.
 - **Profits.** Each company's payouts add up to exactly the whole, and no recipient has two. Each is just what multiplying the stakes along every chain gives, and nobody who's due something is left out.
-- **Control.** A party is listed as a company's controller exactly when it has over half the votes, counting those of the companies that it already controls. It's listed as unresolved exactly when that's so only with circular holdings. The controller who's listed first, and so is named on the "Control:" line, controls all the others.
-- **Guesses.** A payout is marked if one of its chains has a guess, or if it differs with the guesses struck out. A majority is marked exactly when it stands differently with them struck out.
+- **Control.** A party is listed as a company's controller exactly when it has over half the votes, counting those of the companies that it already controls. It's listed as unresolved exactly when that's so only with circular holdings. The "Control:" line names the controller who controls all the others. It's "unresolved" or "nobody known" only when that's so.
+- **Guesses.** A payout is marked if one of its chains has a guess, or if it differs with the guesses struck out. A majority is marked exactly when it stands differently with them struck out. A "Control:" line with no mark is also true of the filings alone. That no payout or "Control:" line is marked needlessly is only tested.
 - **Circles.** Every holding on a circle is flagged, and no share or control is concluded through a flagged one. That rests on the order in which a library lists the circles, which is checked on every change. That no other holding is flagged is only tested.
 - **Readings.** Only a guess can be moved, and that changes no share, no other stake and no other party. It forgets no candidate. Editing or confirming a stake, or ruling out a candidate, changes no owner and no other stake.
-- **Saving.** When the screen closes or the terminal fails, changes that are pending are saved, or else something is printed. Knowing that there are some, and what's written or printed, are only tested.
+- **Saving.** When the screen closes or the terminal fails, changes that are pending are saved, or else something is printed, though nobody sees that if the window was closed. Knowing that there are some, and what's written or printed, are only tested.
 
 ## What's only tested
 - The pages are compared with a slow model on generated outlines (src/model.tests and src/printed.tests). That covers the "Control:" and "Profits:" lines with their totals and marks, the votes that are quoted for a majority, and each chain, flag and source.
