@@ -211,7 +211,6 @@ fn credit(edit division: Division, recipient: Recipient, portion: Portion) {
       raising_one(before, index, division[recipient], portion.share.value())
     } else {
       prove division.values() == before + [portion]
-      total_grows(before, portion)
     }
   }
 }

@@ -102,8 +102,6 @@ pub proof fn none_or_all(a: Ratio, b: Ratio) {
   about a.times(b)
   claim if a == zero() { a.times(b) == zero() }
   claim if a == one() { a.times(b) == b }
-
-  multiplying(0, 1, b.top, b.bottom)
 }
 
 pub proof fn plus_commutes(a: Ratio, b: Ratio) { claim a.plus(b) == b.plus(a) }
