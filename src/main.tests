@@ -6,6 +6,8 @@ import server/scenarios {
 }
 
 const nobody = `{"people":[],"companies":[],"holdings":[]}`
+const just_ann = `{"people":["Ann"],"companies":[],"holdings":[]}`
+const just_zed = `{"people":["Zed"],"companies":[],"holdings":[]}`
 
 fn screen(program: HostProcess) -> Text {
   var pane = tui.Pane.new(80, 24, 0)
@@ -30,9 +32,17 @@ fn quit(program: HostProcess) -> Int? {
   program.wait_for_exit(5s)
 }
 
-fn saved_people() -> List<Text> {
-  saved = outline_file.decode(read_file("case/outline.json") else panic("nothing is saved"))
-  saved.parties.map((_, party) => party.name)
+fn people_in(contents: Str) -> List<Text> {
+  outline_file.decode(contents).parties.map((_, party) => party.name)
+}
+
+fn saved_people(name: Str = "outline.json") -> List<Text> {
+  people_in(read_file("case/{name}") else panic("there's no {name}"))
+}
+
+fn open_with_ann() -> HostProcess {
+  write_file("case/outline.json", just_ann)
+  open("case")
 }
 
 test "with no folder, the practice tangle opens, and is next found as it was left" with scenarios {
@@ -204,5 +214,28 @@ test "the report isn't written over the outline through a link" with scenarios {
     wait(1s)
     expect read_file("case/outline.json") == nobody
     expect screen(program).contains("The report wasn't written: findings.txt and outline.json are")
+  })
+}
+
+test "work that can't be saved is in a rescue file when the window closes" with scenarios {
+  scenarios.run(main, autostart: false, () => {
+    program = open_with_ann()
+    write_file("case/outline.json", just_zed)
+    program.type_text("pBo\r")
+    wait(1s)
+    expect saved_people("rescued-1.json") == ["Ann", "Bo"]
+    warning = copy screen(program).lines()[0]
+    expect warning.starts_with("Not saved") and warning.contains("rescued-1.json")
+
+    program.type_text("pCy\r")
+    wait(10ms)
+    program.signal(:hup)
+    expect program.wait_for_exit(5s) == 129
+    expect saved_people("rescued-1.json") == ["Ann", "Bo", "Cy"]
+    expect read_file("case/rescued-2.json") is none and read_file("case/outline.json") == just_zed
+
+    write_file("other/outline.json", read_file("case/rescued-1.json") else panic("it's gone"))
+    reopened = screen(open("other"))
+    expect ["Ann", "Bo", "Cy"].all(name => reopened.contains(name))
   })
 }
