@@ -2,7 +2,8 @@
 import file_details
 import extra/tui
 import server/scenarios {
-  HostProcess, becomes_true, main_host, read_file, run_command, start_command, wait, write_file,
+  HostProcess, becomes_true, main_host, read_file, remove_file, run_command, start_command, wait,
+  write_file,
 }
 
 const nobody = `{"people":[],"companies":[],"holdings":[]}`
@@ -237,5 +238,104 @@ test "work that can't be saved is in a rescue file when the window closes" with 
     write_file("other/outline.json", read_file("case/rescued-1.json") else panic("it's gone"))
     reopened = screen(open("other"))
     expect ["Ann", "Bo", "Cy"].all(name => reopened.contains(name))
+  })
+}
+
+table Target    | file: Str {
+  outline       | "outline.json"
+  first_rescue  | "rescued-1.json"
+  second_rescue | "rescued-2.json"
+}
+
+// What the reporter does, and what happens to the folder meanwhile.
+type Event =
+  | add_person
+  | pause
+  | replace(Target)
+  | delete(Target)
+  | protect(Target)
+  | fill_disk
+  | make_room
+
+table Exit  | code_if_saved: Int | code_if_not: Int {
+  quit      | 0                  | 1
+  ctrl_c    | 130                | 1
+  hang_up   | 129                | 129
+  terminate | 143                | 143
+}
+
+fn end(program: HostProcess, exit: Exit) -> Int? {
+  match exit {
+    :quit => program.type_text("q")
+    :ctrl_c => program.type_text("\x03")
+    :hang_up => program.signal(:hup)
+    :terminate => program.signal(:term)
+  }
+
+  program.wait_for_exit(5s)
+}
+
+// Returns the contents of each file in the folder, by its name.
+fn folder_contents() -> Map<Text, Text> {
+  main_host().edit_disk(disk => Map.of_pairs(disk.files.filter_map((path, bytes) => {
+    (Text(try path.strip_prefix("case/")), bytes.utf8_lossy())
+  })))
+}
+
+fn set_mode(path: Path, mode: u16) {
+  main_host().edit_disk(disk => with Fs, Disk, FileInfo, FileControl = edit disk {
+    file_details.chmod(path, mode) catch e { panic("{e}") }
+  })
+}
+
+// A run of the program. `theirs` are the files that others have left in the folder.
+type Trial { program: HostProcess, people: List<Text> = ["Ann"], theirs: Map<Text, Text> = Map() }
+
+fn Trial.play(edit self, event: Event) {
+  match event {
+    :add_person => {
+      name = "Person {@people.size}"
+      @program.type_text("p{name}\r")
+      @people.push(name)
+      wait(10ms)
+    }
+    :pause => wait(300ms)
+    :replace(target) => {
+      write_file("case/{target.file}", just_zed)
+      @theirs[target.file] = just_zed
+    }
+    :delete(target) => {
+      remove_file("case/{target.file}")
+      _ = @theirs.swap_remove(target.file)
+    }
+    :protect(target) => if folder_contents().has(target.file) {
+      set_mode("case/{target.file}", 0o444)
+    }
+    :fill_disk => main_host().edit_disk(disk => disk.free_bytes = 0)
+    :make_room => main_host().edit_disk(disk => disk.free_bytes = 1 << 20)
+  }
+}
+
+test "whatever befalls the files, the work ends up in one, and nobody else's is overwritten" (
+  events: List<Event>,
+  exit: Exit,
+) with scenarios {
+  scenarios.run(main, autostart: false, () => {
+    var trial = Trial { program: open_with_ann() }
+    for event in events.first_items(12) + [:add_person, :make_room] { trial.play(event) }
+
+    code = end(trial.program, exit)
+    files = folder_contents()
+    for name, contents in trial.theirs { expect files.get(name) == contents }
+
+    complete = files.keys().filter(name => people_in(files[name]) == trial.people)
+    expect not complete.is_empty()
+    expect not trial.program.stdout().contains(`"people"`)
+    if complete.has("outline.json") {
+      expect code == exit.code_if_saved
+    } else {
+      expect code == exit.code_if_not
+      expect complete.any(name => screen(trial.program).contains(name))
+    }
   })
 }
