@@ -4,7 +4,6 @@
 - **How much does a circle leave unresolved?** Here every holding on the circle is flagged, and none of them is followed, even a 90% stake whose way back is only 1%. The profits that reach one are shown as unresolved. If control would follow from counting them, it's shown as unresolved too, with the name of who would have it.
 - **Does a conclusion depend on a guess that could only undo it?** Here it doesn't, if it's the same in this reading and in the filings alone. So control stays unmarked even if giving a guess to another candidate would close a circle and leave it unresolved. Likewise "Control: B" stays unmarked if another reading would put someone above B.
 - **Should a person whom a guess cuts off be listed at 0%?** If a guess closes a circle between Ann and a company, her share there becomes part of "unresolved ?", and neither its Profits nor her own page says what the filings alone give her.
-- **Should work that can't be saved go to a second file?** Once outline.json is changed from outside, nothing more can be saved, and quitting only prints the outline. Closing the window instead loses that work, with only the "Not saved" line as a warning.
 - **Should quitting notice a change from outside?** Here only a save does. So if outline.json is replaced or deleted after the last change, `q` says nothing, and what was on the screen is gone.
 - **Should votes be shown wherever they differ?** The remainder on an outline's row and the list of circular holdings give profits alone, so a circular holding that only has votes is listed at 0%. The Shareholders list has both.
 - **Can votes differ from profits?** The spec gives a holding one percentage, but its point is to tell the two apart. So a holding may have a second percentage for its votes, as with non-voting shares. It's the same as the first unless it's filled in.
@@ -17,6 +16,8 @@
 5. Circular holdings are flagged, and no share or control is concluded through one.
 6. Trying another reading changes only who holds the guessed stake. A stake from the filings doesn't move.
 7. Reporters' work isn't lost or overwritten without their being told.
+8. If the folder can be written, a run's changes are in outline.json or a rescue file once it quits or its window closes. Printing them isn't enough.
+9. Rescuing work never overwrites anyone else's.
 
 ## Other rules
 - Only a company can be owned. Profits end with a person, with a company's unknown remainder or at a circular holding. A company can be a controller, and each one along a chain of control is named, the topmost first.
@@ -35,4 +36,7 @@
 - Undo goes back as far as the start of the session.
 - findings.txt is the reading at the time of the last `w`, which replaces it. That's refused if a link makes it the same file as outline.json.
 - Only one copy of the program can have a folder open. An outline.json that breaks a rule is refused and left alone, and one that's changed from outside while it's open isn't overwritten.
-- While saving fails, the screen says so and it's tried again. If it still fails at the end, the outline is printed and the exit code is 1, unless a signal ended the program.
+- While saving fails, the screen says so, and outline.json and the rescue file are both tried again. The "Not saved" line names the rescue file only if the latest try at it worked.
+- A run keeps one rescue file, and writes it again if it's deleted. It moves on to the lowest free name only if that file is changed from outside, can't be replaced, as when it's read-only, or fails at the last try.
+- Once outline.json can be saved again, the rescue file stays as it was until it's next needed. None is ever removed.
+- If outline.json still can't be saved at the end, the closing message names the rescue file and the exit code is 1, unless a signal ended the program. The outline is printed only if no rescue file is up to date.

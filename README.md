@@ -39,6 +39,17 @@ Type `/heron` and Enter to go to the guess, and press Space. Control passes to I
 
 A share can be typed as `25`, `12.5%`, `33 1/3%` or `1/3`, which is a third of the whole. A holding's votes are the same as its profits unless you fill them in.
 
+## If the outline can't be saved
+If something else changes outline.json while it's open, as a synced folder may, the program leaves it alone. Then, and whenever else it can't be saved, your whole outline is kept beside it in rescued-N.json, with the lowest N that's free. The "Not saved" line and the closing message name that file.
+
+To carry on from a rescue file, quit, and copy it to outline.json in a new folder:
+
+    mkdir harbor-2
+    cp harbor/rescued-1.json harbor-2/outline.json
+    tmp/main harbor-2
+
+The two outlines aren't merged for you. Delete a rescue file when you no longer need it.
+
 ## What's proved
 The proofs go from the stakes in an outline to the findings that the pages are written from. They stop short of the words on a page, and they don't rule out a crash.
 

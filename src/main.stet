@@ -36,6 +36,14 @@ fn State.save(edit self) {
   @desk.save_problem.clear()
 }
 
+fn State.save_or_rescue(edit self) {
+  @save() catch e {
+    @desk.save_problem = "{e}"
+    name = @files.rescue(@desk.app.outline()) catch _ { return }
+    @desk.save_problem.add(". Kept in {name}.")
+  }
+}
+
 fn State.write_report(edit self) {
   name = @files.write_report(@desk.app.findings.value) catch e {
     return @desk.app.tell("The report wasn't written: {e}")
@@ -48,9 +56,7 @@ fn State.write_report(edit self) {
 fn show_and_save(edit state: State) {
   view.show(edit state.desk)
   if replace(edit state.desk.wants_report, false) { state.write_report() }
-  if state.has_unsaved_changes() and ui.every("save", save_delay) {
-    state.save() catch e { state.desk.save_problem = "{e}" }
-  }
+  if state.has_unsaved_changes() and ui.every("save", save_delay) { state.save_or_rescue() }
 }
 
 // Takes over the terminal, runs the view until it ends, and then puts the terminal back.
@@ -108,15 +114,27 @@ fn run(chosen: cli.File?) -> ui.Ending {
 }
 
 fn save_at_end(edit state: State) {
-  // Work that isn't saved yet is either saved or printed.
+  // Work that isn't saved yet is saved or rescued, and it's printed only if neither can be done.
   claim if (old state).has_unsaved_changes() {
-    if succeeds { Workspace.save returned _ } else { Console.print called }
+    if succeeds {
+      Workspace.save returned _
+    } else {
+      Workspace.rescue returned _ or Console.print called
+    }
   }
+
+  claim before Console.print(_) { Workspace.save failed _ and Workspace.rescue failed _ }
 
   if not state.has_unsaved_changes() { return }
   state.save() catch e {
-    Console.print(outline_file.encode(state.desk.app.outline()))
-    fail Failure { message: "can't save the outline, so it's printed above: {e}" }
+    name = state.files.rescue(state.desk.app.outline(), is_last_try: true) catch _ {
+      Console.print(outline_file.encode(state.desk.app.outline()))
+      fail Failure { message: "can't save the outline, so it's printed above: {e}" }
+    }
+
+    fail Failure {
+      message: "can't save the outline, so it's kept in {system.unquoted_line(name)}: {e}",
+    }
   }
 }
 

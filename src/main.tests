@@ -41,6 +41,12 @@ fn saved_people(name: Str = "outline.json") -> List<Text> {
   people_in(read_file("case/{name}") else panic("there's no {name}"))
 }
 
+fn make_link(path: Path, target: Path) {
+  main_host().edit_disk(disk => with Fs, Disk, FileInfo, FileControl = edit disk {
+    file_details.make_symlink(target, path) catch e { panic("{e}") }
+  })
+}
+
 fn open_with_ann() -> HostProcess {
   write_file("case/outline.json", just_ann)
   open("case")
@@ -143,13 +149,13 @@ test "of two copies that start together, only one opens the outline" with scenar
   })
 }
 
-test "a file that's changed from outside isn't overwritten, and the work is printed"
+test "a file that's changed from outside isn't overwritten, and the work is rescued"
     with scenarios {
   scenarios.run(main, autostart: false, () => {
     program = open("case")
     write_file("case/outline.json", nobody)
     press(program, "pAnn\r", "Not saved: outline.json was changed by something else")
-    expect quit(program) == 1 and program.stdout().contains(`"people": [`)
+    expect quit(program) == 1 and saved_people("rescued-1.json") == ["Ann"]
     expect read_file("case/outline.json") == nobody
   })
 }
@@ -206,10 +212,7 @@ test "Alt-D in a form deletes a word, and not the holding" with scenarios {
 test "the report isn't written over the outline through a link" with scenarios {
   scenarios.run(main, autostart: false, () => {
     write_file("case/outline.json", nobody)
-    main_host().edit_disk(disk => with Fs, Disk, FileInfo, FileControl = edit disk {
-      file_details.make_symlink("outline.json", "case/findings.txt") catch e { panic("{e}") }
-    })
-
+    make_link("case/findings.txt", "outline.json")
     program = open("case")
     program.type_text("w")
     wait(1s)
@@ -337,5 +340,96 @@ test "whatever befalls the files, the work ends up in one, and nobody else's is 
       expect code == exit.code_if_not
       expect complete.any(name => screen(trial.program).contains(name))
     }
+  })
+}
+
+test "the outline is printed only if the rescue file is out of date too" with scenarios {
+  scenarios.run(main, autostart: false, () => {
+    program = open_with_ann()
+    write_file("case/outline.json", just_zed)
+    press(program, "pBo\r", "Kept in rescued-1.json")
+    set_mode("case", 0o555)
+    is_out_of_date = each(true, false)
+    if is_out_of_date { program.type_text("pCy\r") }
+    wait(1s)
+    expect screen(program).contains("rescued-1.json") != is_out_of_date
+
+    expect quit(program) == 1 and saved_people("rescued-1.json") == ["Ann", "Bo"]
+    expect program.stdout().contains(`"people": [`) == is_out_of_date
+    expect screen(program).contains("rescued-1.json") != is_out_of_date
+  })
+}
+
+test "saving goes back to outline.json when it can, and then to the same rescue file"
+    with scenarios {
+  scenarios.run(main, autostart: false, () => {
+    program = open_with_ann()
+    write_file("case/outline.json", just_zed)
+    press(program, "pBo\r", "Kept in rescued-1.json")
+    write_file("case/outline.json", just_ann)
+    expect becomes_true(1s, () => not screen(program).contains("Not saved"))
+    expect saved_people() == ["Ann", "Bo"]
+
+    write_file("case/outline.json", just_zed)
+    press(program, "pCy\r", "Kept in rescued-1.json")
+    expect saved_people("rescued-1.json") == ["Ann", "Bo", "Cy"]
+  })
+}
+
+test "an earlier run's rescue file is left alone, even if it has the same work" with scenarios {
+  scenarios.run(main, autostart: false, () => {
+    for (name, last_keys) in [("rescued-1.json", ""), ("rescued-2.json", "pCy\r")] {
+      program = open_with_ann()
+      write_file("case/outline.json", just_zed)
+      press(program, "pBo\r", "Kept in {name}")
+      program.type_text(last_keys)
+      expect quit(program) == 1
+    }
+
+    expect saved_people("rescued-1.json") == ["Ann", "Bo"]
+    expect saved_people("rescued-2.json") == ["Ann", "Bo", "Cy"]
+  })
+}
+
+test "a name isn't free if a folder or a broken link has it" with scenarios {
+  scenarios.run(main, autostart: false, () => {
+    write_file("case/rescued-1.json/note", "")
+    make_link("case/rescued-2.json", "../gone")
+    program = open_with_ann()
+    write_file("case/outline.json", just_zed)
+    press(program, "pBo\r", "Kept in rescued-3.json")
+  })
+}
+
+test "a disk error during a rescue doesn't leave a second rescue file" with scenarios {
+  scenarios.run(main, autostart: false, () => {
+    program = open_with_ann()
+    write_file("case/outline.json", just_zed)
+    simulate(
+      only: [:error],
+      () => for name in ["Bo", "Cy"] {
+        program.type_text("p{name}\r")
+        wait(300ms)
+      },
+    )
+
+    expect quit(program) == 1 and saved_people("rescued-1.json") == ["Ann", "Bo", "Cy"]
+    expect read_file("case/rescued-2.json") is none and read_file("case/outline.json") == just_zed
+  })
+}
+
+test "a disk error at the last try doesn't lose the work, if there's a rescue file" with scenarios {
+  scenarios.run(main, autostart: false, () => {
+    program = open_with_ann()
+    write_file("case/outline.json", just_zed)
+    program.type_text("pBo\r")
+    wait(300ms)
+    program.type_text("pCy\r")
+    wait(10ms)
+    changes_before_error = each(0..12)
+    main_host().edit_disk(disk => disk.failing_changes = [changes_before_error])
+    expect end(program, :hang_up) == 129
+    named = ["rescued-1.json", "rescued-2.json"].filter(name => screen(program).contains(name))
+    expect named.map(name => saved_people(name)) == [["Ann", "Bo", "Cy"]]
   })
 }

@@ -1,22 +1,32 @@
 // The folder that holds one investigation's files.
 import io
+import system
 import ./findings { Findings }
 import ./outline { Outline }
 import ./outline_file
 import ./report
 
-pub type Workspace {
-  folder: Path,
-  // What outline.json may hold if nobody else has touched it: the last contents that were read or
-  // saved, and those of any later saves, which may have been written although they failed.
-  expected: List<Frozen<List<u8>>>,
+// How long a save waits for another of the same file.
+const time_to_wait = 1s
+
+// A file that this run keeps up to date, unless something else changes it.
+type KeptFile {
+  name: Text,
+  path: Path,
+  // What it may hold if nobody else has touched it: the last contents that were read or saved, and
+  // those of any later saves, which may have been written although they failed.
+  expected: List<Frozen<List<u8>>> = [],
+  // Whether the latest save succeeded.
+  is_saved: Bool = false,
 }
 
-pub data ChangedElsewhere {}
+pub type Workspace { folder: Path, outline: KeptFile, rescued: KeptFile? = none }
+
+pub data ChangedElsewhere { name: Text }
 
 ChangedElsewhere is Shown {
   fn text(self) -> LogLine {
-    "outline.json was changed by something else while it was open"
+    "{system.unquoted_line(@name)} was changed by something else"
   }
 }
 
@@ -26,37 +36,85 @@ LinkedToOutline is Shown {
   fn text(self) -> LogLine { "findings.txt and outline.json are the same file" }
 }
 
-fn outline_path(folder: Path) -> Path { "{folder}/outline.json" }
+fn KeptFile.save(edit self, bytes: [u8]) {
+  // What's saved already needs no writing, so it doesn't matter if the disk has since filled up.
+  if @is_saved and @expected[0].value == bytes and holds(@path, bytes) { return }
 
-// Returns the saved outline too, if there is one.
-pub fn open(folder: Path) -> (Workspace, Outline?) {
-  contents = io.read(outline_path(folder)) catch io.Error { reason: :missing, .. } {
-    return (Workspace { folder, expected: [] }, none)
-  }
-
-  saved = outline_file.decode(contents)
-  (Workspace { folder, expected: [Frozen.of(contents)] }, saved)
-}
-
-pub fn Workspace.save(edit self, outline: Outline) {
-  bytes = outline_file.encode(outline).into_bytes()
-  attempt = Frozen.of(bytes)
+  attempt = Frozen.of(copy bytes)
   @expected.push_unique(attempt)
-  io.update(outline_path(@folder), wait: 1s, found => {
+  @is_saved = false
+  io.update(@path, wait: time_to_wait, found => {
     if found is some(there) and not @expected.any(ours => ours.value == there) {
-      fail ChangedElsewhere {}
+      fail ChangedElsewhere { name: @name }
     }
 
     bytes
   })
 
   @expected = [attempt]
+  @is_saved = true
+}
+
+// A file that can't be read isn't known to hold anything.
+fn holds(path: Path, bytes: [u8]) -> Bool {
+  (io.read(path) == bytes) catch _ { false }
+}
+
+// Returns the saved outline too, if there is one.
+pub fn open(folder: Path) -> (Workspace, Outline?) {
+  var file = KeptFile { name: "outline.json", path: "{folder}/outline.json" }
+  contents = io.read(file.path) catch io.Error { reason: :missing, .. } {
+    return (Workspace { folder, outline: file }, none)
+  }
+
+  saved = outline_file.decode(contents)
+  file.expected.push(Frozen.of(contents))
+  (Workspace { folder, outline: file }, saved)
+}
+
+pub fn Workspace.save(edit self, outline: Outline) { @outline.save(outline_file.encode(outline)) }
+
+// Saves the outline in this run's rescue file, and returns that file's name.
+pub fn Workspace.rescue(edit self, outline: Outline, is_last_try: Bool = false) -> Text {
+  bytes = outline_file.encode(outline).into_bytes()
+  edit file = @rescued else return @start_rescue_file(bytes)
+  file.save(bytes) catch e {
+    // A disk's trouble is waited out while there's time, or each try could leave another file.
+    may_pass = e is io.Error(problem)
+      and (problem.reason.is_transient() or problem.reason is :other | :canceled)
+    if may_pass and not is_last_try { fail e }
+    return @start_rescue_file(bytes)
+  }
+
+  file.name
+}
+
+fn Workspace.start_rescue_file(edit self, bytes: [u8]) -> Text {
+  taken = Set.of(io.list_names(@folder))
+  var number = 0
+  loop {
+    number += 1
+    name = "rescued-{number}.json"
+    if taken.has(name) { continue }
+
+    file = KeptFile { name, path: "{@folder}/{name}", expected: [Frozen.of(copy bytes)] }
+    io.save_new(file.path, bytes, time_to_wait) catch e {
+      if e.reason is :exists { continue }
+
+      // It may have been written although that failed.
+      if io.exists(file.path) { @rescued = file }
+      fail e
+    }
+
+    @rescued = KeptFile { ..file, is_saved: true }
+    return name
+  }
 }
 
 // Returns the name of the file, to show to the reporter.
 pub fn Workspace.write_report(self, findings: Findings) -> Text {
   path: Path = "{@folder}/findings.txt"
-  if io.is_same_file(path, outline_path(@folder)) { fail LinkedToOutline {} }
+  if io.is_same_file(path, @outline.path) { fail LinkedToOutline {} }
   io.save_with(path, add => report.write(findings, add))
   path.display()
 }
