@@ -433,3 +433,39 @@ test "a disk error at the last try doesn't lose the work, if there's a rescue fi
     expect named.map(name => saved_people(name)) == [["Ann", "Bo", "Cy"]]
   })
 }
+
+test "saved work that's been replaced is rescued at the end, under the lowest free name"
+    with scenarios {
+  scenarios.run(main, autostart: false, () => {
+    earlier = ["case/rescued-1.json", "case/rescued-3.json"]
+    for path in earlier { write_file(path, nobody) }
+    program = open_with_ann()
+    program.type_text("pBo\r")
+    wait(1s)
+    write_file("case/outline.json", just_zed)
+    expect quit(program) == 1 and saved_people("rescued-2.json") == ["Ann", "Bo"]
+    expect read_file("case/outline.json") == just_zed
+    expect earlier.all(path => read_file(path) == nobody)
+    expect screen(program).contains("so it's kept in rescued-2.json")
+    expect not program.stdout().contains(`"people"`)
+  })
+}
+
+test "saved work that's been deleted is written again at the end" with scenarios {
+  scenarios.run(main, autostart: false, () => {
+    program = open_with_ann()
+    program.type_text("pBo\r")
+    wait(1s)
+    remove_file("case/outline.json")
+    expect quit(program) == 0 and saved_people() == ["Ann", "Bo"]
+    expect folder_contents().keys() == ["outline.json"]
+  })
+}
+
+test "a run that changed nothing writes nothing" with scenarios {
+  scenarios.run(main, autostart: false, () => {
+    program = open_with_ann()
+    write_file("case/outline.json", just_zed)
+    expect quit(program) == 0 and folder_contents() == Map.of_pairs([("outline.json", just_zed)])
+  })
+}
