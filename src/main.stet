@@ -28,6 +28,7 @@ const practice_hint = "Everyone here is invented. Who controls Kestrel Ports? Go
 type Failure { message: LogLine }
 type State { desk: Desk, files: Workspace, saved_revision: Int = 0 }
 
+fn State.has_changed_anything(self) -> Bool { @desk.app.revision != 0 }
 fn State.has_unsaved_changes(self) -> Bool { @desk.app.revision != @saved_revision }
 
 fn State.save(edit self) {
@@ -114,8 +115,8 @@ fn run(chosen: cli.File?) -> ui.Ending {
 }
 
 fn save_at_end(edit state: State) {
-  // Work that isn't saved yet is saved or rescued, and it's printed only if neither can be done.
-  claim if (old state).has_unsaved_changes() {
+  // A run's work is saved or rescued, and it's printed only if neither can be done.
+  claim if (old state).has_changed_anything() {
     if succeeds {
       Workspace.save returned _
     } else {
@@ -124,6 +125,9 @@ fn save_at_end(edit state: State) {
   }
 
   claim before Console.print(_) { Workspace.save failed _ and Workspace.rescue failed _ }
+  claim if not (old state).has_changed_anything() {
+    Workspace.save never called and Workspace.rescue never called
+  }
 
   if not state.has_unsaved_changes() { return }
   state.save() catch e {

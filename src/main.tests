@@ -320,12 +320,14 @@ fn Trial.play(edit self, event: Event) {
 }
 
 test "whatever befalls the files, the work ends up in one, and nobody else's is overwritten" (
-  events: List<Event>,
+  earlier: List<Event>,
+  later: List<Event>,
   exit: Exit,
 ) with scenarios {
   scenarios.run(main, autostart: false, () => {
     var trial = Trial { program: open_with_ann() }
-    for event in events.first_items(12) + [:add_person, :make_room] { trial.play(event) }
+    for event in earlier.first_items(12) + [:add_person] { trial.play(event) }
+    for event in later.first_items(6) + [:make_room] { trial.play(event) }
 
     code = end(trial.program, exit)
     files = folder_contents()
