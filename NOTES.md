@@ -4,7 +4,6 @@
 - **How much does a circle leave unresolved?** Here every holding on the circle is flagged, and none of them is followed, even a 90% stake whose way back is only 1%. The profits that reach one are shown as unresolved. If control would follow from counting them, it's shown as unresolved too, with the name of who would have it.
 - **Does a conclusion depend on a guess that could only undo it?** Here it doesn't, if it's the same in this reading and in the filings alone. So control stays unmarked even if giving a guess to another candidate would close a circle and leave it unresolved. Likewise "Control: B" stays unmarked if another reading would put someone above B.
 - **Should a person whom a guess cuts off be listed at 0%?** If a guess closes a circle between Ann and a company, her share there becomes part of "unresolved ?", and neither its Profits nor her own page says what the filings alone give her.
-- **Should quitting notice a change from outside?** Here only a save does. So if outline.json is replaced or deleted after the last change, `q` says nothing, and what was on the screen is gone.
 - **Should votes be shown wherever they differ?** The remainder on an outline's row and the list of circular holdings give profits alone, so a circular holding that only has votes is listed at 0%. The Shareholders list has both.
 - **Can votes differ from profits?** The spec gives a holding one percentage, but its point is to tell the two apart. So a holding may have a second percentage for its votes, as with non-voting shares. It's the same as the first unless it's filled in.
 
@@ -39,4 +38,5 @@
 - While saving fails, the screen says so, and outline.json and the rescue file are both tried again. The "Not saved" line names the rescue file only if the latest try at it worked.
 - A run keeps one rescue file, and writes it again if it's deleted. It moves on to the lowest free name only if that file is changed from outside, can't be replaced, as when it's read-only, or fails at the last try.
 - Once outline.json can be saved again, the rescue file stays as it was until it's next needed. None is ever removed.
+- A run that has changed anything, even if it was undone, checks outline.json as it ends: by `q`, Ctrl-C, a signal, a closed window or a failed terminal. A missing one is written again, and one that was changed from outside can't be saved. A run that changed nothing writes neither it nor a rescue file.
 - If outline.json still can't be saved at the end, the closing message names the rescue file and the exit code is 1, unless a signal ended the program. The outline is printed only if no rescue file is up to date.

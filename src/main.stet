@@ -129,7 +129,8 @@ fn save_at_end(edit state: State) {
     Workspace.save never called and Workspace.rescue never called
   }
 
-  if not state.has_unsaved_changes() { return }
+  // Even work that was saved may have been replaced or deleted since.
+  if not state.has_changed_anything() { return }
   state.save() catch e {
     name = state.files.rescue(state.desk.app.outline(), is_last_try: true) catch _ {
       Console.print(outline_file.encode(state.desk.app.outline()))

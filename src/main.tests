@@ -471,3 +471,13 @@ test "a run that changed nothing writes nothing" with scenarios {
     expect quit(program) == 0 and folder_contents() == Map.of_pairs([("outline.json", just_zed)])
   })
 }
+
+test "saved work that's still there needs no writing at the end" with scenarios {
+  scenarios.run(main, autostart: false, () => {
+    program = open_with_ann()
+    program.type_text("pBo\r")
+    wait(1s)
+    set_mode("case", 0o555)
+    expect quit(program) == 0 and saved_people() == ["Ann", "Bo"]
+  })
+}
