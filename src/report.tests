@@ -171,3 +171,28 @@ test "a majority that includes a guess but doesn't need it says so" {
     "\n  ann controls it with 57% of the votes (51% + 6%). It doesn't need a guess: without them it's 51%.\n"
   )
 }
+
+test "a person whom a guess cuts off is listed at 0%, with what the filings give" {
+  outline = outline_of("ann 60 Top, Top 90 Sub, Sub 5? Top")
+  conclusion = "  ? ann gets 0%. This depends on a guess: without guesses it's 54%.\n"
+  text = page_of("Sub", outline)
+  expect text.lines()[1] == "Profits: ann 0% ? · unknown 10% ? · unresolved 90% ?"
+  expect text.contains(conclusion)
+  expect page_of("ann", outline).contains("{conclusion}\nSources\n")
+
+  var written = List<u8>()
+  write(Findings(Frozen.of(outline)), piece => written.extend(piece))
+  expect written.contains(conclusion)
+}
+
+test "a company stays on the page of a person who's cut off, until the guess is confirmed" {
+  filed = "ann 100:60 Top, Top 40 Sub, bo 60 Sub"
+  guessed = outline_of("{filed}, Sub 0:5? Top")
+  expect page_of("Sub", guessed).lines()[1] == "Profits: bo 60% · ann 0% ? · unresolved 40% ?"
+  expect page_of("ann", guessed)
+    .contains("\nSub\n  ? ann gets 0%. This depends on a guess: without guesses it's 40%.\n\n")
+
+  confirmed = outline_of("{filed}, Sub 0:5 Top")
+  expect page_of("Sub", confirmed).lines()[1] == "Profits: bo 60% · unresolved 40%"
+  expect not page_of("ann", confirmed).lines().has("Sub")
+}
