@@ -62,6 +62,9 @@ pub type Findings {
   }
 
   claim every company, found in @by_company { found.headline.states(@network, @filed, company) }
+  claim every company, found in @by_company {
+    drops_nobody(found.payouts, found.displaced, @network, @filed, company)
+  }
 
 // Says that the verdict is right, and that the filings alone bear it out unless it's marked.
 spec fn Headline.states(self, network: Network, filed: Network, company: PartyId) -> Bool {
@@ -133,6 +136,30 @@ spec fn pays_out(payouts: [Payout], network: Network, filed: Network, company: P
     }
 }
 
+spec fn drops_nobody(
+  payouts: [Payout],
+  displaced: [Payout],
+  network: Network,
+  filed: Network,
+  company: PartyId,
+) -> Bool {
+  // Everyone who gets something by the filings alone is listed, and what's listed for that reason
+  // alone is right and adds nothing to the total.
+  (every person: PartyId {
+    due(filed, company, :person(person)) == profits.nothing()
+      or (any payout in payouts { payout.recipient == :person(person) })
+      or any payout in displaced { payout.recipient == :person(person) }
+  })
+    and every payout in displaced {
+      payout.share.value() == ratio.zero()
+        and payout.depends_on_guess
+        and payout.states(
+          due(network, company, payout.recipient),
+          due(filed, company, payout.recipient),
+        )
+    }
+}
+
 // Says that both figures are right, and that the payout is marked if a guess matters to it.
 spec fn Payout.states(self, current: Due, filed: Due) -> Bool {
   @share.value() == current.share
@@ -157,6 +184,9 @@ pub fn Findings.new(outline: Frozen<Outline>) -> Findings {
     }
 
     invariant every done, found in by_company { found.headline.states(network, filed, done) }
+    invariant every done, found in by_company {
+      drops_nobody(found.payouts, found.displaced, network, filed, done)
+    }
 
     if party.kind is :person { continue }
 

@@ -86,6 +86,15 @@ pub fn received(rows: [Row], company: Int, recipient: Recipient) -> Int {
     .sum(trail => trail.amount)
 }
 
+// Returns the people who get something with the guesses struck out, and nothing with them.
+pub fn cut_off(rows: [Row], company: Int) -> List<Int> {
+  filed = rows.filter(row => not row.is_guess)
+  List.filled_by(people, person => person).filter(person => {
+    recipient: Recipient = :person(PartyId(person))
+    received(filed, company, recipient) > 0 and received(rows, company, recipient) == 0
+  })
+}
+
 // Returns the head and the companies that it controls, if all of these rows count.
 pub fn bloc_of(rows: [Row], head: Int) -> Set<Int> {
   var bloc = Set.of([head])

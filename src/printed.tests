@@ -86,8 +86,12 @@ test "the Profits line has each total, marked if it or a part of it needs a gues
 
     line = copy report.page_for(findings, PartyId(company))[1].text
     expect line.starts_with("Profits: ")
-    expect line.trim_prefix("Profits: ").split_text(" · ").map(part => Text(part)).sorted()
-      == expected.sorted()
+    parts = line.trim_prefix("Profits: ").split_text(" · ").map(part => Text(part))
+    zeros = model.cut_off(rows, company).map(person => "P{person} 0% ?")
+    expect parts.sorted() == (expected + zeros).sorted()
+
+    // People come first, and those who are cut off are the last of them.
+    expect parts.map(part => (not part.starts_with("P"), zeros.has(part))).is_sorted()
   }
 }
 
@@ -298,8 +302,14 @@ test "each share is printed with its chains, their products and their sources" (
     printed = entries(report.page_for(findings, PartyId(company)), "Profits")
       .filter(entry => not entry.text.contains(" get 0%."))
     recipients = Set.of(trails(rows, company, units, false).map(trail => trail.recipient))
-    expect printed.size == recipients.size
+    cut_off = model.cut_off(rows, company)
+    expect printed.size == recipients.size + cut_off.size
     for recipient in recipients { expect printed.has(payout_entry(rows, company, recipient)) }
+    for person in cut_off {
+      filed = over(model.received(filings(rows), company, :person(PartyId(person))), units)
+      text = doubted("P{person} gets 0%.", "without guesses it's {percent.text(filed)}")
+      expect printed.has(Entry { text, support: [] })
+    }
   }
 }
 
