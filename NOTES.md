@@ -3,7 +3,6 @@
 ## Open questions about the spec
 - **How much does a circle leave unresolved?** Here every holding on the circle is flagged, and none of them is followed, even a 90% stake whose way back is only 1%. The profits that reach one are shown as unresolved. If control would follow from counting them, it's shown as unresolved too, with the name of who would have it.
 - **Does a conclusion depend on a guess that could only undo it?** Here it doesn't, if it's the same in this reading and in the filings alone. So control stays unmarked even if giving a guess to another candidate would close a circle and leave it unresolved. Likewise "Control: B" stays unmarked if another reading would put someone above B.
-- **Should a person whom a guess cuts off be listed at 0%?** If a guess closes a circle between Ann and a company, her share there becomes part of "unresolved ?", and neither its Profits nor her own page says what the filings alone give her.
 - **Should votes be shown wherever they differ?** The remainder on an outline's row and the list of circular holdings give profits alone, so a circular holding that only has votes is listed at 0%. The Shareholders list has both.
 - **Can votes differ from profits?** The spec gives a holding one percentage, but its point is to tell the two apart. So a holding may have a second percentage for its votes, as with non-voting shares. It's the same as the first unless it's filled in.
 
@@ -17,6 +16,7 @@
 7. Reporters' work isn't lost or overwritten without their being told.
 8. If the folder can be written, a run's changes are in outline.json or a rescue file once it quits or its window closes. Printing them isn't enough.
 9. Rescuing work never overwrites anyone else's.
+10. No person who gets profits by the filings alone drops off a page because of a guess.
 
 ## Other rules
 - Only a company can be owned. Profits end with a person, with a company's unknown remainder or at a circular holding. A company can be a controller, and each one along a chain of control is named, the topmost first.
@@ -25,6 +25,7 @@
 - A share is marked if one of its chains has a guess, or if it differs with every guess struck out. Control is marked if it doesn't stand with every guess struck out. The "Control:" line is also marked if it would then name someone else, as when a guess closes a circle further up. Having no controller is marked if moving guesses among their candidates would give someone a majority. Unresolved control is also marked if that could resolve it.
 - "In another reading, X would have" means that some reading gives X control. It adds "if circular holdings counted" if X's majority needs one in every reading. If a guess with several candidates could make or break the circle, it may only say "unless a circle is in the way", since the readings aren't tried one by one.
 - The "unknown" and "unresolved" totals are marked if any of their parts is. An unknown remainder that a guess displaces is such a part, and is listed at 0%.
+- A person who gets something with the guesses struck out, and nothing in this reading, is listed at 0% and marked, with no chain, under the company's Profits and on their own page. On the "Profits:" line they follow the other people.
 - A person's share is what's known to reach them in this reading. It isn't marked just because they're a candidate for a stake that someone else holds now.
 - A conclusion with over 20 chains lists the holdings that make them up instead. Its figure still counts every chain.
 - A holding needs a source note, and some profits or some votes. One owner may have several holdings in a company.

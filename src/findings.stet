@@ -42,8 +42,8 @@ pub data Conclusions {
   contenders: List<Contender>,
   // The largest comes first.
   payouts: List<Payout>,
-  // If some of the profits are unknown, these are the unknown remainders that would add to them
-  // but for a guess. Each one's share is zero.
+  // The people who would get something but for a guess. If some of the profits are unknown, the
+  // unknown remainders that would add to them are here too. Each one's share is zero.
   displaced: List<Payout>,
 }
 
@@ -212,6 +212,7 @@ pub fn Findings.new(outline: Frozen<Outline>) -> Findings {
       and divides(filed_divisions[company], filed, company)
     prove pays_out(payouts, network, filed, company)
     displaced = displaced_in(divisions[company], filed_divisions[company])
+    prove drops_nobody(payouts, displaced, network, filed, company)
     by_company[company] = Conclusions {
       headline,
       controls,
@@ -342,9 +343,22 @@ fn payouts_of(current: profits.Division, filed: profits.Division) -> List<Payout
 }
 
 fn displaced_in(current: profits.Division, filed: profits.Division) -> List<Payout> {
-  if not current.any((recipient, _) => recipient is :unknown(_)) { return [] }
+  claim every recipient, _ in filed {
+    if recipient is :person(_) and not current.has(recipient) {
+      any payout in result { payout.recipient == recipient }
+    }
+  }
+
+  claim every payout in result {
+    payout.share.value() == ratio.zero()
+      and payout.depends_on_guess
+      and payout.states(credited(current, payout.recipient), credited(filed, payout.recipient))
+  }
+
+  has_unknown = current.any((recipient, _) => recipient is :unknown(_))
   filed.filter_map((recipient, portion) => {
-    if recipient is not :unknown(_) or current.has(recipient) { return none }
+    is_listed = recipient is :person(_) or (recipient is :unknown(_) and has_unknown)
+    if not is_listed or current.has(recipient) { return none }
     Payout {
       recipient,
       share: fraction.zero(),

@@ -67,6 +67,7 @@ fn person_page(findings: Findings, person: PartyId) -> List<Line> {
   for company, found in findings.by_company {
     control = found.controls.first_where(one => one.head == person)
     payout = found.payouts.first_where(one => one.recipient == :person(person))
+      else found.displaced.first_where(one => one.recipient == :person(person))
     if control is none and payout is none { continue }
 
     has_any = true
@@ -110,13 +111,14 @@ fn control_summary(outline: Outline, headline: Headline) -> Text {
 }
 
 fn profits_summary(outline: Outline, found: Conclusions) -> Text {
-  var parts = found.payouts.filter_map(payout => {
+  listed = found.payouts + found.displaced
+  var parts = listed.filter_map(payout => {
     :person(person) = payout.recipient else return none
     total_for(outline.name(person), [payout])
   })
 
-  unknown = found.payouts.filter(payout => payout.recipient is :unknown(_)) + found.displaced
-  unresolved = found.payouts.filter(payout => payout.recipient is :circle(_))
+  unknown = listed.filter(payout => payout.recipient is :unknown(_))
+  unresolved = listed.filter(payout => payout.recipient is :circle(_))
   if not unknown.is_empty() { parts.push(total_for("unknown", unknown)) }
   if not unresolved.is_empty() { parts.push(total_for("unresolved", unresolved)) }
   parts.join(" · ")
