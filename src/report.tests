@@ -196,3 +196,12 @@ test "a company stays on the page of a person who's cut off, until the guess is 
   expect page_of("Sub", confirmed).lines()[1] == "Profits: bo 60% · unresolved 40%"
   expect not page_of("ann", confirmed).lines().has("Sub")
 }
+
+test "the list of circular holdings has their votes too, where those differ" {
+  text = page_of("Top", outline_of("ann 100:30 Top, Top 90 Sub, Sub 0:25 Top"))
+  expect text.contains("""
+    Circular holdings, which are left unresolved
+      Top → 90% Sub (circular) [3]
+      Sub → 0% (votes 25%) Top (circular) [2]
+    """)
+}

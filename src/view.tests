@@ -12,6 +12,20 @@ test "a row has its percentage, its flags, the remainder and the source" {
   expect text.contains("B · 66 2/3% unknown")
 }
 
+test "a row's remainder has its votes too, where those differ" {
+  (holdings, row) = each(
+    (
+      "ann 100:30 Top, Top 90 Sub, Sub 0:25 Top",
+      "└─ 100% (votes 30%) Top · 0% (votes 45%) unknown",
+    ),
+    ("ann 100:30 Top, Top 90 Sub, Sub 0:25 Top", "│Sub · 10% unknown"),
+    ("ann 70:100 Top", "└─ 70% (votes 100%) Top · 30% (votes 0%) unknown"),
+  )
+
+  var screen = Screen(outline_of(holdings))
+  expect screen.press("").contains(row)
+}
+
 test "the findings follow the selection, unless they're pinned" {
   var screen = Screen.practice()
   expect screen.press(down).contains("Profits: Lena Okafor 75% · Marta Voss 10% · unknown 15%")
