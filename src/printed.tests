@@ -8,6 +8,7 @@ import ./percent
 import ./profits { Recipient }
 import ./register { PartyId }
 import ./report
+import ./screens { Screen }
 
 fn filings(rows: [Row]) -> List<Row> { rows.filter(row => not row.is_guess) }
 
@@ -136,10 +137,15 @@ fn flags(rows: [Row], row: Row) -> Text {
   "{guess}{if is_circular(rows, row) { " (circular)" } else { "" }} [Filing {row.number}]"
 }
 
-type Measure = profits | votes
+type Measure = profits | votes | both
 
 fn link(rows: [Row], row: Row, measure: Measure) -> Text {
-  share = twelfths(if measure is :votes { row.votes } else { row.profits })
+  share = match measure {
+    :profits => twelfths(row.profits)
+    :votes => twelfths(row.votes)
+    :both => shares(row.profits, row.votes)
+  }
+
   " → {share} P{row.company}{flags(rows, row)}"
 }
 
@@ -333,7 +339,7 @@ test "a page lists the shareholders and the remainder, and flags each circle" (s
 
     flagged = section(lines, "Circular holdings, which are left unresolved")
     expect flagged.map(line => with_sources(lines, line)).sorted()
-      == holding_lines(rows, circle, :profits)
+      == holding_lines(rows, circle, :both)
   }
 }
 
@@ -353,5 +359,34 @@ test "a person's page says what the companies' pages say of them" (seed: u64) {
           entry.text.trim_prefix("? ").trim_prefix("Unresolved: ").starts_with("P{person} ")
         })
     }
+  }
+}
+
+test "the outline shows each holding and each remainder once, in profits and in votes" (seed: u64) {
+  (rows, outline) = world(seed)
+  var screen = Screen(outline, (139, 90))
+  lines = screen.press("").lines().map(line => Text(line))
+  for row in rows {
+    shown = lines.filter(line => line.contains(" · Filing {row.number} "))
+    expect shown.size == 1
+    expect shown[0].contains("─ {shares(row.profits, row.votes)} P{row.company} ")
+  }
+
+  for company in people..parties {
+    stakes = rows.filter(row => row.company == company)
+    (profits, votes) = (12 - stakes.sum(row => row.profits), 12 - stakes.sum(row => row.votes))
+
+    // A row is about the first party that it names.
+    remainders = lines
+      .filter(line => line.cut('P').1 is some(rest) and rest.starts_with("{company} "))
+      .flat_map(line => line.split_text(" · ").map(part => Text(part.trim_suffix("│").trim())))
+      .filter(part => part.ends_with(" unknown"))
+    expected: List<Text> = if profits + votes > 0 {
+      ["{shares(profits, votes)} unknown"]
+    } else {
+      []
+    }
+
+    expect remainders == expected
   }
 }
