@@ -3,7 +3,6 @@
 ## Open questions about the spec
 - **How much does a circle leave unresolved?** Here every holding on the circle is flagged, and none of them is followed, even a 90% stake whose way back is only 1%. The profits that reach one are shown as unresolved. If control would follow from counting them, it's shown as unresolved too, with the name of who would have it.
 - **Does a conclusion depend on a guess that could only undo it?** Here it doesn't, if it's the same in this reading and in the filings alone. So control stays unmarked even if giving a guess to another candidate would close a circle and leave it unresolved. Likewise "Control: B" stays unmarked if another reading would put someone above B.
-- **Should votes be shown wherever they differ?** The remainder on an outline's row and the list of circular holdings give profits alone, so a circular holding that only has votes is listed at 0%. The Shareholders list has both.
 - **Can votes differ from profits?** The spec gives a holding one percentage, but its point is to tell the two apart. So a holding may have a second percentage for its votes, as with non-voting shares. It's the same as the first unless it's filled in.
 
 ## Rules that must always hold
@@ -27,6 +26,7 @@
 - The "unknown" and "unresolved" totals are marked if any of their parts is. An unknown remainder that a guess displaces is such a part, and is listed at 0%.
 - A person who gets something with the guesses struck out, and nothing in this reading, is listed at 0% and marked, with no chain, under the company's Profits and on their own page. On the "Profits:" line they follow the other people.
 - A person's share is what's known to reach them in this reading. It isn't marked just because they're a candidate for a stake that someone else holds now.
+- Where votes differ from profits, both figures are shown in the outline's rows and their remainders, under Shareholders and in the list of circular holdings. A remainder is shown if either figure is above zero. A conclusion's chains, and the holdings that are listed in their place, have one figure.
 - A conclusion with over 20 chains lists the holdings that make them up instead. Its figure still counts every chain.
 - A holding needs a source note, and some profits or some votes. One owner may have several holdings in a company.
 - Names that differ only in case or spacing are the same name.

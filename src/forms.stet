@@ -5,9 +5,9 @@ import extra/tui { Style }
 import ./app { App }
 import ./fraction { Fraction }
 import ./outline { HoldingId, Kind, Outline, Refusal }
+import ./page
 import ./percent
 import ./register { PartyId, Terms }
-import ./report
 
 pub const dialog_width: ui.Length = :fixed(76)
 
@@ -126,7 +126,7 @@ fn company_hint(outline: Outline, typed: Str) -> Text {
   if outline.find(typed) is some(id) {
     party = outline.party(id)
     if party.kind is :person { return "a person" }
-    return "in the outline, with {report.shares_text(party.register.unknown_profits, party.register.unknown_votes)} unknown"
+    return "in the outline, with {page.shares_text(party.register.unknown_profits, party.register.unknown_votes)} unknown"
   }
 
   key = unicode.name_key(typed)

@@ -7,7 +7,9 @@ test "an outline is typed in from nothing" {
   screen.press("pAnn\raAcme\r60\rAnnual return\r")
   text = screen.press("aBolt\t1/3\t51\tA tip\t \r")
   expect text.contains("└─ 60% Acme · 40% unknown · Annual return")
-  expect text.contains("   └─ 33 1/3% (votes 51%) Bolt (guess) · 66 2/3% unknown · A tip")
+  expect text.contains(
+    "   └─ 33 1/3% (votes 51%) Bolt (guess) · 66 2/3% (votes 49%) unknown · A tip"
+  )
   expect text.contains("Control: Ann ?") and text.contains("Profits: Ann 20% ? · unknown 80% ?")
 }
 

@@ -15,13 +15,14 @@ pub type Tone = heading | plain | guess | circular | muted
 // A line is indented by `depth` steps.
 pub data Line { text: Text, tone: Tone = :plain, depth: Size = 0 }
 
-// What a chain's percentages are shares of.
-pub type Measure = profits | votes
+// Which of a holding's percentages are shown.
+pub type Measure = profits | votes | both
 
-fn Measure.of(self, terms: Terms) -> read Fraction {
+fn Measure.figures(self, terms: Terms) -> Text {
   match self {
-    :profits => terms.profits
-    :votes => terms.votes
+    :profits => percent.text(terms.profits)
+    :votes => percent.text(terms.votes)
+    :both => shares_text(terms.profits, terms.votes)
   }
 }
 
@@ -71,7 +72,7 @@ pub fn Page.add_chains(
     for holding in chain {
       terms = network.outline.stake(holding).terms
       text.add(" → {@link(network, holding, measure)}")
-      product = product.times(measure.of(terms))
+      product = product.times(terms.profits)
       has_guess = has_guess or terms.is_guess
     }
 
@@ -98,7 +99,7 @@ pub fn Page.add_holdings(
 
 fn Page.link(edit self, network: Network, holding: HoldingId, measure: Measure) -> Text {
   terms = network.outline.stake(holding).terms
-  var text = "{percent.text(measure.of(terms))} {network.outline.name(holding.company)}"
+  var text = "{measure.figures(terms)} {network.outline.name(holding.company)}"
   if terms.is_guess { text.add(" (guess)") }
   if network.is_circular(holding) { text.add(" (circular)") }
   "{text} {@cite(holding)}"
@@ -132,4 +133,9 @@ pub fn plain_text(lines: [Line]) -> Text {
   var text = ""
   for line in lines { text.add("{"  ".repeat(line.depth)}{line.text}\n") }
   text
+}
+
+pub fn shares_text(profits: Fraction, votes: Fraction) -> Text {
+  if profits == votes { return percent.text(profits) }
+  "{percent.text(profits)} (votes {percent.text(votes)})"
 }

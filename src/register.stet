@@ -33,6 +33,10 @@ pub fn Register.empty() -> Register {
   Register { stakes: [], unknown_profits: fraction.whole(), unknown_votes: fraction.whole() }
 }
 
+pub fn Register.has_remainder(self) -> Bool {
+  not @unknown_profits.is_zero() or not @unknown_votes.is_zero()
+}
+
 fn Register.of(take stakes: List<Stake>) -> Register {
   claim fails == is_overfull(old stakes)
   claim if succeeds { result.stakes == old stakes }

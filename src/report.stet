@@ -5,7 +5,7 @@ import ./findings { Conclusions, Control, Findings, Headline, Payout }
 import ./fraction
 import ./network { Network }
 import ./outline { Outline }
-import ./page { Line, Page, Start, Tone }
+import ./page { Line, Page, Start, Tone, shares_text }
 import ./percent
 import ./register { PartyId }
 
@@ -56,7 +56,7 @@ fn company_page(findings: Findings, company: PartyId) -> List<Line> {
   circle = network.circle_through(company)
   if not circle.is_empty() {
     sheet.add_heading("Circular holdings, which are left unresolved")
-    sheet.add_holdings(network, circle, :profits, 1)
+    sheet.add_holdings(network, circle, :both, 1)
   }
 
   sheet.finish(network)
@@ -245,12 +245,7 @@ fn add_shareholders(edit sheet: Page, network: Network, company: PartyId) {
   }
 
   register = network.outline.party(company).register
-  if not register.unknown_profits.is_zero() or not register.unknown_votes.is_zero() {
+  if register.has_remainder() {
     sheet.add("Unknown: {shares_text(register.unknown_profits, register.unknown_votes)}", :plain, 1)
   }
-}
-
-pub fn shares_text(profits: fraction.Fraction, votes: fraction.Fraction) -> Text {
-  if profits == votes { return percent.text(profits) }
-  "{percent.text(profits)} (votes {percent.text(votes)})"
 }

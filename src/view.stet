@@ -7,10 +7,8 @@ import ./help
 import ./network { Network }
 import ./outline { HoldingId }
 import ./page { Tone }
-import ./percent
 import ./picker { Picker }
 import ./register { Terms }
-import ./report
 import ./rows { Row }
 
 // On a narrower screen, the findings go below the outline.
@@ -175,7 +173,7 @@ fn row_runs(network: Network, row: Row) -> List<Run> {
     :top(_) => runs.push(run(party.name, :heading))
     :holding(holding) => {
       terms = network.outline.stake(holding).terms
-      shares = report.shares_text(terms.profits, terms.votes)
+      shares = page.shares_text(terms.profits, terms.votes)
       runs.push(run("{shares} {party.name}", if terms.is_guess { :guess } else { :plain }))
       if network.is_circular(holding) { runs.push(run(" (circular)", :circular)) }
       if terms.is_guess {
@@ -191,11 +189,11 @@ fn row_runs(network: Network, row: Row) -> List<Run> {
   }
 
   // A company's remainder is shown once, at its home.
-  unknown = party.register.unknown_profits
   if party.kind is :company
-      and not unknown.is_zero()
+      and party.register.has_remainder()
       and row.place == rows.home_of(network, row.place.party()) {
-    runs.push(run(" · {percent.text(unknown)} unknown", :plain))
+    unknown = page.shares_text(party.register.unknown_profits, party.register.unknown_votes)
+    runs.push(run(" · {unknown} unknown", :plain))
   }
 
   if row.place is :holding(holding) {

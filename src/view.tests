@@ -2,12 +2,13 @@ import ./findings { Findings }
 import ./helpers { outline_of }
 import ./outline { Outline }
 import ./outline_file
+import ./report
 import ./screens { Screen, down, escape, left, right }
 
 test "a row has its percentage, its flags, the remainder and the source" {
   var screen = Screen(outline_of("ann 10:60 A, A 1/3? B, B 5 A"))
   text = screen.press("")
-  expect text.contains("└─ 10% (votes 60%) A · 85% unknown · Filing")
+  expect text.contains("└─ 10% (votes 60%) A · 85% (votes 35%) unknown · Filing")
   expect text.contains("   └─ 33 1/3% B (circular) (guess) → · Filing")
   expect text.contains("B · 66 2/3% unknown")
 }
