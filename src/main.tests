@@ -481,3 +481,16 @@ test "saved work that's still there needs no writing at the end" with scenarios 
     expect quit(program) == 0 and saved_people() == ["Ann", "Bo"]
   })
 }
+
+test "the report isn't written over a rescue file through a link" with scenarios {
+  scenarios.run(main, autostart: false, () => {
+    write_file("case/rescued-2.json", just_zed)
+    make_link("case/rescued-1.json", each("../gone", "rescued-1.json"))
+    make_link("case/findings.txt", "rescued-2.json")
+    program = open("case")
+    program.type_text("w")
+    wait(1s)
+    expect read_file("case/rescued-2.json") == just_zed
+    expect screen(program).contains("wasn't written: findings.txt and rescued-2.json are")
+  })
+}
