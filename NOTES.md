@@ -34,7 +34,7 @@
 - Whoever has held a guess stays a candidate for it, until they're ruled out or deleted, or the guess is confirmed.
 - A person or a company can be deleted only when it's in no holding. Deleting a holding keeps its company.
 - Undo goes back as far as the start of the session.
-- findings.txt is the reading at the time of the last `w`, which replaces it. That's refused if a link makes it the same file as outline.json.
+- findings.txt is the reading at the time of the last `w`, which replaces it. That's refused if a link makes it the same file as outline.json or a rescue file.
 - Only one copy of the program can have a folder open. An outline.json that breaks a rule is refused and left alone, and one that's changed from outside while it's open isn't overwritten.
 - While saving fails, the screen says so, and outline.json and the rescue file are both tried again. The "Not saved" line names the rescue file only if the latest try at it worked.
 - A run keeps one rescue file, and writes it again if it's deleted. It moves on to the lowest free name only if that file is changed from outside, can't be replaced, as when it's read-only, or fails at the last try.

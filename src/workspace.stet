@@ -30,10 +30,12 @@ ChangedElsewhere is Shown {
   }
 }
 
-pub data LinkedToOutline {}
+pub data LinkedToOutline { name: Text }
 
 LinkedToOutline is Shown {
-  fn text(self) -> LogLine { "findings.txt and outline.json are the same file" }
+  fn text(self) -> LogLine {
+    "findings.txt and {system.unquoted_line(@name)} are the same file"
+  }
 }
 
 fn KeptFile.save(edit self, bytes: [u8]) {
@@ -114,7 +116,19 @@ fn Workspace.start_rescue_file(edit self, bytes: [u8]) -> Text {
 // Returns the name of the file, to show to the reporter.
 pub fn Workspace.write_report(self, findings: Findings) -> Text {
   path: Path = "{@folder}/findings.txt"
-  if io.is_same_file(path, @outline.path) { fail LinkedToOutline {} }
+  if io.is_same_file(path, @outline.path) { fail LinkedToOutline { name: @outline.name } }
+  for name in io.list_names(@folder).filter(one => one.starts_with("rescued-")) {
+    // A link that loops or leaves the folder can't be followed, and the report can't go there.
+    is_same = io.is_same_file(path, "{@folder}/{name}") catch io.Error {
+      reason: :denied | :invalid,
+      ..,
+    } {
+      false
+    }
+
+    if is_same { fail LinkedToOutline { name } }
+  }
+
   io.save_with(path, add => report.write(findings, add))
   path.display()
 }
