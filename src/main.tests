@@ -494,3 +494,20 @@ test "the report isn't written over a rescue file through a link" with scenarios
     expect screen(program).contains("wasn't written: findings.txt and rescued-2.json are")
   })
 }
+
+test "a rescue file is written again if it's deleted, and given up if it's no longer ours"
+    with scenarios {
+  scenarios.run(main, autostart: false, () => {
+    (event, name): (Event, Text) = each(
+      (:delete(:first_rescue), "rescued-1.json"),
+      (:replace(:first_rescue), "rescued-2.json"),
+      (:protect(:first_rescue), "rescued-2.json"),
+    )
+
+    var trial = Trial { program: open_with_ann() }
+    steps: List<Event> = [:replace(:outline), :add_person, :pause, event, :add_person, :pause]
+    for step in steps { trial.play(step) }
+    expect screen(trial.program).contains("Kept in {name}") and saved_people(name) == trial.people
+    for theirs, contents in trial.theirs { expect read_file("case/{theirs}") == contents }
+  })
+}

@@ -57,9 +57,9 @@ fn KeptFile.save(edit self, bytes: [u8]) {
   @is_saved = true
 }
 
-// A file that can't be read isn't known to hold anything.
+// A file that can't be read isn't known to hold anything. Reading a pipe could wait forever.
 fn holds(path: Path, bytes: [u8]) -> Bool {
-  (io.read(path) == bytes) catch _ { false }
+  (io.stat(path)?.kind == :file and io.read(path) == bytes) catch _ { false }
 }
 
 // Returns the saved outline too, if there is one.

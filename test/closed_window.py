@@ -1,10 +1,15 @@
 #!/usr/bin/env python3
 """Closes the terminal of the built program, $PROGRAM, while its outline can't be saved."""
+import fcntl
 import json
 import os
 import pty
 import select
 import signal
+import subprocess
+import termios
+import time
+from contextlib import contextmanager
 from pathlib import Path
 
 
@@ -12,7 +17,7 @@ def outline_of(person):
     return json.dumps({"people": [person], "companies": [], "holdings": []})
 
 
-def press(keys, text):
+def press(keyboard, keys, text):
     os.write(keyboard, keys)
     seen = b""
     while text not in seen:
@@ -20,21 +25,54 @@ def press(keys, text):
         seen += os.read(keyboard, 65536)
 
 
-os.mkdir("case")
-outline = Path("case/outline.json")
-outline.write_text(outline_of("Ann"))
+def wait_until(is_done):
+    deadline = time.monotonic() + 30
+    while not is_done():
+        assert time.monotonic() < deadline, "it took too long"
+        time.sleep(0.02)
 
-program, keyboard = pty.fork()
-if program == 0:
-    os.execl(os.environ["PROGRAM"], "ownership", "case")
 
-press(b"", b"Ann")
-outline.write_text(outline_of("Zed"))
-press(b"pBo\r", b"rescued-1.json")
-press(b"pCy\r", b"Cy")
-os.close(keyboard)
+def people_in(path):
+    return json.loads(Path(path).read_text())["people"]
 
-assert os.waitstatus_to_exitcode(os.waitpid(program, 0)[1]) == -signal.SIGHUP
-assert sorted(os.listdir("case")) == ["outline.json", "rescued-1.json"]
-assert json.loads(Path("case/rescued-1.json").read_text())["people"] == ["Ann", "Bo", "Cy"]
+
+@contextmanager
+def window(folder):
+    """Opens an outline of just Ann, and closes the window afterward."""
+    os.mkdir(folder)
+    outline = Path(folder, "outline.json")
+    outline.write_text(outline_of("Ann"))
+    keyboard, terminal = pty.openpty()
+    program = subprocess.Popen(
+        [os.environ["PROGRAM"], folder],
+        stdin=terminal,
+        stdout=terminal,
+        stderr=terminal,
+        start_new_session=True,
+        preexec_fn=lambda: fcntl.ioctl(0, termios.TIOCSCTTY, 0),
+    )
+    os.close(terminal)
+    try:
+        press(keyboard, b"", b"Ann")
+        yield keyboard, outline
+        os.close(keyboard)
+        assert program.wait(30) == -signal.SIGHUP
+    finally:
+        program.kill()
+    assert sorted(os.listdir(folder)) == ["outline.json", "rescued-1.json"]
+
+
+with window("replaced") as (keyboard, outline):
+    outline.write_text(outline_of("Zed"))
+    press(keyboard, b"pBo\r", b"rescued-1.json")
+    press(keyboard, b"pCy\r", b"Cy")
+assert people_in("replaced/rescued-1.json") == ["Ann", "Bo", "Cy"]
 assert outline.read_text() == outline_of("Zed")
+
+# The last check mustn't wait for a pipe's writer.
+with window("piped") as (keyboard, outline):
+    press(keyboard, b"pBo\r", b"Bo")
+    wait_until(lambda: people_in(outline) == ["Ann", "Bo"])
+    os.mkfifo("pipe")
+    os.rename("pipe", outline)
+assert people_in("piped/rescued-1.json") == ["Ann", "Bo"]
