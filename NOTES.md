@@ -1,9 +1,7 @@
 # Notes
 
 ## Open questions about the spec
-- **How much does a circle leave unresolved?** Here every holding on the circle is flagged, and none of them is followed, even a 90% stake whose way back is only 1%. The profits that reach one are shown as unresolved. If control would follow from counting them, it's shown as unresolved too, with the name of who would have it.
-- **Does a conclusion depend on a guess that could only undo it?** Here it doesn't, if it's the same in this reading and in the filings alone. So control stays unmarked even if giving a guess to another candidate would close a circle and leave it unresolved. Likewise "Control: B" stays unmarked if another reading would put someone above B.
-- **Can votes differ from profits?** The spec gives a holding one percentage, but its point is to tell the two apart. So a holding may have a second percentage for its votes, as with non-voting shares. It's the same as the first unless it's filled in.
+- **Does "nobody drops off a page" cover unknown owners?** Here it covers people. An unknown remainder that a guess displaces is listed at 0% only if some of the company's profits are still unknown.
 
 ## Rules that must always hold
 1. The stakes in a company never add up to more than the whole, in profits or in votes, and what's left is shown as unknown.
@@ -20,8 +18,11 @@
 ## Other rules
 - Only a company can be owned. Profits end with a person, with a company's unknown remainder or at a circular holding. A company can be a controller, and each one along a chain of control is named, the topmost first.
 - Exactly half isn't control. Unknown and circular votes still count toward the whole.
+- Votes may differ from profits. A holding's votes are the same as its profits unless they're filled in.
+- Every holding on a circle is flagged and unresolved, however small the way back. The profits that reach one are shown as unresolved. If control would follow from counting them, it's shown as unresolved too, with the name of who would have it.
 - A company's stake in itself is circular.
 - A share is marked if one of its chains has a guess, or if it differs with every guess struck out. Control is marked if it doesn't stand with every guess struck out. The "Control:" line is also marked if it would then name someone else, as when a guess closes a circle further up. Having no controller is marked if moving guesses among their candidates would give someone a majority. Unresolved control is also marked if that could resolve it.
+- A conclusion isn't marked merely because giving a guess to another candidate could undo it, or put someone above the controller.
 - "In another reading, X would have" means that some reading gives X control. It adds "if circular holdings counted" if X's majority needs one in every reading. If a guess with several candidates could make or break the circle, it may only say "unless a circle is in the way", since the readings aren't tried one by one.
 - The "unknown" and "unresolved" totals are marked if any of their parts is. An unknown remainder that a guess displaces is such a part, and is listed at 0%.
 - A person who gets something with the guesses struck out, and nothing in this reading, is listed at 0% and marked, with no chain, under the company's Profits and on their own page. On the "Profits:" line they follow the other people.

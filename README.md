@@ -6,6 +6,8 @@ A full-screen terminal program for untangling holding companies. You nest each s
     tmp/main             # the invented tangle, saved in ./practice
     tmp/main harbor      # an outline of your own, saved in ./harbor
 
+**An unmarked conclusion may still change in another reading.** It holds in this reading and by the filings alone. But giving a guess to another candidate could change a share, close a circle that leaves it unresolved, or put someone above the controller. Try each candidate before you quote it.
+
 Changes are saved as you go, in the folder's outline.json. `w` writes the conclusions about every company to findings.txt beside it.
 
 ## A first try
@@ -48,23 +50,23 @@ To carry on from a rescue file, quit, and copy it to outline.json in a new folde
     cp harbor/rescued-1.json harbor-2/outline.json
     tmp/main harbor-2
 
-The two outlines aren't merged for you. Delete a rescue file when you no longer need it.
+The two outlines aren't merged for you. Delete a rescue file when you no longer need it. One gap is left: an outside change in the very instant that a save replaces the file can't be noticed, and is lost.
 
 ## What's proved
 The proofs go from the stakes in an outline to the findings that the pages are written from. They stop short of the words on a page, and they don't rule out a crash.
 
 - **Stakes.** A company's stakes never exceed the whole, in profits or in votes, and its unknown remainder is exactly what they leave. The total is checked on every change to a share, and that check is proved to refuse just the totals that are too large.
 - **Fractions.** Adding and multiplying them is exact. The division that reduces one is checked on every call.
-- **Profits.** Each company's payouts add up to exactly the whole, and no recipient has two. Each is just what multiplying the stakes along every chain gives, and nobody who's due something is left out.
+- **Profits.** Each company's payouts add up to exactly the whole, and no recipient has two. Each is just what multiplying the stakes along every chain gives, and nobody who's due something is left out. A person who gets something by the filings alone has a payout too. If a guess cuts them off, it's zero and marked, and has the right figure without guesses. That nobody is listed at 0% needlessly, or twice, is only tested.
 - **Control.** A party is listed as a company's controller exactly when it has over half the votes, counting those of the companies that it already controls. It's listed as unresolved exactly when that's so only with circular holdings. The "Control:" line names the controller who controls all the others. It's "unresolved" or "nobody known" only when that's so.
 - **Guesses.** A payout is marked if one of its chains has a guess, or if it differs with the guesses struck out. A majority is marked exactly when it stands differently with them struck out. A "Control:" line with no mark is also true of the filings alone. That no payout or "Control:" line is marked needlessly is only tested.
 - **Circles.** Every holding on a circle is flagged, and no share or control is concluded through a flagged one. That rests on the order in which a library lists the circles, which is checked on every change. That no other holding is flagged is only tested.
 - **Readings.** Only a guess can be moved, and that changes no share, no other stake and no other party. It forgets no candidate. Editing or confirming a stake, or ruling out a candidate, changes no owner and no other stake.
-- **Saving.** When the screen closes or the terminal fails, changes that are pending are saved, or else something is printed, though nobody sees that if the window was closed. Knowing that there are some, and what's written or printed, are only tested.
+- **Saving.** When the screen closes or the terminal fails, a run that changed anything has a last save, or else a rescue, or else something is printed. It's printed only after both have failed, and nobody sees it if the window was closed. A run that changed nothing tries neither at the end. Knowing that there was a change, what's written or printed, that a rescue works whenever the folder can be written, and that it overwrites nobody's file, are only tested.
 
 ## What's only tested
-- The pages are compared with a slow model on generated outlines (src/model.tests and src/printed.tests). That covers the "Control:" and "Profits:" lines with their totals and marks, the votes that are quoted for a majority, and each chain, flag and source.
+- The pages are compared with a slow model on generated outlines (src/model.tests and src/printed.tests). That covers the "Control:" and "Profits:" lines with their totals and marks, the votes that are quoted for a majority, each chain, flag and source, and the figures on the outline's rows.
 - "In another reading, X would have", and the mark that it puts on the "Control:" line, are compared with trying every reading.
 - That a key makes the right change, and that deleting a party moves no stake.
-- The screen, undo, and reading and writing percentages and files have example tests and generated ones. Saving is tried against kills, power cuts, disk errors, a full disk, changes from outside and a second copy of the program.
+- The screen, undo, and reading and writing percentages and files have example tests and generated ones. Saving is tried against kills, power cuts, disk errors, a full disk, changes from outside and a second copy of the program. Rescuing is tried against disk errors, a full disk and files that are replaced, deleted or made read-only, and test/closed_window.py closes a real terminal.
 - test/large.py checks the built program's report against Python's fractions, for 2,000 companies and for more chains than could ever be listed. At 2,000 companies a change takes about 0.1 s.
