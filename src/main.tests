@@ -403,21 +403,34 @@ test "a name isn't free if a folder or a broken link has it" with scenarios {
   })
 }
 
-test "a disk error during a rescue doesn't leave a second rescue file" with scenarios {
-  scenarios.run(main, autostart: false, () => {
-    program = open_with_ann()
-    write_file("case/outline.json", just_zed)
-    simulate(
-      only: [:error],
-      () => for name in ["Bo", "Cy"] {
-        program.type_text("p{name}\r")
-        wait(300ms)
-      },
-    )
+fn check_one_rescue_file(replay: Str = "") {
+  program = open_with_ann()
+  write_file("case/outline.json", just_zed)
+  simulate(
+    only: [:error],
+    replay: replay,
+    () => for name in ["Bo", "Cy"] {
+      program.type_text("p{name}\r")
+      wait(300ms)
+    },
+  )
 
-    expect quit(program) == 1 and saved_people("rescued-1.json") == ["Ann", "Bo", "Cy"]
-    expect read_file("case/rescued-2.json") is none and read_file("case/outline.json") == just_zed
-  })
+  expect quit(program) == 1 and saved_people("rescued-1.json") == ["Ann", "Bo", "Cy"]
+  expect read_file("case/rescued-2.json") is none and read_file("case/outline.json") == just_zed
+}
+
+test "a disk error during a rescue doesn't leave a second rescue file" with scenarios {
+  scenarios.run(main, autostart: false, () => check_one_rescue_file())
+}
+
+test "a rescue file is kept even if the disk can't say whether it was written" with scenarios {
+  scenarios.run(
+    main,
+    autostart: false,
+    () => check_one_rescue_file(
+      "error(Disk.close, 2, failed(other)), error(Fs.stat_path, 4, failed(other))"
+    ),
+  )
 }
 
 test "a disk error at the last try doesn't lose the work, if there's a rescue file" with scenarios {

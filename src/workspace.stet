@@ -104,7 +104,8 @@ fn Workspace.start_rescue_file(edit self, bytes: [u8]) -> Text {
       if e.reason is :exists { continue }
 
       // It may have been written although that failed.
-      if io.exists(file.path) { @rescued = file }
+      may_exist = io.exists(file.path) catch _ { true }
+      if may_exist { @rescued = file }
       fail e
     }
 
