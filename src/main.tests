@@ -28,6 +28,17 @@ fn open(arguments: Str) -> HostProcess {
   program
 }
 
+// Returns as soon as the person is shown, so that the save is usually still to come.
+fn add_person(program: HostProcess, name: Str) {
+  program.type_text("p{name}\r")
+  for _ in 0..100 {
+    wait(10ms)
+    if screen(program).contains("╭ {name} ") { return }
+  }
+
+  panic("{name} wasn't added")
+}
+
 fn quit(program: HostProcess) -> Int? {
   program.type_text("q")
   program.wait_for_exit(5s)
@@ -231,8 +242,7 @@ test "work that can't be saved is in a rescue file when the window closes" with 
     warning = copy screen(program).lines()[0]
     expect warning.starts_with("Not saved") and warning.contains("rescued-1.json")
 
-    program.type_text("pCy\r")
-    wait(10ms)
+    add_person(program, "Cy")
     program.signal(:hup)
     expect program.wait_for_exit(5s) == 129
     expect saved_people("rescued-1.json") == ["Ann", "Bo", "Cy"]
@@ -298,9 +308,8 @@ fn Trial.play(edit self, event: Event) {
   match event {
     :add_person => {
       name = "Person {@people.size}"
-      @program.type_text("p{name}\r")
+      add_person(@program, name)
       @people.push(name)
-      wait(10ms)
     }
     :pause => wait(300ms)
     :replace(target) => {
@@ -439,8 +448,7 @@ test "a disk error at the last try doesn't lose the work, if there's a rescue fi
     write_file("case/outline.json", just_zed)
     program.type_text("pBo\r")
     wait(300ms)
-    program.type_text("pCy\r")
-    wait(10ms)
+    add_person(program, "Cy")
     changes_before_error = each(0..12)
     main_host().edit_disk(disk => disk.failing_changes = [changes_before_error])
     expect end(program, :hang_up) == 129
