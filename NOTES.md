@@ -1,7 +1,7 @@
 # Notes
 
 ## Open questions about the spec
-- **Does "nobody drops off a page" cover unknown owners?** Here it covers people. An unknown remainder that a guess displaces is listed at 0% only if some of the company's profits are still unknown.
+- **Does "anyone who could be above" a company that isn't compared cover companies?** Here it covers people. A company's comparison is only about who is above it, so it names no company below.
 
 ## Rules that must always hold
 1. The stakes in a company never add up to more than the whole, in profits or in votes, and what's left is shown as unknown.
@@ -14,6 +14,10 @@
 8. If the folder can be written, a run's changes are in outline.json or a rescue file once it quits or its window closes. Printing them isn't enough.
 9. Rescuing work never overwrites anyone else's.
 10. No person who gets profits by the filings alone drops off a page because of a guess.
+11. No reading gives a share outside its range in a comparison, or a control answer that isn't listed. An unmarked line of a comparison is true in every reading and by the filings alone.
+12. The moves that are shown lead to exactly the answer or figure that they're shown for.
+13. Looking at a comparison changes nothing in the outline.
+14. Closing the window during a long comparison or report loses no work.
 
 ## Other rules
 - Only a company can be owned. Profits end with a person, with a company's unknown remainder or at a circular holding. A company can be a controller, and each one along a chain of control is named, the topmost first.
@@ -23,10 +27,17 @@
 - A company's stake in itself is circular.
 - A share is marked if one of its chains has a guess, or if it differs with every guess struck out. Control is marked if it doesn't stand with every guess struck out. The "Control:" line is also marked if it would then name someone else, as when a guess closes a circle further up. Having no controller is marked if moving guesses among their candidates would give someone a majority. Unresolved control is also marked if that could resolve it.
 - A conclusion isn't marked merely because giving a guess to another candidate could undo it, or put someone above the controller.
-- "In another reading, X would have" means that some reading gives X control. It adds "if circular holdings counted" if X's majority needs one in every reading. If a guess with several candidates could make or break the circle, it may only say "unless a circle is in the way", since the readings aren't tried one by one.
-- The "unknown" and "unresolved" totals are marked if any of their parts is. An unknown remainder that a guess displaces is such a part, and is listed at 0%.
+- "In another reading, X would have" means that some reading gives X control. It adds "if circular holdings counted" if X's majority needs one in every reading. If a guess with several candidates could make or break the circle, it may only say "unless a circle is in the way", since a page doesn't try the readings one by one.
+- The "unknown" and "unresolved" totals are marked if any of their parts is. An unknown remainder that a guess displaces is such a part, and is listed at 0% if some of the company's profits are still unknown.
 - A person who gets something with the guesses struck out, and nothing in this reading, is listed at 0% and marked, with no chain, under the company's Profits and on their own page. On the "Profits:" line they follow the other people.
 - A person's share is what's known to reach them in this reading. It isn't marked just because they're a candidate for a stake that someone else holds now.
+- A company's readings vary the guesses in it, and in the companies that could be above it through any holders or candidates. Each guess goes to its holder or to another of its candidates.
+- A comparison lists control answers with names first, commonest first and then alphabetically, then "unresolved", then "nobody known". Profits list people by their most and then alphabetically, then unknown, then unresolved. Alphabetical order ignores case and accents.
+- A comparison's profits list whoever is above zero in any reading or by the filings alone. A guess decides control if moving it alone from some reading changes the answer.
+- A line of a comparison is marked unless it's the same in every reading and by the filings alone. Only an answer or a range that varies between readings has moves, and they're the fewest that reach it.
+- Choosing moves is one change, which forgets no candidate and keeps the same findings showing. Choosing "this reading" changes nothing.
+- A person's comparison has their lines from each company that they control or get profits from, in any reading or by the filings alone. Control that only the filings give is shown, and marked.
+- A company with over 1,024 readings isn't compared, and the comparison of each person who could be above it says so. With 50 companies under the same 1,024 readings, a comparison or the report takes at most 5 seconds.
 - Where votes differ from profits, both figures are shown in the outline's rows and their remainders, under Shareholders and in the list of circular holdings. A remainder is shown if either figure is above zero. A conclusion's chains, and the holdings that are listed in their place, have one figure.
 - A conclusion with over 20 chains lists the holdings that make them up instead. Its figure still counts every chain.
 - A holding needs a source note, and some profits or some votes. One owner may have several holdings in a company.
@@ -35,7 +46,7 @@
 - Whoever has held a guess stays a candidate for it, until they're ruled out or deleted, or the guess is confirmed.
 - A person or a company can be deleted only when it's in no holding. Deleting a holding keeps its company.
 - Undo goes back as far as the start of the session.
-- findings.txt is the reading at the time of the last `w`, which replaces it. That's refused if a link makes it the same file as outline.json or a rescue file.
+- findings.txt is the reading at the time of the last `w`, which replaces it. Each company with several readings has its comparison, or the refusal, after its page. Writing it is refused if a link makes it the same file as outline.json or a rescue file.
 - Only one copy of the program can have a folder open. An outline.json that breaks a rule is refused and left alone, and one that's changed from outside while it's open isn't overwritten.
 - While saving fails, the screen says so, and outline.json and the rescue file are both tried again. The "Not saved" line names the rescue file only if the latest try at it worked.
 - A run keeps one rescue file, and writes it again if it's deleted. It moves on to the lowest free name only if that file is changed from outside, can't be replaced, as when it's read-only, or fails at the last try.
