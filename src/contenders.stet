@@ -1,6 +1,6 @@
 // Who could control a company if the guesses went to other candidates.
 //
-// There are too many readings to try each one. Instead a guess's votes are offered to all of its
+// There may be too many readings to try each one. Instead a guess's votes are offered to all of its
 // candidates at once, which is exact until circles come into it. Moving a guess can make or break
 // one, so the votes are counted again with the holdings that could be circular left out.
 import graph
@@ -54,7 +54,7 @@ fn circles(outline: Outline, includes_movable: Bool) -> Map<PartyId, Size> {
   for company, party in outline.parties {
     for stake in party.register.stakes {
       if not includes_movable and not stake.rivals.is_empty() { continue }
-      for holder in [stake.owner] + stake.rivals { edges.push((company, holder)) }
+      for holder in stake.candidates() { edges.push((company, holder)) }
     }
   }
 
@@ -70,7 +70,7 @@ fn ballots(outline: Outline, can_vote: fn(PartyId, PartyId) -> Bool) -> Ballots 
   var offered = Ballots.new()
   for company, party in outline.parties {
     for stake in party.register.stakes {
-      holders = ([stake.owner] + stake.rivals).filter(holder => can_vote(holder, company))
+      holders = stake.candidates().filter(holder => can_vote(holder, company))
       offered.add(company, Vote { holders, share: stake.terms.votes })
     }
   }

@@ -12,6 +12,9 @@ pub data Party { name: Text, kind: Kind, register: Register }
 // A stake, by where it stands in its company's register.
 pub data HoldingId { company: PartyId, position: Size }
 
+// Gives a guessed stake to this owner.
+pub data Move { holding: HoldingId, owner: PartyId }
+
 pub type Outline {
   pub readonly parties: Map<PartyId, Party> = Map(),
   ids_by_key: Map<Text, PartyId> = Map(),
@@ -175,6 +178,13 @@ pub fn Outline.move_holding(edit self, holding: HoldingId, owner: PartyId) {
   @parties[holding.company].register.move_to(holding.position, owner) catch _ {
     fail Refusal { message: "Only a guess can be moved, and this stake is from the filings." }
   }
+}
+
+// Returns the reading that the moves lead to.
+pub fn Outline.after(self, moves: [Move]) -> Outline {
+  var moved = self
+  for move in moves { moved.move_holding(move.holding, move.owner) }
+  moved
 }
 
 pub fn Outline.rule_out(edit self, holding: HoldingId, candidate: PartyId) {

@@ -10,6 +10,8 @@ pub data Terms { profits: Fraction, votes: Fraction, source: Text, is_guess: Boo
 // `rivals` are the other candidates for a guessed stake, in the order that they'll be tried.
 pub data Stake { owner: PartyId, terms: Terms, rivals: List<PartyId> = [] }
 
+pub fn Stake.candidates(self) -> List<PartyId> { [@owner] + @rivals }
+
 pub type Register {
   pub readonly stakes: List<Stake>,
   pub readonly unknown_profits: Fraction,
