@@ -225,6 +225,11 @@ pub fn Findings.new(outline: Frozen<Outline>) -> Findings {
   Findings { network, by_company, majorities, filed: proof_only(filed) }
 }
 
+// Returns what the company's Control line says in one reading, marks aside.
+pub fn verdict_in(majorities: Majorities, company: PartyId) -> Verdict {
+  verdict_of(controls_of(company, majorities, majorities))
+}
+
 fn verdict_of(controls: [Control]) -> Verdict {
   top = controls.first() else return :nobody_known
   if top.is_unresolved { :unresolved } else { :controller(top.head) }

@@ -1,5 +1,6 @@
 // The people and companies, and every change that a reporter can make to them. A change that's
 // refused leaves the outline as it was.
+import graph
 import unicode
 import ./percent
 import ./register { Overfull, PartyId, Register, Stake, Terms }
@@ -216,4 +217,19 @@ pub fn Outline.without_guesses(self) -> Outline {
   var filed = self
   for _, edit party in filed.parties { party.register = party.register.without_guesses() }
   filed
+}
+
+// Returns the companies, and everyone who could be above them through any holders or candidates.
+pub fn Outline.could_be_above(self, companies: [PartyId]) -> Set<PartyId> {
+  graph.reachable(companies, id => @party(id).register.stakes.flat_map(stake => stake.candidates()))
+}
+
+// Returns just the part of the outline that can bear on the companies. Every party keeps its id.
+pub fn Outline.above(self, companies: [PartyId]) -> Outline {
+  ids = @could_be_above(companies).keys()
+  Outline {
+    parties: Map.of(ids, id => (id, @party(id))),
+    ids_by_key: Map.of(ids, id => (key_of(@name(id)), id)),
+    next_id: @next_id,
+  }
 }

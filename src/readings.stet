@@ -1,23 +1,15 @@
 // The ways of giving guesses to their candidates. A reading is written as the moves that lead to it
 // from the present one.
-import graph
 import ./outline { HoldingId, Move, Outline }
 import ./register { PartyId }
 
 // A company with more isn't compared.
 pub const max_readings = 1024
 
-// Returns the companies, and everyone who could be above them through any holders or candidates.
-pub fn above(outline: Outline, companies: [PartyId]) -> Set<PartyId> {
-  graph.reachable(companies, party => {
-    outline.party(party).register.stakes.flat_map(stake => stake.candidates())
-  })
-}
-
 // Returns the guesses that a company's readings vary, in the outline's order.
 pub fn guesses_for(outline: Outline, company: PartyId) -> List<HoldingId> {
   var guesses = List<HoldingId>()
-  for party in above(outline, [company]) {
+  for party in outline.could_be_above([company]) {
     for position, stake in outline.party(party).register.stakes {
       if not stake.rivals.is_empty() { guesses.push(HoldingId { company: party, position }) }
     }

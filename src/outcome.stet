@@ -1,0 +1,42 @@
+// What one reading says on a company's Control and Profits lines, marks aside.
+import ./findings { Verdict }
+import ./fraction { Fraction }
+import ./majorities { Majorities }
+import ./network { Network }
+import ./profits { Division, Recipient }
+import ./register { PartyId }
+
+// A person, or one of the two totals.
+pub type Payee = person(PartyId) | unknown | unresolved
+
+fn payee_of(recipient: Recipient) -> Payee {
+  match recipient {
+    :person(person) => :person(person)
+    :unknown(_) => :unknown
+    :circle(_) => :unresolved
+  }
+}
+
+// `shares` has just those who get something.
+pub data Outcome { verdict: Verdict, shares: Map<Payee, Fraction> }
+
+pub fn Outcome.share(self, payee: Payee) -> Fraction { @shares.get(payee) else fraction.zero() }
+
+// Returns an outcome for each of the companies.
+pub fn all_in(network: Network, companies: [PartyId]) -> List<Outcome> {
+  (majorities, divisions) = (Majorities(network), profits.divide_all(network))
+  companies.map(company => Outcome {
+    verdict: findings.verdict_in(majorities, company),
+    shares: totals(divisions[company]),
+  })
+}
+
+fn totals(division: Division) -> Map<Payee, Fraction> {
+  var shares = Map<Payee, Fraction>()
+  for recipient, portion in division {
+    payee = payee_of(recipient)
+    shares[payee] = shares.get(payee)?.plus(portion.share) else portion.share
+  }
+
+  shares
+}

@@ -1,0 +1,73 @@
+// What a company's readings come to: its control answers and its ranges of profits, each with the
+// fewest moves that reach it. Readings are added one at a time, since their exact shares could be
+// too large to keep.
+import ./findings { Verdict }
+import ./fraction { Fraction }
+import ./outcome { Outcome, Payee }
+import ./outline { Move }
+
+// `count` readings give this answer.
+pub data Answer { count: Int, moves: List<Move> }
+
+pub data End { share: Fraction, moves: List<Move> }
+pub data Range { least: End, most: End }
+
+pub fn Range.varies(self) -> Bool { @most.share.is_over(@least.share) }
+
+pub type Tally {
+  pub readonly readings: Int,
+  pub readonly answers: Map<Verdict, Answer>,
+  // Has whoever gets something in any reading or by the filings alone.
+  pub readonly ranges: Map<Payee, Range>,
+  pub readonly filed: Outcome,
+}
+
+// Starts with the present reading.
+pub fn Tally.new(present: Outcome, filed: Outcome) -> Tally {
+  var answers = Map<Verdict, Answer>(), ranges = Map<Payee, Range>()
+  answers[present.verdict] = Answer { count: 1, moves: [] }
+  for payee in present.shares.keys() + filed.shares.keys() {
+    ranges[payee] = only(present.share(payee))
+  }
+
+  Tally { readings: 1, answers, ranges, filed }
+}
+
+fn only(share: Fraction) -> Range {
+  end = End { share, moves: [] }
+  Range { least: end, most: end }
+}
+
+// Adds the reading that the moves lead to.
+pub fn Tally.add(edit self, moves: [Move], outcome: Outcome) {
+  @readings += 1
+  edit answer = @answers.get_or_insert(outcome.verdict, Answer { count: 0, moves })
+  answer.count += 1
+  if moves.size < answer.moves.size { answer.moves = moves }
+
+  // A newcomer got nothing in the earlier readings, and one of those is the present one.
+  for payee, _ in outcome.shares {
+    if not @ranges.has(payee) { @ranges[payee] = only(fraction.zero()) }
+  }
+
+  for payee, edit range in @ranges { range.widen(outcome.share(payee), moves) }
+}
+
+fn Range.widen(edit self, share: Fraction, moves: [Move]) {
+  if @least.share.is_over(share) or (share == @least.share and moves.size < @least.moves.size) {
+    @least = End { share, moves }
+  }
+
+  if share.is_over(@most.share) or (share == @most.share and moves.size < @most.moves.size) {
+    @most = End { share, moves }
+  }
+}
+
+pub fn Tally.marks_answer(self, verdict: Verdict) -> Bool {
+  @answers[verdict].count != @readings or verdict != @filed.verdict
+}
+
+pub fn Tally.marks_range(self, payee: Payee) -> Bool {
+  range = @ranges[payee]
+  range.varies() or range.least.share != @filed.share(payee)
+}
