@@ -1,8 +1,9 @@
 // A page of findings as lines of text, with its chains and its numbered sources. The screen and the
 // written report show the same pages.
+import ./findings { Verdict }
 import ./fraction { Fraction }
 import ./network { Network }
-import ./outline { HoldingId }
+import ./outline { HoldingId, Move, Outline }
 import ./percent
 import ./register { PartyId, Terms }
 
@@ -12,8 +13,8 @@ const max_listed_chains = 20
 
 pub type Tone = heading | plain | guess | circular | muted
 
-// A line is indented by `depth` steps.
-pub data Line { text: Text, tone: Tone = :plain, depth: Size = 0 }
+// A line is indented by `depth` steps. In a comparison, choosing one makes its `moves`.
+pub data Line { text: Text, tone: Tone = :plain, depth: Size = 0, moves: List<Move>? = none }
 
 // Which of a holding's percentages are shown.
 pub type Measure = profits | votes | both
@@ -109,23 +110,24 @@ fn Page.link(edit self, network: Network, holding: HoldingId, measure: Measure) 
 pub fn Page.finish(take self, network: Network) -> List<Line> {
   if not @cited.is_empty() { @add_heading("Sources") }
   for holding, number in copy @cited {
-    stake = network.outline.stake(holding)
-    var text =
-      "[{number}] {network.outline.name(stake.owner)} in {network.outline.name(holding.company)}"
-    if stake.terms.is_guess { text.add(" ({guess_label(network, holding)})") }
-    @add("{text}: {stake.terms.source}", if stake.terms.is_guess { :guess } else { :muted }, 1)
+    tone: Tone = if network.outline.stake(holding).terms.is_guess { :guess } else { :muted }
+    @add("[{number}] {source_text(network.outline.value, holding)}", tone, 1)
   }
 
   @lines
 }
 
-// Returns "guess", and the other candidates if there are any.
-pub fn guess_label(network: Network, holding: HoldingId) -> Text {
-  var label = "guess"
-  for rival in network.outline.stake(holding).rivals {
-    label.add(", or {network.outline.name(rival)}")
-  }
+pub fn source_text(outline: Outline, holding: HoldingId) -> Text {
+  stake = outline.stake(holding)
+  var text = "{outline.name(stake.owner)} in {outline.name(holding.company)}"
+  if stake.terms.is_guess { text.add(" ({guess_label(outline, holding)})") }
+  "{text}: {stake.terms.source}"
+}
 
+// Returns "guess", and the other candidates if there are any.
+pub fn guess_label(outline: Outline, holding: HoldingId) -> Text {
+  var label = "guess"
+  for rival in outline.stake(holding).rivals { label.add(", or {outline.name(rival)}") }
   label
 }
 
@@ -133,6 +135,14 @@ pub fn plain_text(lines: [Line]) -> Text {
   var text = ""
   for line in lines { text.add("{"  ".repeat(line.depth)}{line.text}\n") }
   text
+}
+
+pub fn verdict_text(outline: Outline, verdict: Verdict) -> Text {
+  match verdict {
+    :controller(top) => outline.name(top)
+    :unresolved => "unresolved"
+    :nobody_known => "nobody known"
+  }
 }
 
 pub fn shares_text(profits: Fraction, votes: Fraction) -> Text {

@@ -101,13 +101,7 @@ fn top_of(found: Conclusions) -> (PartyId, Bool)? {
 }
 
 fn control_summary(outline: Outline, headline: Headline) -> Text {
-  words = match headline.verdict {
-    :controller(top) => outline.name(top)
-    :unresolved => "unresolved"
-    :nobody_known => "nobody known"
-  }
-
-  marked(words, headline.depends_on_guess)
+  marked(page.verdict_text(outline, headline.verdict), headline.depends_on_guess)
 }
 
 fn profits_summary(outline: Outline, found: Conclusions) -> Text {

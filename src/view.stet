@@ -177,7 +177,7 @@ fn row_runs(network: Network, row: Row) -> List<Run> {
       runs.push(run("{shares} {party.name}", if terms.is_guess { :guess } else { :plain }))
       if network.is_circular(holding) { runs.push(run(" (circular)", :circular)) }
       if terms.is_guess {
-        runs.push(run(" ({page.guess_label(network, holding)})", :guess))
+        runs.push(run(" ({page.guess_label(network.outline.value, holding)})", :guess))
       }
     }
   }
