@@ -11,7 +11,10 @@ import ./register { PartyId }
 import ./tally { Tally }
 
 pub fn page_for(outline: Outline, party: PartyId) -> List<Line> {
-  company_page(outline, party, comparison.compare(outline, [party]))
+  match outline.party(party).kind {
+    :company => company_page(outline, party, comparison.compare(outline, [party]))
+    :person => person_page(outline, party)
+  }
 }
 
 fn company_page(outline: Outline, company: PartyId, all: Map<PartyId, Comparison>) -> List<Line> {
@@ -36,6 +39,40 @@ fn company_page(outline: Outline, company: PartyId, all: Map<PartyId, Comparison
   lines.append(heading("Profits"))
   for payee in payees_in_order(outline, tally) { lines.append(range_lines(outline, tally, payee)) }
   lines
+}
+
+fn person_page(outline: Outline, person: PartyId) -> List<Line> {
+  companies = outline.could_be_below(person)
+  all = comparison.compare(outline, companies)
+  parts = companies.filter_map(company => {
+    found = all.get(company) else return refusal(outline, company)
+    theirs = lines_about(outline, found.tally, person)
+    if theirs.is_empty() { none } else { [title(outline, company, found.tally)] + theirs }
+  })
+
+  if parts.is_empty() {
+    return [Line { text: "No control and no profits in any reading.", tone: :muted }]
+  }
+
+  parts.join([Line { text: "" }])
+}
+
+// Returns a person's lines from one company's comparison.
+fn lines_about(outline: Outline, tally: Tally, person: PartyId) -> List<Line> {
+  var control = List<Line>(), profits = List<Line>()
+  if tally.answers.has(:controller(person)) {
+    control = answer_lines(outline, tally, :controller(person))
+  } else if tally.filed.verdict == :controller(person) {
+    control = [conclusion("{outline.name(person)} only by the filings alone", is_marked: true)]
+  }
+
+  if tally.ranges.has(:person(person)) { profits = range_lines(outline, tally, :person(person)) }
+  nested("Control", control) + nested("Profits", profits)
+}
+
+fn nested(label: Str, lines: [Line]) -> List<Line> {
+  if lines.is_empty() { return [] }
+  [Line { text: label, depth: 1 }] + lines.map(line => Line { ..line, depth: line.depth + 1 })
 }
 
 fn title(outline: Outline, company: PartyId, tally: Tally) -> Line {

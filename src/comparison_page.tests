@@ -168,3 +168,62 @@ test "the commonest name comes first, and ties are alphabetical whatever the cas
   expect section(text, "Profits").map(line => line.words().list()[1])
     == ["ann", "émile", "eve", "zed", "unknown"]
 }
+
+test "a person's comparison has their lines from each company, with the moves" {
+  route = "move 100% Blue Heron Nominees from Marta Voss to Dario Quill"
+  expect text_of("Dario Quill", outline_file.practice()) == """
+    Blue Heron Nominees: 3 readings
+      Control
+        ? Dario Quill in 1 of 3
+          {route}
+      Profits
+        ? Dario Quill 0% to 100% (by the filings alone 0%)
+          least: this reading
+          most: {route}
+
+    Kestrel Ports: 3 readings
+      Profits
+        ? Dario Quill 0% to 15% (by the filings alone 0%)
+          least: this reading
+          most: {route}
+
+    Tidewater Leasing: 3 readings
+      Profits
+        ? Dario Quill 0% to 9% (by the filings alone 0%)
+          least: this reading
+          most: {route}
+
+    Saltmarsh Finance: 3 readings
+      Profits
+        ? Dario Quill 40% to 41.5% (by the filings alone 40%)
+          least: this reading
+          most: {route}
+
+    """
+}
+
+test "what a person has by the filings alone, and in no reading, is shown and marked" {
+  expect text_of("ann", outline_of("ann 60 Top, Top 90 Sub, Sub 5? Top")).ends_with("""
+    Sub: 1 reading
+      Control
+        ? ann only by the filings alone
+      Profits
+        ? ann 0% (by the filings alone 54%)
+
+    """)
+}
+
+test "a person can be above a company and have nothing in it" {
+  expect text_of("ann", outline_of("ann 0:10 A, A 60 B"))
+    == "No control and no profits in any reading.\n"
+}
+
+test "a company that isn't compared is named to each person who could be above it" {
+  crowded = each(guesses(11, "ann/bo 6? Co"), guesses(70, "ann/bo 1? Co"))
+  outline = outline_of("{crowded}, ann/bo 60? Side, cy 10 Side")
+  text = text_of("bo", outline)
+  expect text.starts_with("Co: not compared")
+  expect text.contains("\nSide: 2 readings\n  Control\n    ? bo in 1 of 2\n")
+  expect text.contains("\n    ? bo 0% to 60% (by the filings alone 0%)\n")
+  expect text_of("cy", outline) == "Side: 2 readings\n  Profits\n    cy 10%\n"
+}

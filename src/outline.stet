@@ -221,7 +221,7 @@ pub fn Outline.without_guesses(self) -> Outline {
 
 // Returns the companies, and everyone who could be above them through any holders or candidates.
 pub fn Outline.could_be_above(self, companies: [PartyId]) -> Set<PartyId> {
-  graph.reachable(companies, id => @party(id).register.stakes.flat_map(stake => stake.candidates()))
+  graph.reachable(companies, id => @party(id).register.candidates())
 }
 
 // Returns just the part of the outline that can bear on the companies. Every party keeps its id.
@@ -232,4 +232,15 @@ pub fn Outline.above(self, companies: [PartyId]) -> Outline {
     ids_by_key: Map.of(ids, id => (key_of(@name(id)), id)),
     next_id: @next_id,
   }
+}
+
+// Returns the companies that a person could be above, in the outline's order.
+pub fn Outline.could_be_below(self, person: PartyId) -> List<PartyId> {
+  var held = Map<PartyId, List<PartyId>>()
+  for company, party in @parties {
+    for holder in party.register.candidates() { held.get_or_insert(holder, []).push(company) }
+  }
+
+  below = graph.reachable([person], id => held.get(id) else [])
+  @parties.keys().filter(id => id != person and below.has(id))
 }

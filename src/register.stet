@@ -39,6 +39,9 @@ pub fn Register.has_remainder(self) -> Bool {
   not @unknown_profits.is_zero() or not @unknown_votes.is_zero()
 }
 
+// Returns everyone who holds a stake in some reading.
+pub fn Register.candidates(self) -> List<PartyId> { @stakes.flat_map(stake => stake.candidates()) }
+
 fn Register.of(take stakes: List<Stake>) -> Register {
   claim fails == is_overfull(old stakes)
   claim if succeeds { result.stakes == old stakes }
