@@ -40,7 +40,8 @@ fn compare_group(
   var tallies = List.filled_by(companies.size, at => Tally(present[at], filed[at]))
   var verdicts = present.map(one => List.filled(1, one.verdict))
   for moves in routes[1..] {
-    for at, one in outcomes_in(outline.after(moves), companies) {
+    reading = outline.after(moves) catch _ { panic("only a guess has other candidates") }
+    for at, one in outcomes_in(reading, companies) {
       tallies[at].add(moves, one)
       verdicts[at].push(one.verdict)
     }

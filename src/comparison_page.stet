@@ -17,6 +17,13 @@ pub fn page_for(outline: Outline, party: PartyId) -> List<Line> {
   }
 }
 
+// Returns the comparison, or the refusal, of each company that has several readings.
+pub fn for_report(outline: Outline) -> Map<PartyId, List<Line>> {
+  companies = outline.parties.keys().filter(id => not readings.guesses_for(outline, id).is_empty())
+  all = comparison.compare(outline, companies)
+  Map.of(companies, company => (company, company_page(outline, company, all)))
+}
+
 fn company_page(outline: Outline, company: PartyId, all: Map<PartyId, Comparison>) -> List<Line> {
   found = all.get(company) else return refusal(outline, company)
   tally = found.tally

@@ -8,6 +8,7 @@ import system
 import terminal
 import extra/term_ui as ui
 import ./app { App }
+import ./comparison_page
 import ./outline { Outline, Refusal }
 import ./outline_file
 import ./view { Desk }
@@ -46,7 +47,8 @@ fn State.save_or_rescue(edit self) {
 }
 
 fn State.write_report(edit self) {
-  name = @files.write_report(@desk.app.findings.value) catch e {
+  comparisons = comparison_page.for_report(@desk.app.outline())
+  name = @files.write_report(@desk.app.findings.value, comparisons) catch e {
     return @desk.app.tell("The report wasn't written: {e}")
   }
 

@@ -205,6 +205,9 @@ test "w writes the report for the reading that's on the screen, or says why it c
     press(program, "/heron\r w", "are in practice/findings.txt.")
     written = read_file("practice/findings.txt") else panic("there's no report")
     expect written.contains("Kestrel Ports\n=============\nControl: Ivo Brandt ?\n")
+    expect written.contains(
+      "Ports: 3 readings\n\nControl\n  ? Ivo Brandt in 1 of 3\n    this reading"
+    )
 
     main_host().edit_disk(disk => disk.free_bytes = 0)
     press(program, " w", "The report wasn't written")

@@ -16,8 +16,8 @@ pub fn page_for(findings: Findings, party: PartyId) -> List<Line> {
   }
 }
 
-// Passes the report to `add`, a piece at a time.
-pub fn write<E>(findings: Findings, add: fn([u8]) fails E) {
+// Passes the report to `add`, a piece at a time. A company's comparison follows its page.
+pub fn write<E>(findings: Findings, comparisons: Map<PartyId, List<Line>>, add: fn([u8]) fails E) {
   add("""
     WHO CONTROLS EACH COMPANY, AND WHO GETS ITS PROFITS
 
@@ -29,7 +29,8 @@ pub fn write<E>(findings: Findings, add: fn([u8]) fails E) {
 
   for company, _ in findings.by_company {
     name = findings.network.outline.name(company)
-    text = "\n\n{name}\n{"=".repeat(name.char_count())}\n{page.plain_text(company_page(findings, company))}"
+    var text = "\n\n{name}\n{"=".repeat(name.char_count())}\n{page.plain_text(company_page(findings, company))}"
+    if comparisons.get(company) is some(lines) { text.add("\n{page.plain_text(lines)}") }
     for line in text.lines() { add("{printf.replace_control_chars(line)}\n") }
   }
 }

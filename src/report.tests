@@ -1,3 +1,4 @@
+import ./comparison_page
 import ./helpers { id_of, outline_of }
 import ./outline { HoldingId }
 import ./outline_file
@@ -159,9 +160,39 @@ test "a person's page has what they control and what they get" {
     """)
 }
 
-test "the report has every company, and nothing that a terminal would obey" {
+fn report_of(outline: Outline) -> Text {
   var written = List<u8>()
-  write(Findings(Frozen.of(outline_of("ann 60 A, A 60 B\x1b[2J"))), piece => written.extend(piece))
+  comparisons = comparison_page.for_report(outline)
+  write(Findings(Frozen.of(outline)), comparisons, piece => written.extend(piece))
+  written.into_text() else panic("the report is UTF-8")
+}
+
+fn comparison_of(name: Str, outline: Outline) -> Text {
+  page.plain_text(comparison_page.page_for(outline, id_of(outline, name)))
+}
+
+test "in the report, a company with several readings has its comparison after its page" {
+  outline = outline_file.practice()
+  written = report_of(outline)
+  for name in ["Blue Heron Nominees", "Kestrel Ports", "Tidewater Leasing", "Saltmarsh Finance"] {
+    expect written.contains("=\n{page_of(name, outline)}\n{comparison_of(name, outline)}")
+  }
+
+  expect written.contains("=\n{page_of("Northgate Capital", outline)}\n\nHarbor Light Shipping\n=")
+  expect written.count("Guesses that decide control") == 4
+}
+
+test "the report says that a company has too many readings, and compares the others" {
+  crowded = each(List.filled(11, "ann/bo 6? Co"), List.filled(70, "ann/bo 1? Co")).join(", ")
+  outline = outline_of("{crowded}, ann/bo 60? Side, ann 60? Lone")
+  written = report_of(outline)
+  expect written.contains("{page_of("Co", outline)}\nCo: not compared")
+  expect written.contains("{page_of("Side", outline)}\nSide: 2 readings\n")
+  expect written.ends_with(page_of("Lone", outline))
+}
+
+test "the report has every company, and nothing that a terminal would obey" {
+  written = report_of(outline_of("ann 60 A, A 60 B\x1b[2J, ann/bo 5? B\x1b[2J"))
   expect written.contains("\nA\n=\nControl: ann\n") and written.contains("=====\nControl: ann\n")
   expect not written.contains("\x1b")
 }
@@ -179,10 +210,7 @@ test "a person whom a guess cuts off is listed at 0%, with what the filings give
   expect text.lines()[1] == "Profits: ann 0% ? · unknown 10% ? · unresolved 90% ?"
   expect text.contains(conclusion)
   expect page_of("ann", outline).contains("{conclusion}\nSources\n")
-
-  var written = List<u8>()
-  write(Findings(Frozen.of(outline)), piece => written.extend(piece))
-  expect written.contains(conclusion)
+  expect report_of(outline).contains(conclusion)
 }
 
 test "a company stays on the page of a person who's cut off, until the guess is confirmed" {

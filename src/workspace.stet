@@ -4,6 +4,8 @@ import system
 import ./findings { Findings }
 import ./outline { Outline }
 import ./outline_file
+import ./page { Line }
+import ./register { PartyId }
 import ./report
 
 // How long a save waits for another of the same file.
@@ -115,7 +117,11 @@ fn Workspace.start_rescue_file(edit self, bytes: [u8]) -> Text {
 }
 
 // Returns the name of the file, to show to the reporter.
-pub fn Workspace.write_report(self, findings: Findings) -> Text {
+pub fn Workspace.write_report(
+  self,
+  findings: Findings,
+  comparisons: Map<PartyId, List<Line>>,
+) -> Text {
   path: Path = "{@folder}/findings.txt"
   if io.is_same_file(path, @outline.path) { fail LinkedToOutline { name: @outline.name } }
   for name in io.list_names(@folder).filter(one => one.starts_with("rescued-")) {
@@ -130,6 +136,6 @@ pub fn Workspace.write_report(self, findings: Findings) -> Text {
     if is_same { fail LinkedToOutline { name } }
   }
 
-  io.save_with(path, add => report.write(findings, add))
+  io.save_with(path, add => report.write(findings, comparisons, add))
   path.display()
 }
