@@ -2,7 +2,7 @@
 // terminal.
 import ./findings { Findings }
 import ./network { Network }
-import ./outline { HoldingId, Kind, Outline }
+import ./outline { HoldingId, Kind, Move, Outline }
 import ./page { Line }
 import ./register { PartyId, Terms }
 import ./report
@@ -15,6 +15,7 @@ pub type Change =
   | amend(HoldingId, Terms)
   | remove(Place)
   | move(HoldingId, PartyId)
+  | move_all(List<Move>)
   | rule_out(HoldingId, PartyId)
 
 // An outline to go back to, and the row that was selected in it.
@@ -113,6 +114,9 @@ pub fn App.apply(edit self, change: Change) {
   }
 
   if change is :move(_, owner) { @notice = "Moved to {@outline().name(owner)}. {@notice}" }
+  if change is :move_all(moves) {
+    @notice = "Moved {moves.size.with_noun("guess", "guesses")}. Press u to undo. {@notice}"
+  }
 }
 
 // Like `apply`, but a refusal becomes the notice.
@@ -133,6 +137,7 @@ fn make(edit draft: Outline, change: Change) -> Place? {
       draft.move_holding(holding, owner)
       return :holding(holding)
     }
+    :move_all(moves) => for move in moves { draft.move_holding(move.holding, move.owner) }
     :rule_out(holding, candidate) => draft.rule_out(holding, candidate)
   }
 
@@ -165,7 +170,8 @@ fn App.show(edit self, version: Version) {
   if @subject is some(party) and not version.outline.parties.has(party) { @is_pinned = false }
 
   if version.place is some(place) {
-    @selected = @uncover(place)
+    // A company leaves the top level if a move opens the circle that kept it there.
+    @selected = @uncover(if place is :top(party) { rows.home_of(@network(), party) } else { place })
   } else {
     @lay_out()
     @selected = min(@selected, max(@rows.size - 1, 0))

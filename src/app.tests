@@ -123,3 +123,31 @@ test "a stake changes hands only when it's moved as a guess, and keeps its terms
     }
   }
 }
+
+test "several moves are one change, which keeps the same findings showing" {
+  first = outline_of("bo/ann 30? Top, cy/ann 30? Top, Top 60 Sub")
+  (top, ann) = (id_of(first, "Top"), id_of(first, "ann"))
+  var app = App(first)
+  app.go_to(:holding(HoldingId { company: id_of(first, "Sub"), position: 0 }))
+  app.apply(:move_all(List.filled_by(2, position => Move {
+    holding: HoldingId { company: top, position },
+    owner: ann,
+  })))
+
+  expect app.notice.starts_with("Moved 2 guesses. Press u to undo. Control changes in 2 companies.")
+  expect app.subject == id_of(first, "Sub") and app.page_text().starts_with("Control: ann ?")
+  app.undo()
+  expect app.outline() == first
+}
+
+test "a company stays selected when moves take away its row at the top level" {
+  first = outline_of("Co/ann 60? Co")
+  company = id_of(first, "Co")
+  guess = HoldingId { company, position: 0 }
+  var app = App(first)
+  app.go_to(:top(company))
+  app.apply(:move_all([Move { holding: guess, owner: id_of(first, "ann") }]))
+  expect app.place() == :holding(guess) and app.subject == company
+  app.undo()
+  expect app.place() == :top(company)
+}

@@ -182,10 +182,9 @@ pub fn Outline.move_holding(edit self, holding: HoldingId, owner: PartyId) {
 }
 
 // Returns the reading that the moves lead to.
-pub fn Outline.after(self, moves: [Move]) -> Outline {
-  var moved = self
-  for move in moves { moved.move_holding(move.holding, move.owner) }
-  moved
+pub fn Outline.after(take self, moves: [Move]) -> Outline {
+  for move in moves { @move_holding(move.holding, move.owner) }
+  self
 }
 
 pub fn Outline.rule_out(edit self, holding: HoldingId, candidate: PartyId) {
