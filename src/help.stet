@@ -11,6 +11,8 @@ const guide = """
   m       move a guess to an owner    Space   try a guess's next candidate
   u  U    undo or redo                /       find by name
   w       write the report            q       quit, with everything saved
+  v       compare all the readings. A count of readings isn't a probability,
+          and the true owner may be none of the candidates.
 
   Profits are multiplied along each chain. Control takes over half the
   votes, counting those of companies that are already controlled.

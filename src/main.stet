@@ -11,6 +11,7 @@ import ./app { App }
 import ./comparison_page
 import ./outline { Outline, Refusal }
 import ./outline_file
+import ./register { PartyId }
 import ./view { Desk }
 import ./workspace { Workspace }
 
@@ -55,10 +56,15 @@ fn State.write_report(edit self) {
   @desk.app.tell("The conclusions of this reading are in {name}.")
 }
 
+fn State.compare(edit self, party: PartyId) {
+  @desk.open_comparison(comparison_page.page_for(@desk.app.outline(), party))
+}
+
 // After a failure, the reporter can go on working, and the save is tried again.
 fn show_and_save(edit state: State) {
   view.show(edit state.desk)
   if replace(edit state.desk.wants_report, false) { state.write_report() }
+  if state.desk.wants_comparison.take() is some(party) { state.compare(party) }
   if state.has_unsaved_changes() and ui.every("save", save_delay) { state.save_or_rescue() }
 }
 

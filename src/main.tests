@@ -5,6 +5,7 @@ import server/scenarios {
   HostProcess, becomes_true, main_host, read_file, remove_file, run_command, start_command, wait,
   write_file,
 }
+import ./helpers { id_of }
 
 const nobody = `{"people":[],"companies":[],"holdings":[]}`
 const just_ann = `{"people":["Ann"],"companies":[],"holdings":[]}`
@@ -212,6 +213,28 @@ test "w writes the report for the reading that's on the screen, or says why it c
     main_host().edit_disk(disk => disk.free_bytes = 0)
     press(program, " w", "The report wasn't written")
     expect read_file("practice/findings.txt") == written
+  })
+}
+
+test "looking at comparisons writes no file, and a chosen reading is saved" with scenarios {
+  scenarios.run(main, autostart: false, () => {
+    program = open("")
+    for name in ["Tidewater Leasing", "Saltmarsh Finance", "Northgate Capital"] {
+      // The d is typed ahead, and mustn't reach the outline.
+      press(program, "/{name}\rvd", "{name}: ")
+      press(program, "\x1b", "q quit")
+    }
+
+    press(program, "u", "There's nothing to undo.")
+    wait(1s)
+    expect ["outline.json", "findings.txt"].all(name => read_file("practice/{name}") is none)
+
+    press(program, "/kestrel\rv{"\x1b[B".repeat(3)}\r", "Control: Ivo Brandt ?")
+    wait(1s)
+    saved = outline_file.decode(read_file("practice/outline.json") else panic("it isn't saved"))
+    guess = saved.party(id_of(saved, "Blue Heron Nominees")).register.stakes[0]
+    expect guess.candidates().map(id => saved.name(id))
+      == ["Ivo Brandt", "Dario Quill", "Marta Voss"]
   })
 }
 

@@ -2,6 +2,7 @@
 import extra/term_ui as ui
 import extra/tui { Frame }
 import ./app { App }
+import ./comparison_page
 import ./outline { Outline }
 import ./outline_file
 import ./view { Desk }
@@ -22,7 +23,12 @@ pub fn Screen.new(take outline: Outline, size: (Int, Int) = (80, 24)) -> Screen 
 pub fn Screen.practice() -> Screen { Screen(outline_file.practice()) }
 
 pub fn Screen.frame(edit self) -> Frame {
-  @session.render((edit provider) => with ui.View = edit provider { view.show(edit @desk) })
+  @session.render((edit provider) => with ui.View = edit provider {
+    view.show(edit @desk)
+    if @desk.wants_comparison.take() is some(party) {
+      @desk.open_comparison(comparison_page.page_for(@desk.app.outline(), party))
+    }
+  })
 }
 
 // Types the keys, and returns what's then on the screen.

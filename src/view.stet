@@ -1,20 +1,27 @@
 // What the screen shows, and what each key does.
 import extra/term_ui as ui
 import extra/tui { Run, Style }
+import unicode/wrapping
 import ./app { App }
 import ./forms { HoldingForm, NameForm }
 import ./help
 import ./network { Network }
 import ./outline { HoldingId }
-import ./page { Tone }
+import ./page { Line, Tone }
 import ./picker { Picker }
-import ./register { Terms }
+import ./register { PartyId, Terms }
 import ./rows { Row }
 
 // On a narrower screen, the findings go below the outline.
 const side_by_side_columns = 140
 
-type Dialog = name(NameForm) | holding(HoldingForm) | picker(Picker) | help
+// A list scrolls by whole items, so a longer line is split, or its middle could never be read.
+const max_item_chars = 500.0
+
+type Dialog = name(NameForm) | holding(HoldingForm) | picker(Picker) | help | comparison(Chooser)
+
+// A comparison's lines, of which one is selected.
+type Chooser { lines: Frozen<List<Line>>, selected: Size = 0 }
 
 pub type Desk {
   pub app: App,
@@ -22,10 +29,21 @@ pub type Desk {
   pub save_problem: Text = "",
   // The view has no files of its own, so its caller writes the report and clears this.
   pub wants_report: Bool = false,
+  // A comparison can take long, so the caller works that out too.
+  pub wants_comparison: PartyId? = none,
   dialog: Dialog? = none,
 }
 
 pub fn Desk.new(take app: App) -> Desk { Desk { app } }
+
+pub fn Desk.open_comparison(edit self, lines: [Line]) {
+  pieces = lines.flat_map(line => {
+    texts = wrapping.at_spaces(line.text, max_item_chars, word => F64(word.char_count()))
+    texts.map(text => Line { ..line, text })
+  })
+
+  @dialog = :comparison(Chooser { lines: Frozen.of(pieces) })
+}
 
 // The mouse is left to the terminal, so that reporters can select and copy what they find.
 pub fn options() -> ui.Options { ui.Options { uses_mouse: false } }
@@ -65,6 +83,7 @@ pub fn show(edit desk: Desk) {
     :holding(form) => form.show(edit desk.app)
     :picker(picker) => picker.show(edit desk.app)
     :help => help.show()
+    :comparison(chooser) => chooser.show(edit desk.app)
   }
 
   if is_finished { desk.dialog = none }
@@ -130,6 +149,10 @@ fn general_keys(edit desk: Desk) {
   if ui.is_pressed(:char('u'), help: "undo") { desk.app.undo() }
   if ui.is_pressed(:char('U')) { desk.app.redo() }
   if ui.is_pressed(:char('.')) { desk.app.toggle_pin() }
+  if desk.app.subject is some(party) and ui.is_pressed(:char('v'), help: "compare") {
+    desk.wants_comparison = party
+  }
+
   if ui.is_pressed(:char('w'), help: "write report") { desk.wants_report = true }
   if ui.is_pressed(:char('?'), help: "help") { desk.dialog = :help }
   if ui.is_pressed(:char('q'), help: "quit") { ui.quit() }
@@ -209,12 +232,34 @@ fn findings_panel(app: App, height: ui.Length) {
 
   ui.panel(title, width: :fill, height: height, () => {
     if ui.has_changed("subject", "{Int(app.subject else -1)}") { ui.scroll_to("findings", 0) }
-    ui.scroll_list("findings", app.page.size, at => {
-      line = app.page.value[at]
-      ui.row(() => {
-        ui.label("", width: :fixed(2 * line.depth))
-        ui.text(line.text, style: style_of(line.tone), width: :fill)
-      })
-    })
+    ui.scroll_list("findings", app.page.size, at => draw_line(app.page.value[at]))
   })
+}
+
+fn draw_line(line: Line) {
+  ui.row(() => {
+    ui.label("", width: :fixed(2 * line.depth))
+    ui.text(line.text, style: style_of(line.tone), width: :fill)
+  })
+}
+
+// Returns true once it's closed. Every line can be selected, so that ↑ and ↓ scroll to all of them.
+fn Chooser.show(edit self, edit app: App) -> Bool {
+  var is_closed = false
+
+  // The "Not saved" line stays in sight above it.
+  ui.dialog("comparison", "All the readings", width: :fill, height: :percent(85), () => {
+    @selected = ui.list("lines", @lines.size, @selected, at => draw_line(@lines.value[at]))
+    moves = @lines.value[@selected].moves
+    if moves is some(chosen) and ui.is_pressed(:enter) {
+      app.attempt(:move_all(chosen))
+      is_closed = true
+    }
+
+    if ui.is_pressed(:escape) { is_closed = true }
+    action = if moves is none { "↑ ↓ choose a move" } else { "Enter goes to that reading" }
+    ui.label("{action} · Esc closes", style: style_of(:muted))
+  })
+
+  is_closed
 }
