@@ -2,6 +2,7 @@
 //
 // Shows an outline of companies and shareholdings, with who controls each and who gets its profits.
 import cli
+import cores
 import io
 import screen_io { ScreenIo }
 import system
@@ -47,8 +48,16 @@ fn State.save_or_rescue(edit self) {
   }
 }
 
+// Saves the outline, and then works something out from it while the screen waits. Returns none if
+// a signal or a closed window stops that, so that there's still time for the last save.
+fn State.work_out<R: Copy + Owned>(edit self, work: pure fn(Outline) -> R) -> R? {
+  if @has_unsaved_changes() { @save_or_rescue() }
+  outline = @desk.app.network().outline
+  cores.compute(() => work(outline.value))
+}
+
 fn State.write_report(edit self) {
-  comparisons = comparison_page.for_report(@desk.app.outline())
+  comparisons = @work_out(comparison_page.for_report) else return
   name = @files.write_report(@desk.app.findings.value, comparisons) catch e {
     return @desk.app.tell("The report wasn't written: {e}")
   }
@@ -57,7 +66,8 @@ fn State.write_report(edit self) {
 }
 
 fn State.compare(edit self, party: PartyId) {
-  @desk.open_comparison(comparison_page.page_for(@desk.app.outline(), party))
+  lines = @work_out(outline => comparison_page.page_for(outline, party)) else return
+  @desk.open_comparison(lines)
 }
 
 // After a failure, the reporter can go on working, and the save is tried again.

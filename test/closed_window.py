@@ -1,5 +1,5 @@
 #!/usr/bin/env python3
-"""Closes the terminal of the built program, $PROGRAM, while its outline can't be saved."""
+"""Closes the terminal of the built program, $PROGRAM, while its outline can't be saved or it's busy."""
 import fcntl
 import json
 import os
@@ -15,6 +15,14 @@ from pathlib import Path
 
 def outline_of(person):
     return json.dumps({"people": [person], "companies": [], "holdings": []})
+
+
+def slow_outline():
+    """Ann may own a chain of 600 companies, whose 1,024 readings take far longer than it has to stop."""
+    guess = {"owner": "Al", "company": "C0", "profits": "6", "is_guess": True, "other_candidates": ["Ann"]}
+    chain = [{"owner": f"C{n - 1}", "company": f"C{n}", "profits": "100"} for n in range(1, 600)]
+    holdings = [one | {"source": "Filing"} for one in [guess] * 10 + chain]
+    return json.dumps({"people": ["Ann", "Al"], "companies": [f"C{n}" for n in range(600)], "holdings": holdings})
 
 
 def press(keyboard, keys, text):
@@ -37,11 +45,11 @@ def people_in(path):
 
 
 @contextmanager
-def window(folder):
-    """Opens an outline of just Ann, and closes the window afterward."""
+def window(folder, contents=outline_of("Ann")):
+    """Opens an outline, and closes the window afterward."""
     os.mkdir(folder)
     outline = Path(folder, "outline.json")
-    outline.write_text(outline_of("Ann"))
+    outline.write_text(contents)
     keyboard, terminal = pty.openpty()
     program = subprocess.Popen(
         [os.environ["PROGRAM"], folder],
@@ -76,3 +84,12 @@ with window("piped") as (keyboard, outline):
     os.mkfifo("pipe")
     os.rename("pipe", outline)
 assert people_in("piped/rescued-1.json") == ["Ann", "Bo"]
+
+# The change is saved before the long work begins, and the last check doesn't wait for that to end.
+for key in "vw":
+    with window(key, slow_outline()) as (keyboard, outline):
+        os.write(keyboard, f"pBo\r/Ann\r{key}".encode())
+        wait_until(lambda: "Bo" in people_in(outline))
+        time.sleep(0.5)
+        outline.write_text(outline_of("Zed"))
+    assert people_in(f"{key}/rescued-1.json") == ["Ann", "Al", "Bo"]
