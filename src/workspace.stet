@@ -1,6 +1,7 @@
 // The folder that holds one investigation's files.
 import io
 import system
+import tasks
 import ./findings { Findings }
 import ./outline { Outline }
 import ./outline_file
@@ -136,6 +137,11 @@ pub fn Workspace.write_report(
     if is_same { fail LinkedToOutline { name } }
   }
 
-  io.save_with(path, add => report.write(findings, comparisons, add))
+  io.save_with(path, add => report.write(findings, comparisons, piece => {
+    // A closed window stops a long report, so that there's still time for the last save.
+    if not tasks.yield_now() { fail io.error(path, :canceled) }
+    add(piece)
+  }))
+
   path.display()
 }

@@ -17,12 +17,12 @@ def outline_of(person):
     return json.dumps({"people": [person], "companies": [], "holdings": []})
 
 
-def slow_outline():
-    """Ann may own a chain of 600 companies, whose 1,024 readings take far longer than it has to stop."""
+def long_chain(count, profits, guesses):
+    """Al holds some guesses at the top of a chain of companies, and Ann is their other candidate."""
     guess = {"owner": "Al", "company": "C0", "profits": "6", "is_guess": True, "other_candidates": ["Ann"]}
-    chain = [{"owner": f"C{n - 1}", "company": f"C{n}", "profits": "100"} for n in range(1, 600)]
-    holdings = [one | {"source": "Filing"} for one in [guess] * 10 + chain]
-    return json.dumps({"people": ["Ann", "Al"], "companies": [f"C{n}" for n in range(600)], "holdings": holdings})
+    chain = [{"owner": f"C{n - 1}", "company": f"C{n}", "profits": profits} for n in range(1, count)]
+    holdings = [one | {"source": "Filing"} for one in [guess] * guesses + chain]
+    return json.dumps({"people": ["Ann", "Al"], "companies": [f"C{n}" for n in range(count)], "holdings": holdings})
 
 
 def press(keyboard, keys, text):
@@ -86,10 +86,11 @@ with window("piped") as (keyboard, outline):
 assert people_in("piped/rescued-1.json") == ["Ann", "Bo"]
 
 # The change is saved before the long work begins, and the last check doesn't wait for that to end.
-for key in "vw":
-    with window(key, slow_outline()) as (keyboard, outline):
+slow_readings, slow_pages = long_chain(600, "100", guesses=10), long_chain(300, "51", guesses=0)
+for folder, key, contents in [("comparing", "v", slow_readings), ("reporting", "w", slow_readings), ("writing", "w", slow_pages)]:
+    with window(folder, contents) as (keyboard, outline):
         os.write(keyboard, f"pBo\r/Ann\r{key}".encode())
         wait_until(lambda: "Bo" in people_in(outline))
         time.sleep(0.5)
         outline.write_text(outline_of("Zed"))
-    assert people_in(f"{key}/rescued-1.json") == ["Ann", "Al", "Bo"]
+    assert people_in(f"{folder}/rescued-1.json") == ["Ann", "Al", "Bo"]
