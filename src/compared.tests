@@ -127,11 +127,11 @@ test "ranges of profits, their marks and their moves agree with the model" (seed
       filed = amount_in(rows.filter(row => not row.is_guess), company, payee)
       expect tally.ranges.has(payee) == (amounts + [filed]).any(amount => amount > 0)
       range = tally.ranges.get(payee) else continue
-      expect tally.filed.share(payee) == over(filed, units)
+      expect tally.filed.share(payee).reduced() == over(filed, units)
       expect tally.marks_range(payee) == amounts.any(amount => amount != filed)
       sorted = amounts.sorted()
       for (end, amount) in [(range.least, sorted[0]), (range.most, sorted[sorted.size - 1])] {
-        expect end.share == over(amount, units)
+        expect end.share.reduced() == over(amount, units)
         goals = List.filled_by(all.size, at => at).filter(at => amounts[at] == amount)
         check_moves(rows, end.moves, goals.map(at => all[at]))
       }

@@ -1,5 +1,6 @@
 // Comparisons in words, for the screen and the written report.
 import unicode
+import ./amount { Amount }
 import ./comparison { Comparison }
 import ./findings { Verdict }
 import ./outcome { Payee }
@@ -108,7 +109,7 @@ fn verdicts_in_order(outline: Outline, tally: Tally) -> List<Verdict> {
 fn payees_in_order(outline: Outline, tally: Tally) -> List<Payee> {
   var people = tally.ranges.keys().filter(payee => payee is :person(_))
   people.sort_by(person => alphabetical(payee_text(outline, person)))
-  people.sort_with((a, b) => tally.ranges[a].most.share.is_over(tally.ranges[b].most.share))
+  people.sort_with((a, b) => tally.ranges[a].most.share.compare(tally.ranges[b].most.share) > 0)
   people + [Payee.unknown, Payee.unresolved].filter(total => tally.ranges.has(total))
 }
 
@@ -130,6 +131,8 @@ fn payee_text(outline: Outline, payee: Payee) -> Text {
   }
 }
 
+fn figure(share: Amount) -> Text { percent.text(share.reduced()) }
+
 fn conclusion(text: Str, is_marked: Bool) -> Line {
   if is_marked {
     Line { text: "? {text}", tone: :guess, depth: 1 }
@@ -148,10 +151,10 @@ fn answer_lines(outline: Outline, tally: Tally, verdict: Verdict) -> List<Line> 
 
 fn range_lines(outline: Outline, tally: Tally, payee: Payee) -> List<Line> {
   (range, is_marked) = (tally.ranges[payee], tally.marks_range(payee))
-  var text = "{payee_text(outline, payee)} {percent.text(range.least.share)}"
-  if range.varies() { text.add(" to {percent.text(range.most.share)}") }
+  var text = "{payee_text(outline, payee)} {figure(range.least.share)}"
+  if range.varies() { text.add(" to {figure(range.most.share)}") }
   if is_marked {
-    text.add(" (by the filings alone {percent.text(tally.filed.share(payee))})")
+    text.add(" (by the filings alone {figure(tally.filed.share(payee))})")
   }
 
   line = conclusion(text, is_marked)

@@ -319,21 +319,17 @@ fn payouts_of(current: profits.Division, filed: profits.Division) -> List<Payout
       and _rest.entry_list() == current.entry_list()[payouts.size..]
     invariant every at, payout in payouts {
       payout.recipient == current.entry_list()[at].key
-        and payout.share == current.entry_list()[at].value.share
+        and payout.share.value() == current.entry_list()[at].value.share.value()
     }
 
     invariant every payout in payouts {
       payout.states(credited(current, payout.recipient), credited(filed, payout.recipient))
     }
 
-    share_without_guesses = filed.get(recipient)?.share else fraction.zero()
-    depends_on_guess = portion.has_guess or portion.share != share_without_guesses
-    payouts.push(Payout {
-      recipient,
-      share: portion.share,
-      share_without_guesses,
-      depends_on_guess,
-    })
+    share = portion.share.reduced()
+    share_without_guesses = filed.get(recipient)?.share.reduced() else fraction.zero()
+    depends_on_guess = portion.has_guess or share != share_without_guesses
+    payouts.push(Payout { recipient, share, share_without_guesses, depends_on_guess })
   }
 
   spec unsorted = payouts
@@ -367,7 +363,7 @@ fn displaced_in(current: profits.Division, filed: profits.Division) -> List<Payo
     Payout {
       recipient,
       share: fraction.zero(),
-      share_without_guesses: portion.share,
+      share_without_guesses: portion.share.reduced(),
       depends_on_guess: true,
     }
   })

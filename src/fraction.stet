@@ -27,7 +27,7 @@ pub fn Fraction.new(top: Nat, bottom: Nat) -> Fraction {
   Fraction { top: divide_exactly(top, common), bottom: divide_exactly(bottom, common) }
 }
 
-fn divide_exactly(number: Nat, divisor: Nat) -> Nat {
+pub fn divide_exactly(number: Nat, divisor: Nat) -> Nat {
   claim divisor.value() > 0 and result.value() * divisor.value() == number.value()
 
   division = number.div_rem(divisor) else panic("a common divisor isn't zero")

@@ -1,6 +1,7 @@
 // What one reading says on a company's Control and Profits lines, marks aside.
+import ./amount { Amount }
 import ./findings { Verdict }
-import ./fraction { Fraction }
+import ./fraction
 import ./majorities { Majorities }
 import ./network { Network }
 import ./profits { Division, Recipient }
@@ -18,9 +19,11 @@ fn payee_of(recipient: Recipient) -> Payee {
 }
 
 // `shares` has just those who get something.
-pub data Outcome { verdict: Verdict, shares: Map<Payee, Fraction> }
+pub data Outcome { verdict: Verdict, shares: Map<Payee, Amount> }
 
-pub fn Outcome.share(self, payee: Payee) -> Fraction { @shares.get(payee) else fraction.zero() }
+pub fn Outcome.share(self, payee: Payee) -> Amount {
+  @shares.get(payee) else Amount(fraction.zero())
+}
 
 // Returns an outcome for each of the companies.
 pub fn all_in(network: Network, companies: [PartyId]) -> List<Outcome> {
@@ -31,11 +34,15 @@ pub fn all_in(network: Network, companies: [PartyId]) -> List<Outcome> {
   })
 }
 
-fn totals(division: Division) -> Map<Payee, Fraction> {
-  var shares = Map<Payee, Fraction>()
+fn totals(division: Division) -> Map<Payee, Amount> {
+  var shares = Map<Payee, Amount>()
   for recipient, portion in division {
     payee = payee_of(recipient)
-    shares[payee] = shares.get(payee)?.plus(portion.share) else portion.share
+    if edit shares.get(payee) is some(total) {
+      total.add(portion.share)
+    } else {
+      shares[payee] = portion.share
+    }
   }
 
   shares

@@ -1,8 +1,10 @@
 // Where each company's profits end up, by multiplying the stakes along every chain.
 //
 // A company's division is built from those of its owners, so the time doesn't depend on how many
-// chains there are.
-import ./fraction { Fraction }
+// chains there are. All of its portions have the same bottom, which makes them quick to add.
+import big { Nat }
+import ./amount { Amount }
+import ./fraction { divide_exactly }
 import ./network { Network }
 import ./outline { HoldingId }
 import ./ratio { Ratio }
@@ -19,7 +21,7 @@ pub fn Recipient.party(self) -> PartyId {
 }
 
 // `has_guess` is true if any of the portion's chains has a guess in it.
-pub data Portion { share: Fraction, has_guess: Bool = false }
+pub data Portion { share: Amount, has_guess: Bool = false }
 
 pub type Division = Map<Recipient, Portion>
 
@@ -99,6 +101,7 @@ fn divide(network: Network, party: PartyId, of_owners: Map<PartyId, Division>) -
 
   var division = Map<Recipient, Portion>()
   register = network.outline.party(party).register
+  (factors, last_factor) = factors_for(network, party, of_owners)
   for position, stake in register.stakes {
     invariant total(division.values())
       == fraction.total_of(register.stakes[..position].map(done => done.terms.profits))
@@ -107,9 +110,9 @@ fn divide(network: Network, party: PartyId, of_owners: Map<PartyId, Division>) -
     }
 
     if network.is_circular(HoldingId { company: party, position }) {
-      pass_on(edit division, all_for(:circle(party)), stake.terms)
+      pass_on(edit division, all_for(:circle(party)), stake.terms, factors[position])
     } else {
-      pass_on(edit division, of_owners[stake.owner], stake.terms)
+      pass_on(edit division, of_owners[stake.owner], stake.terms, factors[position])
     }
 
     proof fraction.total_grows(
@@ -124,8 +127,31 @@ fn divide(network: Network, party: PartyId, of_owners: Map<PartyId, Division>) -
     register.stakes.map(done => done.terms.profits),
     register.unknown_profits,
   )
-  credit(edit division, :unknown(party), Portion { share: register.unknown_profits })
+  unknown = Amount.expanded(register.unknown_profits, last_factor)
+  credit(edit division, :unknown(party), Portion { share: unknown })
   division
+}
+
+// Returns what to expand each stake by, and then the remainder, so that all of a company's portions
+// come out with the same bottom. No share depends on them.
+fn factors_for(
+  network: Network,
+  company: PartyId,
+  of_owners: Map<PartyId, Division>,
+) -> (List<Nat>, Nat) {
+  bottoms = network.holdings_in(company).map(holding => {
+    stake = network.outline.stake(holding)
+    if network.is_circular(holding) { return stake.terms.profits.bottom }
+    stake.terms.profits.bottom.mul(of_owners[stake.owner].value_at(0).share.bottom)
+  })
+
+  last = network.outline.party(company).register.unknown_profits.bottom
+  var common = last
+  for bottom in bottoms {
+    common = common.mul(divide_exactly(bottom, common.gcd(bottom)))
+  }
+
+  (bottoms.map(bottom => divide_exactly(common, bottom)), divide_exactly(common, last))
 }
 
 fn all_for(recipient: Recipient) -> Division {
@@ -135,12 +161,12 @@ fn all_for(recipient: Recipient) -> Division {
   }
 
   var division = Map<Recipient, Portion>()
-  division[recipient] = Portion { share: fraction.whole() }
+  division[recipient] = Portion { share: Amount(fraction.whole()) }
   division
 }
 
 // Shares out one stake's profits in the way that its owner's are divided.
-fn pass_on(edit division: Division, of_owner: Division, terms: Terms) {
+fn pass_on(edit division: Division, of_owner: Division, terms: Terms, factor: Nat) {
   claim total(division.values())
     == total((old division).values()).plus(total(of_owner.values()).times(terms.profits.value()))
   claim every recipient: Recipient {
@@ -148,6 +174,7 @@ fn pass_on(edit division: Division, of_owner: Division, terms: Terms) {
       == credited(old division, recipient).plus(credited(of_owner, recipient).through(terms))
   }
 
+  stake = Amount.expanded(terms.profits, factor)
   spec var done = 0
   for recipient, portion in of_owner {
     // `done` counts the owner's portions that have been passed on.
@@ -163,7 +190,7 @@ fn pass_on(edit division: Division, of_owner: Division, terms: Terms) {
         }
     }
 
-    share = portion.share.times(terms.profits)
+    share = portion.share.times(stake)
     credit(edit division, recipient, Portion {
       share,
       has_guess: portion.has_guess or terms.is_guess,
@@ -179,7 +206,7 @@ fn pass_on(edit division: Division, of_owner: Division, terms: Terms) {
   }
 }
 
-fn credit(edit division: Division, recipient: Recipient, portion: Portion) {
+fn credit(edit division: Division, recipient: Recipient, take portion: Portion) {
   claim total(division.values()) == total((old division).values()).plus(portion.share.value())
   claim every other: Recipient {
     credited(division, other) == credited(old division, other).plus(
@@ -195,8 +222,9 @@ fn credit(edit division: Division, recipient: Recipient, portion: Portion) {
   }
 
   if portion.share.is_zero() { return }
+  spec added = portion
   if edit division.get(recipient) is some(earlier) {
-    earlier.share = earlier.share.plus(portion.share)
+    earlier.share.add(portion.share)
     earlier.has_guess = earlier.has_guess or portion.has_guess
   } else {
     division[recipient] = portion
@@ -204,13 +232,13 @@ fn credit(edit division: Division, recipient: Recipient, portion: Portion) {
 
   spec before = (old division).values()
   spec at = (old division).keys().find(recipient)
-  prove total(division.values()) == total(before).plus(portion.share.value()) by {
+  prove total(division.values()) == total(before).plus(added.share.value()) by {
     if at is some(index) {
       prove division.values() == before.with_item_at(index, division[recipient])
       prove before[index] == (old division)[recipient]
-      raising_one(before, index, division[recipient], portion.share.value())
+      raising_one(before, index, division[recipient], added.share.value())
     } else {
-      prove division.values() == before + [portion]
+      prove division.values() == before + [added]
     }
   }
 }

@@ -12,7 +12,7 @@ fn division_of(company: Str, holdings: Str) -> Text {
     }
 
     mark = if portion.has_guess { "?" } else { "" }
-    "{kind}{network.outline.name(recipient.party())} {percent.text(portion.share)}{mark}"
+    "{kind}{network.outline.name(recipient.party())} {percent.text(portion.share.reduced())}{mark}"
   })
 
   parts.join(", ")

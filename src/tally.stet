@@ -1,18 +1,19 @@
 // What a company's readings come to: its control answers and its ranges of profits, each with the
 // fewest moves that reach it. Readings are added one at a time, since their exact shares could be
 // too large to keep.
+import ./amount { Amount }
 import ./findings { Verdict }
-import ./fraction { Fraction }
+import ./fraction
 import ./outcome { Outcome, Payee }
 import ./outline { Move }
 
 // `count` readings give this answer.
 pub data Answer { count: Int, moves: List<Move> }
 
-pub data End { share: Fraction, moves: List<Move> }
+pub data End { share: Amount, moves: List<Move> }
 pub data Range { least: End, most: End }
 
-pub fn Range.varies(self) -> Bool { @most.share.is_over(@least.share) }
+pub fn Range.varies(self) -> Bool { @least.share.compare(@most.share) != 0 }
 
 pub type Tally {
   pub readonly readings: Int,
@@ -33,7 +34,7 @@ pub fn Tally.new(present: Outcome, filed: Outcome) -> Tally {
   Tally { readings: 1, answers, ranges, filed }
 }
 
-fn only(share: Fraction) -> Range {
+fn only(share: Amount) -> Range {
   end = End { share, moves: [] }
   Range { least: end, most: end }
 }
@@ -47,18 +48,18 @@ pub fn Tally.add(edit self, moves: [Move], outcome: Outcome) {
 
   // A newcomer got nothing in the earlier readings, and one of those is the present one.
   for payee, _ in outcome.shares {
-    if not @ranges.has(payee) { @ranges[payee] = only(fraction.zero()) }
+    if not @ranges.has(payee) { @ranges[payee] = only(Amount(fraction.zero())) }
   }
 
   for payee, edit range in @ranges { range.widen(outcome.share(payee), moves) }
 }
 
-fn Range.widen(edit self, share: Fraction, moves: [Move]) {
-  if @least.share.is_over(share) or (share == @least.share and moves.size < @least.moves.size) {
+fn Range.widen(edit self, share: Amount, moves: [Move]) {
+  if (share.compare(@least.share), moves.size) < (0, @least.moves.size) {
     @least = End { share, moves }
   }
 
-  if share.is_over(@most.share) or (share == @most.share and moves.size < @most.moves.size) {
+  if (@most.share.compare(share), moves.size) < (0, @most.moves.size) {
     @most = End { share, moves }
   }
 }
@@ -69,5 +70,5 @@ pub fn Tally.marks_answer(self, verdict: Verdict) -> Bool {
 
 pub fn Tally.marks_range(self, payee: Payee) -> Bool {
   range = @ranges[payee]
-  range.varies() or range.least.share != @filed.share(payee)
+  range.varies() or range.least.share.compare(@filed.share(payee)) != 0
 }

@@ -1,5 +1,5 @@
 #!/usr/bin/env python3
-"""Opens large outlines in the built program, $PROGRAM, moves a guess and writes the report."""
+"""Opens large outlines in the built program, $PROGRAM, moves a guess, compares readings and writes the report."""
 import fcntl
 import json
 import os
@@ -47,9 +47,8 @@ def wait_for(keyboard, text):
         seen += os.read(keyboard, 65536)
 
 
-def check(shape, count):
-    folder = shape.__name__
-    holdings = [holding("Ann", "C0", "100") | {"is_guess": True, "other_candidates": ["Bo"]}] + shape(count)
+def run(folder, count, holdings, steps):
+    """Takes the steps in a new outline. Returns the report, and how long the slowest step took."""
     os.mkdir(folder)
     with open(f"{folder}/outline.json", "w") as file:
         json.dump({"people": ["Ann", "Bo"], "companies": [f"C{n}" for n in range(count)], "holdings": holdings}, file)
@@ -58,12 +57,14 @@ def check(shape, count):
     fcntl.ioctl(terminal, termios.TIOCSWINSZ, struct.pack("4H", 24, 80, 0, 0))
     program = subprocess.Popen([os.environ["PROGRAM"], folder], stdin=terminal, stdout=terminal)
     os.close(terminal)
+    times = []
     try:
-        for step, keys, expected in [("open", b"", b"Outline"), ("move", b"\x1b[B ", b"Moved"), ("report", b"w", b"findings.txt")]:
+        for step, keys, expected in [("open", b"", b"Outline")] + steps:
             started = time.monotonic()
             os.write(keyboard, keys)
             wait_for(keyboard, expected)
-            print(f"{folder} of {count}, {step}: {time.monotonic() - started:.2f} s")
+            times.append(time.monotonic() - started)
+            print(f"{folder} of {count}, {step}: {times[-1]:.2f} s")
         os.write(keyboard, b"q")
         try:
             while os.read(keyboard, 65536):
@@ -73,20 +74,50 @@ def check(shape, count):
         assert program.wait() == 0
     finally:
         program.kill()
+    with open(f"{folder}/findings.txt", encoding="utf-8") as file:
+        return file.readlines(), max(times)
 
-    # Python's fractions say what Bo gets of each company.
-    shares = {"Ann": Fraction(1)}
+
+def shares_of_top(holdings):
+    """Python's fractions say what percentage of each company's profits reaches C0."""
+    shares = {"C0": Fraction(100)}
     for one in holdings:
         stake = Fraction(one["profits"]) / (1 if "/" in one["profits"] else 100)
         shares[one["company"]] = shares.get(one["company"], 0) + shares[one["owner"]] * stake
-    with open(f"{folder}/findings.txt", encoding="utf-8") as file:
-        summaries = [line for line in file if line.startswith(("Control: ", "Profits: "))]
+    return shares
+
+
+def first_figure(text):
+    return sum(map(Fraction, text.split("%")[0].split()))
+
+
+def guess(profits):
+    return holding("Ann", "C0", profits) | {"is_guess": True, "other_candidates": ["Bo"]}
+
+
+def check(shape, count):
+    steps = [("move", b"\x1b[B ", b"Moved"), ("report", b"w", b"findings.txt")]
+    report, _ = run(shape.__name__, count, [guess("100")] + shape(count), steps)
+    shares = shares_of_top(shape(count))
+    summaries = [line for line in report if line.startswith(("Control: ", "Profits: "))]
     assert summaries[0::2] == ["Control: Bo ?\n"] * count
     for number, line in enumerate(summaries[1::2]):
-        percent = line.removeprefix("Profits: Bo ").split("%")[0]
-        assert sum(map(Fraction, percent.split())) == 100 * shares[f"C{number}"], line
+        assert first_figure(line.removeprefix("Profits: Bo ")) == shares[f"C{number}"], line
+
+
+def check_readings(shape):
+    """Fifty companies are under the same 1,024 readings."""
+    steps = [("report", b"w", b"findings.txt"), ("compare", b"v", b"1,024"), ("close", b"\x1b", b"Outline")]
+    report, slowest = run(f"{shape.__name__}_readings", 50, [guess("6")] * 10 + shape(50), steps)
+    assert slowest <= 5
+    shares = shares_of_top(shape(50))
+    assert report.count("  ? Bo in 11 of 1,024\n") == 50
+    ranges = [line.removeprefix("  ? Bo 0% to ") for line in report if line.startswith("  ? Bo 0% to ")]
+    assert [first_figure(line) for line in ranges] == [shares[f"C{n}"] * Fraction(6, 10) for n in range(50)]
 
 
 check(conglomerate, 2000)
 check(ladder, 80)
 check(chain, 80)
+for shape in [conglomerate, ladder, chain]:
+    check_readings(shape)
