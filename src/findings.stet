@@ -227,7 +227,13 @@ pub fn Findings.new(outline: Frozen<Outline>) -> Findings {
 
 // Returns what the company's Control line says in one reading, marks aside.
 pub fn verdict_in(majorities: Majorities, company: PartyId) -> Verdict {
-  verdict_of(controls_of(company, majorities, majorities))
+  heads = majorities.heads(company)
+  controllers = heads.filter(head => majorities.standing(head, company) is :controls)
+  if controllers.max_by(head => majorities.bloc_size(head, false)) is some(top) {
+    return :controller(top)
+  }
+
+  if heads.is_empty() { :nobody_known } else { :unresolved }
 }
 
 fn verdict_of(controls: [Control]) -> Verdict {

@@ -47,11 +47,12 @@ pub fn Tally.add(edit self, moves: [Move], outcome: Outcome) {
   if moves.size < answer.moves.size { answer.moves = moves }
 
   // A newcomer got nothing in the earlier readings, and one of those is the present one.
+  zero = Amount(fraction.zero())
   for payee, _ in outcome.shares {
-    if not @ranges.has(payee) { @ranges[payee] = only(Amount(fraction.zero())) }
+    if not @ranges.has(payee) { @ranges[payee] = only(zero) }
   }
 
-  for payee, edit range in @ranges { range.widen(outcome.share(payee), moves) }
+  for payee, edit range in @ranges { range.widen(outcome.shares.get(payee) else zero, moves) }
 }
 
 fn Range.widen(edit self, share: Amount, moves: [Move]) {
