@@ -62,6 +62,7 @@ pub fn Amount.add(edit self, other: Amount) {
   claim @value() == (old self).value().plus(other.value())
 
   if @bottom == other.bottom {
+    proof ratio.adding_tops(@top.value(), other.top.value(), @bottom.value())
     @top = @top.add(other.top)
   } else {
     self = Amount(@reduced().plus(other.reduced()))

@@ -363,16 +363,19 @@ fn displaced_in(current: profits.Division, filed: profits.Division) -> List<Payo
   }
 
   has_unknown = current.any((recipient, _) => recipient is :unknown(_))
-  filed.filter_map((recipient, portion) => {
+  var displaced = List<Payout>()
+  for recipient, portion in filed {
     is_listed = recipient is :person(_) or (recipient is :unknown(_) and has_unknown)
-    if not is_listed or current.has(recipient) { return none }
-    Payout {
+    if not is_listed or current.has(recipient) { continue }
+    displaced.push(Payout {
       recipient,
       share: fraction.zero(),
       share_without_guesses: portion.share.reduced(),
       depends_on_guess: true,
-    }
-  })
+    })
+  }
+
+  displaced
 }
 
 // Returns the holdings whose votes make up a majority, and those that control their holders.

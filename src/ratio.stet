@@ -90,6 +90,14 @@ pub proof fn multiplying(a: Int, b: Int, c: Int, d: Int) {
   compare(x.top * y.top, x.bottom * y.bottom, a * c, b * d)
 }
 
+pub proof fn adding_tops(a: Int, c: Int, bottom: Int) {
+  require a >= 0, c >= 0, bottom > 0
+  claim of(a, bottom).plus(of(c, bottom)) == of(a + c, bottom)
+
+  adding(a, bottom, c, bottom)
+  compare(a * bottom + c * bottom, bottom * bottom, a + c, bottom)
+}
+
 proof fn is_lowest(a: Ratio) { claim of(a.top, a.bottom) == a }
 
 pub proof fn zero_adds_nothing(a: Ratio, b: Ratio) {
