@@ -45,6 +45,13 @@ pub fn Amount.is_zero(self) -> Bool {
 
 // Returns a negative number, zero or a positive one, as this is less, the same or more.
 pub fn Amount.compare(self, other: Amount) -> Int {
+  claim (result <= 0) == @value().is_at_most(other.value())
+  claim (result >= 0) == other.value().is_at_most(@value())
+  claim (result == 0) == (@value() == other.value())
+
+  proof ratio.ordering(@top.value(), @bottom.value(), other.top.value(), other.bottom.value())
+  proof ratio.ordering(other.top.value(), other.bottom.value(), @top.value(), @bottom.value())
+  proof ratio.order_is_antisymmetric(@value(), other.value())
   if @bottom == other.bottom { return @top.compare(other.top) }
   @top.mul(other.bottom).compare(other.top.mul(@bottom))
 }

@@ -5,6 +5,7 @@ import ./fraction
 import ./majorities { Majorities }
 import ./network { Network }
 import ./profits { Division, Recipient }
+import ./ratio { Ratio }
 import ./register { PartyId }
 
 // A person, or one of the two totals.
@@ -21,7 +22,13 @@ fn payee_of(recipient: Recipient) -> Payee {
 // `shares` has just those who get something.
 pub data Outcome { verdict: Verdict, shares: Map<Payee, Amount> }
 
+pub spec fn Outcome.worth(self, payee: Payee) -> Ratio {
+  @shares.get(payee)?.value() else ratio.zero()
+}
+
 pub fn Outcome.share(self, payee: Payee) -> Amount {
+  claim result.value() == @worth(payee)
+
   @shares.get(payee) else Amount(fraction.zero())
 }
 
