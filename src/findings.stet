@@ -71,7 +71,7 @@ spec fn Headline.states(self, network: Network, filed: Network, company: PartyId
   @verdict.holds_in(network, company) and (@depends_on_guess or @verdict.holds_in(filed, company))
 }
 
-spec fn Verdict.holds_in(self, network: Network, company: PartyId) -> Bool {
+pub spec fn Verdict.holds_in(self, network: Network, company: PartyId) -> Bool {
   opaque
 
   parties = network.outline.parties
@@ -227,9 +227,15 @@ pub fn Findings.new(outline: Frozen<Outline>) -> Findings {
 
 // Returns what the company's Control line says in one reading, marks aside.
 pub fn verdict_in(majorities: Majorities, company: PartyId) -> Verdict {
+  claim result.holds_in(majorities.network, company)
+
   heads = majorities.heads(company)
   controllers = heads.filter(head => majorities.standing(head, company) is :controls)
   if controllers.max_by(head => majorities.bloc_size(head, false)) is some(top) {
+    prove every head in controllers { wins(majorities.network, :without_circles, top, head) } by {
+      majorities.larger_bloc_wins(top, head, company)
+    }
+
     return :controller(top)
   }
 

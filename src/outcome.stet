@@ -4,7 +4,7 @@ import ./findings { Verdict }
 import ./fraction
 import ./majorities { Majorities }
 import ./network { Network }
-import ./profits { Division, Recipient }
+import ./profits { Division, Recipient, credited, due }
 import ./ratio { Ratio }
 import ./register { PartyId }
 
@@ -32,8 +32,20 @@ pub fn Outcome.share(self, payee: Payee) -> Amount {
   @shares.get(payee) else Amount(fraction.zero())
 }
 
+// Says that the verdict is right, and that each person has what they're due.
+pub spec fn Outcome.is_true_of(self, network: Network, company: PartyId) -> Bool {
+  opaque
+
+  @verdict.holds_in(network, company) and every person: PartyId {
+    @worth(:person(person)) == due(network, company, :person(person)).share
+  }
+}
+
 // Returns an outcome for each of the companies.
 pub fn all_in(network: Network, companies: [PartyId]) -> List<Outcome> {
+  claim result.size == companies.size
+  claim every at, one in result { one.is_true_of(network, companies[at]) }
+
   (majorities, divisions) = (Majorities(network), profits.divide_all(network))
   companies.map(company => Outcome {
     verdict: findings.verdict_in(majorities, company),
@@ -42,8 +54,18 @@ pub fn all_in(network: Network, companies: [PartyId]) -> List<Outcome> {
 }
 
 fn totals(division: Division) -> Map<Payee, Amount> {
+  claim every person: PartyId {
+    (result.get(:person(person))?.value() else ratio.zero())
+      == credited(division, :person(person)).share
+  }
+
   var shares = Map<Payee, Amount>()
   for recipient, portion in division {
+    invariant every person: PartyId {
+      shares.get(:person(person))
+        == if _rest.has(:person(person)) { none } else { division.get(:person(person))?.share }
+    }
+
     payee = payee_of(recipient)
     if edit shares.get(payee) is some(total) {
       total.add(portion.share)
