@@ -1,7 +1,7 @@
 // Works out every reading of a company, and compares them.
 import ./findings { Verdict }
 import ./network { Network }
-import ./outcome { Outcome }
+import ./outcome
 import ./outline { HoldingId, Move, Outline }
 import ./readings
 import ./register { PartyId }
@@ -35,14 +35,30 @@ fn compare_group(
   guesses: [HoldingId],
   routes: [List<Move>],
 ) -> List<Comparison> {
-  filed = outcomes_in(outline.without_guesses(), companies)
-  present = outcomes_in(outline, companies)
+  proved require routes.size > 0 and routes[0].is_empty()
+  claim result.size == companies.size
+  claim every at, found in result { covers(found.tally, outline, companies[at], routes) }
+
+  filed = outcome.all_in(filed_network(outline), companies)
+  present = outcome.all_in(network_after(outline, []), companies)
   var tallies = List.filled_by(companies.size, at => Tally(present[at], filed[at]))
   var verdicts = present.map(one => List.filled(1, one.verdict))
-  for moves in routes[1..] {
-    reading = outline.after(moves) catch _ { panic("only a guess has other candidates") }
-    for at, one in outcomes_in(reading, companies) {
-      tallies[at].add(moves, one)
+  for number in 1..routes.size {
+    invariant tallies.size == companies.size
+    invariant every at, tally in tallies { covers(tally, outline, companies[at], routes[..number]) }
+
+    for at, one in outcome.all_in(network_after(outline, routes[number]), companies) {
+      invariant tallies.size == companies.size
+      invariant every other, tally in tallies {
+        covers(
+          tally,
+          outline,
+          companies[other],
+          routes[..if other < at { number + 1 } else { number }],
+        )
+      }
+
+      tallies[at].add(routes[number], one)
       verdicts[at].push(one.verdict)
     }
   }
@@ -54,8 +70,22 @@ fn compare_group(
   })
 }
 
-fn outcomes_in(take reading: Outline, companies: [PartyId]) -> List<Outcome> {
-  outcome.all_in(Network(Frozen.of(reading)), companies)
+// Says that the tally has what's true of the company by the filings alone, and after each route.
+spec fn covers(tally: Tally, outline: Outline, company: PartyId, routes: [List<Move>]) -> Bool {
+  (if filed_network(outline) returns filed { tally.filed.is_true_of(filed, company) })
+    and tally.seen.size == routes.size
+    and every at, reading in tally.seen {
+      reading.moves == routes[at]
+        and if network_after(outline, reading.moves) returns network {
+          reading.outcome.is_true_of(network, company)
+        }
+    }
+}
+
+fn filed_network(outline: Outline) -> Network { Network(Frozen.of(outline.without_guesses())) }
+
+fn network_after(outline: Outline, moves: [Move]) -> Network {
+  Network(Frozen.of(outline.after(moves) catch _ { panic("only a guess has other candidates") }))
 }
 
 // It's enough to try moving the guess back to its present holder: if two other candidates give
