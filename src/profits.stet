@@ -235,7 +235,6 @@ fn credit(edit division: Division, recipient: Recipient, take portion: Portion) 
   prove total(division.values()) == total(before).plus(added.share.value()) by {
     if at is some(index) {
       prove division.values() == before.with_item_at(index, division[recipient])
-      prove before[index] == (old division)[recipient]
       raising_one(before, index, division[recipient], added.share.value())
     } else {
       prove division.values() == before + [added]

@@ -69,10 +69,6 @@ pub spec fn Ratio.is_at_most(self, other: Ratio) -> Bool {
 pub proof fn ordering(a: Int, b: Int, c: Int, d: Int) {
   require a >= 0, b > 0, c >= 0, d > 0
   claim of(a, b).is_at_most(of(c, d)) == (a * d <= c * b)
-
-  (x, y) = (of(a, b), of(c, d))
-  prove x.top * y.bottom * (b * d) == a * d * (x.bottom * y.bottom)
-  prove y.top * x.bottom * (b * d) == c * b * (x.bottom * y.bottom)
 }
 
 pub proof fn order_is_transitive(a: Ratio, b: Ratio, c: Ratio) {
@@ -82,8 +78,6 @@ pub proof fn order_is_transitive(a: Ratio, b: Ratio, c: Ratio) {
 pub proof fn order_is_antisymmetric(a: Ratio, b: Ratio) {
   claim (a.is_at_most(b) and b.is_at_most(a)) == (a == b)
 
-  is_lowest(a)
-  is_lowest(b)
   compare(a.top, a.bottom, b.top, b.bottom)
 }
 

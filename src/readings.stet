@@ -100,12 +100,7 @@ fn varied(readings: [List<Move>], holding: HoldingId, rivals: [PartyId]) -> List
   }
 
   var found = copy readings
-  for at, owner in rivals {
-    invariant found.size == readings.size * (at + 1) and found[..readings.size] == readings
-    invariant every done in rivals[..at] {
-      every moves in readings { found.has(moves + [Move { holding, owner: done }]) }
-    }
-
+  for owner in rivals {
     found.append(readings.map(moves => moves + [Move { holding, owner }]))
   }
 

@@ -159,6 +159,8 @@ proof fn widening(before: Range, after: Range, payee: Payee, seen: [Reading], ne
 
   share = next.outcome.worth(payee)
   (least, most) = (before.least.share.value(), before.most.share.value())
+
+  // An end only moves outward, so the earlier readings stay inside both.
   prove every reading in seen {
     after.least.share.value().is_at_most(reading.outcome.worth(payee))
   } by {
@@ -170,9 +172,6 @@ proof fn widening(before: Range, after: Range, payee: Payee, seen: [Reading], ne
   } by {
     ratio.order_is_transitive(reading.outcome.worth(payee), most, share)
   }
-
-  prove after.least.is_reached(payee, seen + [next])
-  prove after.most.is_reached(payee, seen + [next])
 }
 
 pub fn Tally.marks_answer(self, verdict: Verdict) -> Bool {
