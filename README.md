@@ -6,9 +6,9 @@ A full-screen terminal program for untangling holding companies. You nest each s
     tmp/main             # the invented tangle, saved in ./practice
     tmp/main harbor      # an outline of your own, saved in ./harbor
 
-**An unmarked conclusion may still change in another reading.** It holds in this reading and by the filings alone. But giving a guess to another candidate could change a share, close a circle that leaves it unresolved, or put someone above the controller. Try each candidate before you quote it.
+**An unmarked conclusion may still change in another reading.** It holds in this reading and by the filings alone. But giving a guess to another candidate could change a share, close a circle that leaves it unresolved, or put someone above the controller. Press `v` to compare all the readings before you quote it.
 
-Changes are saved as you go, in the folder's outline.json. `w` writes the conclusions about every company to findings.txt beside it.
+Changes are saved as you go, in the folder's outline.json. `w` writes the conclusions about every company to findings.txt beside it, with the comparison of each one that has several readings.
 
 ## A first try
 In the practice tangle, type `/kestrel` and Enter, and then `.` to pin the findings about Kestrel Ports:
@@ -24,6 +24,26 @@ In the practice tangle, type `/kestrel` and Enter, and then `.` to pin the findi
 
 Type `/heron` and Enter to go to the guess, and press Space. Control passes to Ivo Brandt. Press it again, and nobody known has a majority. Saltmarsh Finance, further down, shows a circle.
 
+## Comparing the readings
+A reading gives each guess to one of its candidates. `v` compares all the readings for the company or person whose findings are showing. For Kestrel Ports it begins:
+
+    Kestrel Ports: 3 readings
+
+    Control
+      ? Ivo Brandt in 1 of 3
+        move 100% Blue Heron Nominees from Marta Voss to Ivo Brandt
+      ? Marta Voss in 1 of 3
+        this reading
+
+Then come the guesses that decide control, which are the ones to chase, and the least and the most of the profits that each person can get. Here a line is marked with `?` unless it's the same in every reading and by the filings alone. A person's comparison has their lines from each company.
+
+**A count of readings isn't a probability, and the true owner may be none of the candidates.** A comparison only covers the names that you've entered.
+
+- Under an answer or a range that varies are the fewest moves that reach it. Choose them with ↑ ↓ and Enter to go to that reading and read its chains. One `u` undoes them all. Esc closes the comparison, and changes nothing.
+- If an owner has like stakes in a company, a move says "(stake 3)", counting down that company's Shareholders list.
+- A company with over 1,024 readings isn't compared. Confirm a guess, or rule out a candidate.
+- The screen waits while a comparison or the report is worked out. Your outline is saved first, and closing the window meanwhile loses nothing.
+
 ## Keys
 | Key | What it does |
 |-|-|
@@ -35,6 +55,7 @@ Type `/heron` and Enter to go to the guess, and press Space. Control passes to I
 | `e`, `r`, `d` | Edit a holding, rename, delete |
 | `g` | Mark a holding as a guess, or confirm it |
 | `m`, Space | Move a guess to another owner, or to its next candidate |
+| `v` | Compare all the readings |
 | `u`, `U` | Undo, redo |
 | `/`, `?` | Find by name, help |
 | `w`, `q` | Write the report, quit |
@@ -62,11 +83,13 @@ The proofs go from the stakes in an outline to the findings that the pages are w
 - **Guesses.** A payout is marked if one of its chains has a guess, or if it differs with the guesses struck out. A majority is marked exactly when it stands differently with them struck out. A "Control:" line with no mark is also true of the filings alone. That no payout or "Control:" line is marked needlessly is only tested.
 - **Circles.** Every holding on a circle is flagged, and no share or control is concluded through a flagged one. That rests on the order in which a library lists the circles, which is checked on every change. That no other holding is flagged is only tested.
 - **Readings.** Only a guess can be moved, and that changes no share, no other stake and no other party. It forgets no candidate. Editing or confirming a stake, or ruling out a candidate, changes no owner and no other stake.
+- **Comparisons.** Given the guesses to vary, every way of giving them out is listed, and the list is refused just when there are over 1,024. Each listed reading is counted once, with the right control answer and the right share for each person, and so are the filings alone. No reading has an answer that isn't listed, or a share outside its range. The moves for an answer or a range's end give exactly that, and no reading that gives it takes fewer. A line is marked exactly when some reading, or the filings alone, would differ. Only tested are finding the guesses and the companies that bear on a company, passing each company its own list of readings, adding up the unknown and unresolved totals, and which guesses decide control.
 - **Saving.** When the screen closes or the terminal fails, a run that changed anything has a last save, or else a rescue, or else something is printed. It's printed only after both have failed, and nobody sees it if the window was closed. A run that changed nothing tries neither at the end. Knowing that there was a change, what's written or printed, that a rescue works whenever the folder can be written, and that it overwrites nobody's file, are only tested.
 
 ## What's only tested
 - The pages are compared with a slow model on generated outlines (src/model.tests and src/printed.tests). That covers the "Control:" and "Profits:" lines with their totals and marks, the votes that are quoted for a majority, each chain, flag and source, and the figures on the outline's rows.
 - "In another reading, X would have", and the mark that it puts on the "Control:" line, are compared with trying every reading.
+- Comparisons are checked against the same model, given every reading of a generated outline (src/compared.tests). Their wording and order, a person's comparison, that choosing moves makes them as one change, and that looking changes nothing, have example tests.
 - That a key makes the right change, and that deleting a party moves no stake.
-- The screen, undo, and reading and writing percentages and files have example tests and generated ones. Saving is tried against kills, power cuts, disk errors, a full disk, changes from outside and a second copy of the program. Rescuing is tried against disk errors, a full disk and files that are replaced, deleted or made read-only, and test/closed_window.py closes a real terminal.
-- test/large.py checks the built program's report against Python's fractions, for 2,000 companies and for more chains than could ever be listed. At 2,000 companies a change takes about 0.1 s.
+- The screen, undo, and reading and writing percentages and files have example tests and generated ones. Saving is tried against kills, power cuts, disk errors, a full disk, changes from outside and a second copy of the program. Rescuing is tried against disk errors, a full disk and files that are replaced, deleted or made read-only, and test/closed_window.py closes a real terminal, also during a long comparison and a long report.
+- test/large.py checks the built program's report against Python's fractions, for 2,000 companies and for more chains than could ever be listed. At 2,000 companies a change takes about 0.1 s. It also compares 50 companies under the same 1,024 readings, which takes a second or less. The time grows with the stakes in and above those companies: it's about 5 s with 500 people among their owners, and 7 s if each of the 50 is held by all those before it.
