@@ -83,7 +83,7 @@ The proofs go from the stakes in an outline to the findings that the pages are w
 - **Guesses.** A payout is marked if one of its chains has a guess, or if it differs with the guesses struck out. A majority is marked exactly when it stands differently with them struck out. A "Control:" line with no mark is also true of the filings alone. That no payout or "Control:" line is marked needlessly is only tested.
 - **Circles.** Every holding on a circle is flagged, and no share or control is concluded through a flagged one. That rests on the order in which a library lists the circles, which is checked on every change. That no other holding is flagged is only tested.
 - **Readings.** Only a guess can be moved, and that changes no share, no other stake and no other party. It forgets no candidate. Editing or confirming a stake, or ruling out a candidate, changes no owner and no other stake.
-- **Comparisons.** Given the guesses to vary, every way of giving them out is listed, and the list is refused just when there are over 1,024. Each listed reading is counted once, with the right control answer and the right share for each person, and so are the filings alone. No reading has an answer that isn't listed, or a share outside its range. The moves for an answer or a range's end give exactly that, and no reading that gives it takes fewer. A line is marked exactly when some reading, or the filings alone, would differ. Only tested are finding the guesses and the companies that bear on a company, passing each company its own list of readings, adding up the unknown and unresolved totals, and which guesses decide control.
+- **Comparisons.** Given the guesses to vary, every way of giving them out is listed, and the list is refused just when there are over 1,024. Each listed reading is counted once, with the right control answer and the right share for each person, and so are the filings alone. No reading has an answer that isn't listed, or a share outside its range. The moves for an answer or a range's end give exactly that, and no reading that gives it takes fewer. A line is marked exactly when some reading, or the filings alone, would differ. Only tested are finding the guesses and the companies that bear on a company, passing each company its own list of readings, making a list of moves in turn, adding up the unknown and unresolved totals, and which guesses decide control.
 - **Saving.** When the screen closes or the terminal fails, a run that changed anything has a last save, or else a rescue, or else something is printed. It's printed only after both have failed, and nobody sees it if the window was closed. A run that changed nothing tries neither at the end. Knowing that there was a change, what's written or printed, that a rescue works whenever the folder can be written, and that it overwrites nobody's file, are only tested.
 
 ## What's only tested
