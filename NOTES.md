@@ -1,7 +1,7 @@
 # Notes
 
 ## Open questions about the spec
-- **Does "anyone who could be above" a company that isn't compared cover companies?** Here it covers people. A company's comparison is only about who is above it, so it names no company below.
+- **What should a merge do if two companies' stakes together exceed the whole?** That's likely when one stake was entered under both spellings. A merge may not drop or join holdings, and rule 1 has to hold, so here it's refused until the reporter corrects or deletes one.
 
 ## Rules that must always hold
 1. The stakes in a company never add up to more than the whole, in profits or in votes, and what's left is shown as unknown.
@@ -18,6 +18,8 @@
 12. The moves that are shown lead to exactly the answer or figure that they're shown for.
 13. Looking at a comparison changes nothing in the outline.
 14. Closing the window during a long comparison or report loses no work.
+15. A merge loses no holding and no source note, and turns no guess into a fact.
+16. After a merge, nothing in the outline refers to the party that went.
 
 ## Other rules
 - Only a company can be owned. Profits end with a person, with a company's unknown remainder or at a circular holding. A company can be a controller, and each one along a chain of control is named, the topmost first.
@@ -37,11 +39,16 @@
 - A line of a comparison is marked unless it's the same in every reading and by the filings alone. Only an answer or a range that varies between readings has moves, and they're the fewest that reach it.
 - Choosing moves is one change, which forgets no candidate and keeps the same findings showing. Choosing "this reading" changes nothing.
 - A person's comparison has their lines from each company that they control or get profits from, in any reading or by the filings alone. Control that only the filings give is shown, and marked.
-- A company with over 1,024 readings isn't compared, and the comparison of each person who could be above it says so. With 50 companies under the same 1,024 readings, a comparison or the report takes at most 5 seconds.
+- A company with over 1,024 readings isn't compared, and the comparison of each person who could be above it says so. "Anyone who could be above" means people, and not companies.
+- With 50 companies under the same 1,024 readings, a comparison or the report takes at most 5 seconds. That's for ordinary outlines, with a few holders to a company. Longer times for extreme ones are accepted.
 - Where votes differ from profits, both figures are shown in the outline's rows and their remainders, under Shareholders and in the list of circular holdings. A remainder is shown if either figure is above zero. A conclusion's chains, and the holdings that are listed in their place, have one figure.
 - A conclusion with over 20 chains lists the holdings that make them up instead. Its figure still counts every chain.
 - A holding needs a source note, and some profits or some votes. One owner may have several holdings in a company.
 - Names that differ only in case or spacing are the same name.
+- Renaming a party to another's name asks whether to merge them. Only `y` merges, and Esc closes the dialog. A merge that can't be made is refused in the dialog, with no question. `p` and `c` refuse a name that's taken.
+- In a merge, the party that had the name stays, with its spelling and its place among the parties. Its own shareholders come first. Two holdings never become one, and a stake that one of the two had in the other becomes a stake in itself.
+- A guess names a merged party once: as its holder if either held it, or else in the later of their turns, as if there had been one name. It stays a guess even with no other candidate left.
+- A merge is one change, and selects the merged party. Findings that were pinned on either show it, also when the merge is redone. Undoing it leaves the pin where it is.
 - A company with several owners has a row under each. Its own holdings are nested under the owner with the most votes, leaving circular holdings aside.
 - Whoever has held a guess stays a candidate for it, until they're ruled out or deleted, or the guess is confirmed.
 - A person or a company can be deleted only when it's in no holding. Deleting a holding keeps its company.
