@@ -3,7 +3,7 @@
 import graph
 import unicode
 import ./percent
-import ./register { Overfull, PartyId, Register, Stake, Terms }
+import ./register { Merge, Overfull, PartyId, Register, Stake, Terms }
 
 pub type Kind = person | company
 
@@ -63,6 +63,34 @@ fn Outline.check_name(self, id: PartyId, name: Str) {
   if key_of(name).is_empty() { fail Refusal { message: "A name can't be blank." } }
   if @find(name) is some(other) and other != id {
     fail Refusal { message: "{@name(other)} is already in the outline." }
+  }
+}
+
+// Makes two parties one, as if they had had the same name from the start.
+pub fn Outline.merge(edit self, merge: Merge) {
+  require merge.gone != merge.kept
+
+  shareholders = @merged_register(merge)
+  @parties[merge.kept].register = shareholders
+  @parties.retain((id, _) => id != merge.gone)
+  @ids_by_key.retain((_, id) => id != merge.gone)
+  for _, edit party in @parties { party.register.hand_over(merge) }
+}
+
+// Returns the shareholders of both parties, or fails with the reason that they can't be merged.
+fn Outline.merged_register(self, merge: Merge) -> Register {
+  gone = @party(merge.gone)
+  kept = @party(merge.kept)
+  if gone.kind != kept.kind {
+    fail Refusal {
+      message: "{kept.name} is already in the outline. A person and a company can't be merged.",
+    }
+  }
+
+  kept.register.joined(gone.register) catch Overfull(measure) {
+    fail Refusal {
+      message: "Merged, their shareholders would have over 100% of the {measure.name}. Correct or delete a holding first, such as one that's under both names.",
+    }
   }
 }
 

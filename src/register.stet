@@ -153,3 +153,31 @@ pub fn Register.rule_out(edit self, position: Size, candidate: PartyId) {
 
   @stakes[position].rivals.retain(rival => rival != candidate)
 }
+
+// Says that two parties are one, which goes on as `kept`.
+pub data Merge { gone: PartyId, kept: PartyId }
+
+pub fn Merge.successor(self, party: PartyId) -> PartyId {
+  if party == @gone { @kept } else { party }
+}
+
+// If both were rivals, the later turn is kept, as it is for anyone who has held a guess twice.
+fn Stake.merged(self, merge: Merge) -> Stake {
+  owner = merge.successor(@owner)
+  var rivals = List<PartyId>()
+  for rival in @rivals {
+    successor = merge.successor(rival)
+    rivals.retain(earlier => earlier != successor)
+    if successor != owner { rivals.push(successor) }
+  }
+
+  Stake { owner, terms: @terms, rivals }
+}
+
+// Passes the stakes and the candidacies of the party that goes to the one that's kept.
+pub fn Register.hand_over(edit self, merge: Merge) {
+  @stakes = @stakes.map(stake => stake.merged(merge))
+}
+
+// Returns a register with these stakes, and then the other's.
+pub fn Register.joined(self, other: Register) -> Register { Register.of(@stakes + other.stakes) }
