@@ -4,13 +4,14 @@ import ./findings { Findings }
 import ./network { Network }
 import ./outline { HoldingId, Kind, Move, Outline }
 import ./page { Line }
-import ./register { PartyId, Terms }
+import ./register { Merge, PartyId, Terms }
 import ./report
 import ./rows { Place, Row }
 
 pub type Change =
   | add_party(Text, Kind)
   | rename(PartyId, Text)
+  | merge(Merge)
   | add_holding(PartyId, Text, Terms)
   | amend(HoldingId, Terms)
   | remove(Place)
@@ -19,7 +20,12 @@ pub type Change =
   | rule_out(HoldingId, PartyId)
 
 // An outline to go back to, and the row that was selected in it.
-type Version { outline: Frozen<Outline>, place: Place? }
+type Version {
+  outline: Frozen<Outline>,
+  place: Place?,
+  // The merge that going there makes or undoes, if any.
+  merge: Merge? = none,
+}
 
 // The large parts are Frozen, because the state is copied for each key.
 pub type App {
@@ -105,9 +111,11 @@ pub fn App.apply(edit self, change: Change) {
     and not terms.is_guess
     and not @outline().stake(holding).rivals.is_empty()
 
-  @past.push(@version())
+  merge: Merge? = if change is :merge(both) { both } else { none }
+  @past.push(@version(merge))
   @undone.clear()
-  @show(Version { outline: Frozen.of(draft), place })
+  @show(Version { outline: Frozen.of(draft), place, merge })
+  if change is :merge(_) { @notice = "Merged. Press u to undo. {@notice}" }
   if change is :remove(_) { @notice = "Deleted. Press u to undo. {@notice}" }
   if drops_candidates {
     @notice = "Confirmed, so its other candidates are dropped. Press u to undo. {@notice}"
@@ -124,12 +132,16 @@ pub fn App.attempt(edit self, change: Change) {
   @apply(change) catch e { @tell(e.message) }
 }
 
-// Returns the row that the change adds or moves, if any.
+// Returns the row that the change adds, moves or merges into, if any.
 fn make(edit draft: Outline, change: Change) -> Place? {
   match change {
     :add_party(name, kind) => return :top(draft.add_party(name, kind))
     :add_holding(owner, company, terms) => return :holding(draft.add_holding(owner, company, terms))
     :rename(party, name) => draft.rename(party, name)
+    :merge(merge) => {
+      draft.merge(merge)
+      return :top(merge.kept)
+    }
     :amend(holding, terms) => draft.amend(holding, terms)
     :remove(:top(party)) => draft.remove_party(party)
     :remove(:holding(holding)) => draft.remove_holding(holding)
@@ -146,31 +158,36 @@ fn make(edit draft: Outline, change: Change) -> Place? {
 
 pub fn App.undo(edit self) {
   version = @past.pop() else return @tell("There's nothing to undo.")
-  @undone.push(@version())
+  @undone.push(@version(version.merge))
   @show(version)
 }
 
 pub fn App.redo(edit self) {
   version = @undone.pop() else return @tell("There's nothing to redo.")
-  @past.push(@version())
+  @past.push(@version(version.merge))
   @show(version)
 }
 
 pub fn App.tell(edit self, notice: Str) { @notice = notice }
 
-fn App.version(self) -> Version { Version { outline: @network().outline, place: @place() } }
+fn App.version(self, merge: Merge?) -> Version {
+  Version { outline: @network().outline, place: @place(), merge }
+}
 
 fn App.show(edit self, version: Version) {
   @revision += 1
   before = replace(edit @findings, Frozen.of(Findings(version.outline)))
   @notice = report.changes_of_control(before.value, @findings.value)
 
+  // Findings that are pinned on a party follow it through a merge.
+  if version.merge is some(merge) { @subject = @subject.map(party => merge.successor(party)) }
+
   // After an undo, the id of a party that's gone may be given to a new one.
   @folded.retain(party => version.outline.parties.has(party))
   if @subject is some(party) and not version.outline.parties.has(party) { @is_pinned = false }
 
   if version.place is some(place) {
-    // A company leaves the top level if a move opens the circle that kept it there.
+    // A merged company may have owners, and a move may open the circle that kept one at the top.
     @selected = @uncover(if place is :top(party) { rows.home_of(@network(), party) } else { place })
   } else {
     @lay_out()

@@ -151,3 +151,61 @@ test "a company stays selected when moves take away its row at the top level" {
   app.undo()
   expect app.place() == :top(company)
 }
+
+const two_spellings = "ann 30 Co, ann 25 Ltd, bo 20 Ltd, Ltd 60 Dock"
+
+fn App.go_to_name(edit self, name: Str) {
+  @go_to(rows.home_of(@network(), id_of(@outline(), name)))
+}
+
+fn App.merge_names(edit self, gone: Str, kept: Str) {
+  @apply(:merge(Merge { gone: id_of(@outline(), gone), kept: id_of(@outline(), kept) }))
+}
+
+test "a merge is one change, which selects the merged party, even under a fold" {
+  first = outline_of(two_spellings)
+  var app = App(first)
+  app.go_out()
+  app.go_to(:holding(HoldingId { company: id_of(first, "Ltd"), position: 1 }))
+  place = app.place()
+  app.merge_names("Ltd", "Co")
+  expect app.place()?.party() == id_of(first, "Co") and app.page_text().starts_with("Control: ann")
+  expect app.notice
+    == "Merged. Press u to undo. Control changes in 2 companies. Co: ann · Dock: ann"
+
+  merged = copy app.outline()
+  app.undo()
+  expect app.outline() == first and app.place() == place
+  app.redo()
+  expect app.outline() == merged
+}
+
+test "findings that are pinned on either party show the merged one, also after a redo" {
+  (pinned, shown) = each(("Ltd", "Co"), ("Co", "Co"), ("Dock", "Dock"))
+  var app = App(outline_of(two_spellings))
+  redoes = each(0..3)
+  for count in 0..redoes {
+    if count == 0 { app.merge_names("Ltd", "Co") } else { app.redo() }
+    app.undo()
+  }
+
+  app.go_to_name(pinned)
+  app.toggle_pin()
+  if redoes == 0 { app.merge_names("Ltd", "Co") } else { app.redo() }
+  expect app.is_pinned and app.subject == id_of(app.outline(), shown)
+  expect app.place()?.party() == id_of(app.outline(), "Co")
+
+  app.undo()
+  expect app.is_pinned and app.subject == id_of(app.outline(), shown)
+}
+
+test "a pin doesn't follow a merge that was undone" {
+  var app = App(outline_of("ann 60 Co"))
+  app.apply(:add_party("A. Lee", :person))
+  app.merge_names("A. Lee", "ann")
+  app.undo()
+  app.toggle_pin()
+  expect app.subject == id_of(app.outline(), "A. Lee")
+  app.undo()
+  expect not app.is_pinned
+}
