@@ -7,14 +7,18 @@ import ./fraction { Fraction }
 import ./outline { HoldingId, Kind, Outline, Refusal }
 import ./page
 import ./percent
-import ./register { PartyId, Terms }
+import ./register { Merge, PartyId, Terms }
 
 pub const dialog_width: ui.Length = :fixed(76)
 
 pub type Named = new_party(Kind) | existing(PartyId)
-pub data NameForm { named: Named, name: Text = "", problem: Text = "" }
+
+// `question` is a merge that's waiting for the reporter's answer.
+pub data NameForm { named: Named, name: Text = "", problem: Text = "", question: Merge? = none }
 
 pub fn NameForm.show(edit self, edit app: App) -> Bool {
+  if @question is some(merge) { return ask_to_merge(edit app, merge) }
+
   title: Text = match @named {
     :new_party(kind) => "New {kind.name}"
     :existing(_) => "Rename"
@@ -23,17 +27,45 @@ pub fn NameForm.show(edit self, edit app: App) -> Bool {
   var is_finished = false
   ui.dialog("name", title, width: dialog_width, () => {
     if field("Name", edit @name, "") {
-      is_finished = true
-      app.apply(match @named {
-        :new_party(kind) => :add_party(@name, kind)
-        :existing(party) => :rename(party, @name)
-      }) catch e {
-        (@problem, is_finished) = (e.message, false)
+      is_finished = @submit(edit app) catch e {
+        @problem = e.message
+        false
       }
     }
 
     if ui.is_pressed(:escape) { is_finished = true }
     footer(@problem, "Enter saves · Esc cancels")
+  })
+
+  is_finished
+}
+
+// Returns false if there's a question to ask first.
+fn NameForm.submit(edit self, edit app: App) -> Bool {
+  match @named {
+    :new_party(kind) => app.apply(:add_party(@name, kind))
+    :existing(party) => {
+      @question = app.outline().merge_for(party, @name)
+      if @question is not none { return false }
+      app.apply(:rename(party, @name))
+    }
+  }
+
+  true
+}
+
+// Enter isn't an answer, so that pressing it twice can't merge by mistake.
+fn ask_to_merge(edit app: App, merge: Merge) -> Bool {
+  var is_finished = false
+  ui.dialog("merge", "Merge", width: dialog_width, () => {
+    ui.text("Merge {app.outline().name(merge.gone)} into {app.outline().name(merge.kept)}?")
+    if ui.is_pressed(:char('y')) {
+      app.attempt(:merge(merge))
+      is_finished = true
+    }
+
+    if ui.is_pressed(:escape) { is_finished = true }
+    footer("", "y merges · Esc cancels")
   })
 
   is_finished

@@ -1,5 +1,6 @@
-import ./helpers { outline_of }
+import ./helpers { outline_of, two_kestrels }
 import ./screens { Screen, clear_field, down, escape }
+import ./outline_file
 
 test "an outline is typed in from nothing" {
   var screen = Screen(Outline.new())
@@ -55,4 +56,102 @@ test "a name that's taken is refused" {
   var screen = Screen(outline_of("ann 60 A"))
   expect screen.press("r{clear_field}a\r").contains("A is already in the outline.")
   expect screen.press("lice\r").contains("alice controls it")
+}
+
+fn Screen.rename(edit self, from: Str, to: Str) -> ignorable Text {
+  @press("/{from}\rr{clear_field}{to}\r")
+}
+
+fn Screen.findings(edit self, name: Str) -> Text {
+  @press("/{name}\r")
+  page.plain_text(@desk.app.page.value)
+}
+
+test "renaming a company to another's name asks, and y merges them" {
+  var screen = Screen(two_kestrels())
+  question = screen.rename("Kestrel Ports Ltd", "kestrel ports")
+  expect question.contains("Merge Kestrel Ports Ltd into Kestrel Ports?")
+  text = screen.press("y")
+  expect text.contains("╭ Kestrel Ports ─") and not text.contains("Esc cancels")
+  expect screen.selection().contains("30% Kestrel Ports")
+  names = screen.desk.app.outline().parties.map((_, party) => party.name)
+  expect names == ["Ann", "Bo", "Kestrel Ports", "Dock"]
+
+  kestrel = screen.findings("Kestrel Ports")
+  expect kestrel.starts_with("Control: Ann\nProfits: Ann 55% · Bo 20% · unknown 25%\n")
+  expect kestrel.contains("Shareholders\n  Ann: 30% [1]\n  Ann: 25% [2]\n  Bo: 20% [3]\n")
+  expect kestrel.ends_with("""
+      [1] Ann in Kestrel Ports: Bid
+      [2] Ann in Kestrel Ports: Return
+      [3] Bo in Kestrel Ports: Register
+
+    """)
+  expect screen.findings("Dock")
+    .starts_with("Control: Ann\nProfits: Ann 33% · Bo 12% · unknown 55%\n")
+
+  merged = copy screen.desk.app.outline()
+  screen.press("u")
+  expect screen.desk.app.outline() == two_kestrels()
+  expect screen.findings("Dock").starts_with("Control: Kestrel Ports Ltd\n")
+  screen.press("U")
+  expect screen.desk.app.outline() == merged
+}
+
+test "only y answers the question, and Escape cancels it" {
+  var screen = Screen(two_kestrels())
+  screen.rename("Kestrel Ports Ltd", "kestrel ports")
+  expect screen.press("\r\t nqdu{down}").contains("y merges") and not screen.session.has_quit()
+  expect screen.press("{escape}y").contains("y merges")  // This is Alt-y.
+  expect not screen.press(escape).contains("Esc cancels")
+  expect screen.press("yu").contains("There's nothing to undo.")
+  expect screen.desk.app.outline() == two_kestrels()
+}
+
+test "a guess stays a guess while its candidates are merged" {
+  var screen = Screen(outline_of("lee/ann/bo 60? Co"))
+  for (from, to) in [("lee", "A. Lee"), ("ann", "Ann"), ("bo", "Bo")] { screen.rename(from, to) }
+  expect screen.press("/co\rv").contains("Co: 3 readings")
+  screen.press(escape)
+
+  screen.rename("A. Lee", "Ann")
+  expect screen.press("y").contains("60% Co (guess, or Bo)")
+  expect screen.findings("Co").contains("Ann: 60% (guess)")
+  expect screen.press("v").contains("Co: 2 readings")
+  screen.press(escape)
+
+  screen.rename("Bo", "Ann")
+  expect screen.press("y").contains("60% Co (guess) ")
+  expect screen.findings("Co").starts_with("Control: Ann ?\n")
+  expect screen.press("v").contains("Co: 1 reading ")
+}
+
+test "findings that were pinned on the company that goes are pinned on the one that stays" {
+  var screen = Screen(two_kestrels())
+  expect screen.press("/ltd\r.").contains("Kestrel Ports Ltd (pinned)")
+  screen.rename("Kestrel Ports Ltd", "kestrel ports")
+  expect screen.press("y/dock\r").contains("Kestrel Ports (pinned)")
+}
+
+test "a merge that can't be made is refused in the dialog, with no question" {
+  (from, reason) = each(
+    ("Dario Quill", "A person and a company can't be merged."),
+    ("Northgate Capital", "over 100% of the profits"),
+  )
+
+  var screen = Screen.practice()
+  text = screen.rename(from, "Kestrel Ports")
+  expect text.contains(reason) and text.contains("Enter saves") and not text.contains("y merges")
+  screen.press("y")
+  expect screen.desk.app.revision == 0
+}
+
+test "a new spelling of a party's own name is no merge, and nor is adding a name that's taken" {
+  var screen = Screen.practice()
+  expect not screen.rename("Dario Quill", "DARIO QUILL").contains("Esc cancels")
+  expect outline_file.encode(screen.desk.app.outline())
+    == outline_file.encode(outline_file.practice()).replace("Dario Quill", "DARIO QUILL")
+
+  (key, name) = each(("p", "Ivo Brandt"), ("c", "Kestrel Ports"))
+  expect screen.press("{key}{name}\r").contains("{name} is already in the outline.")
+  expect screen.desk.app.revision == 1
 }

@@ -14,6 +14,22 @@ pub fn id_of(outline: Outline, name: Str) -> PartyId {
   outline.find(name) else panic("nobody is called {name}")
 }
 
+// One company that's been entered under two names. Each holding has its own source note.
+pub fn two_kestrels() -> Outline {
+  var outline = Outline.new()
+  for name in ["Ann", "Bo"] { _ = outline.add_party(name, :person) }
+  for (owner, percentage, company, source) in [
+    ("Ann", "30", "Kestrel Ports", "Bid"),
+    ("Ann", "25", "Kestrel Ports Ltd", "Return"),
+    ("Bo", "20", "Kestrel Ports Ltd", "Register"),
+    ("Kestrel Ports Ltd", "60", "Dock", "Accounts"),
+  ] {
+    _ = outline.add_holding(id_of(outline, owner), company, Terms { ..filed(percentage), source })
+  }
+
+  outline
+}
+
 // Builds an outline from holdings such as "ann 60 Acme, Acme 10:51? Bolt". A name in lower case is
 // a person's, the votes come after a colon, and a question mark makes a guess. In
 // "bo/ann 15? Acme", bo holds the guess and ann is another candidate.

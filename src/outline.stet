@@ -66,6 +66,16 @@ fn Outline.check_name(self, id: PartyId, name: Str) {
   }
 }
 
+// Returns the merge that renaming a party calls for, if another has that name. Fails if the two
+// can't be merged.
+pub fn Outline.merge_for(self, id: PartyId, name: Str) -> Merge? {
+  kept = try @find(name)
+  if kept == id { return none }
+  merge = Merge { gone: id, kept }
+  _ = @merged_register(merge)
+  merge
+}
+
 // Makes two parties one, as if they had had the same name from the start.
 pub fn Outline.merge(edit self, merge: Merge) {
   require merge.gone != merge.kept
@@ -83,7 +93,7 @@ fn Outline.merged_register(self, merge: Merge) -> Register {
   kept = @party(merge.kept)
   if gone.kind != kept.kind {
     fail Refusal {
-      message: "{kept.name} is already in the outline. A person and a company can't be merged.",
+      message: "A person and a company can't be merged. {kept.name} is already in the outline.",
     }
   }
 

@@ -85,6 +85,8 @@ test "the help fits on a small screen" {
   expect text.contains("pin the findings while you move") and text.contains("Esc closes")
   expect text.contains("v       compare all the readings. A count of readings isn't a probability")
   expect text.contains("the true owner may be none of the candidates")
+  expect text.contains("To merge two spellings of a name")
+    and text.contains("[1]         The source")
   expect not screen.press(escape).contains("Keys and marks")
 }
 
@@ -190,6 +192,8 @@ const moves: List<Text> = [
   "pZed\r\x1b",
   "cShell\r\x1b",
   "rx\r\x1b",
+  "r\x15Ivo Brandt\ry\x1b",
+  "r\x15New\ry\x1b",
   "mNobody\r",
   "/heron\r",
   "/salt\r",
