@@ -1,5 +1,5 @@
 #!/usr/bin/env python3
-"""Opens large outlines in the built program, $PROGRAM, moves a guess, compares readings and writes the report."""
+"""Opens large outlines in the built program, $PROGRAM, moves a guess, merges, compares readings and writes the report."""
 import fcntl
 import json
 import os
@@ -116,7 +116,19 @@ def check_readings(shape):
     assert [first_figure(line) for line in ranges] == [shares[f"C{n}"] * Fraction(6, 10) for n in range(50)]
 
 
+def check_merge(count):
+    """The last company is another spelling of C0, and has half of its shareholders and holdings."""
+    twin, whole = f"C{count}", conglomerate(count)
+    split = [one | {"owner": twin} if one["owner"] == "C0" and at % 2 else one for at, one in enumerate(whole)]
+    question = f"/{twin}\rr\x15c0\r".encode()
+    steps = [("ask", question, b"merges"), ("merge", b"y", b"Merged"), ("report", b"w", b"findings.txt")]
+    merged, _ = run("merged", count + 1, [guess("50"), holding("Bo", twin, "50")] + split, steps)
+    expected, _ = run("one_name", count, [guess("50"), holding("Bo", "C0", "50")] + whole, steps[2:])
+    assert merged == expected
+
+
 check(conglomerate, 2000)
+check_merge(2000)
 check(ladder, 80)
 check(chain, 80)
 for shape in [conglomerate, ladder, chain]:
