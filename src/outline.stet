@@ -76,9 +76,43 @@ pub fn Outline.merge_for(self, id: PartyId, name: Str) -> Merge? {
   merge
 }
 
+spec fn Outline.refers_to(self, id: PartyId) -> Bool {
+  @parties.has(id) or (any _, named in @ids_by_key { named == id }) or any _, party in @parties {
+    any stake in party.register.stakes { stake.has_candidate(id) }
+  }
+}
+
 // Makes two parties one, as if they had had the same name from the start.
 pub fn Outline.merge(edit self, merge: Merge) {
-  require merge.gone != merge.kept
+  require merge.gone != merge.kept, @parties.has(merge.gone), @parties.has(merge.kept)
+
+  // It's refused only for a person and a company, or for more than the whole.
+  spec gone = (old @parties)[merge.gone]
+  spec kept = (old @parties)[merge.kept]
+  spec both = kept.register.stakes + gone.register.stakes
+  claim fails == (gone.kind != kept.kind or register.is_overfull(both))
+  claim if fails { identical(self, old self) }
+
+  // Every other party stays, and every stake keeps its figures, its source and whether it's a
+  // guess.
+  claim if succeeds {
+    every id: PartyId {
+      @parties.has(id) == (id != merge.gone and (old @parties).has(id))
+    }
+  }
+
+  claim if succeeds {
+    every id, party in @parties {
+      before = (old @parties)[id]
+      stakes = if id == merge.kept { both } else { before.register.stakes }
+      party.name == before.name
+        and party.kind == before.kind
+        and party.register.is_merged_from(stakes, merge)
+    }
+  }
+
+  // Nothing is left that leads to the party that went.
+  claim if succeeds { not @refers_to(merge.gone) }
 
   shareholders = @merged_register(merge)
   @parties[merge.kept].register = shareholders

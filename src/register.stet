@@ -161,8 +161,31 @@ pub fn Merge.successor(self, party: PartyId) -> PartyId {
   if party == @gone { @kept } else { party }
 }
 
+// Says that this is the same stake, with `kept` wherever `gone` was, and no candidate named twice.
+pub spec fn Stake.is_merged_from(self, before: Stake, merge: Merge) -> Bool {
+  @terms == before.terms
+    and @owner == (if before.owner == merge.gone { merge.kept } else { before.owner })
+    and not @rivals.has(@owner)
+    and (every rival in @rivals { @rivals.count(other => other == rival) == 1 })
+    and every party: PartyId {
+      @has_candidate(party)
+        == if party == merge.kept {
+          before.has_candidate(merge.kept) or before.has_candidate(merge.gone)
+        } else {
+          party != merge.gone and before.has_candidate(party)
+        }
+    }
+}
+
+pub spec fn Register.is_merged_from(self, before: [Stake], merge: Merge) -> Bool {
+  @stakes.size == before.size
+    and every at, stake in @stakes { stake.is_merged_from(before[at], merge) }
+}
+
 // If both were rivals, the later turn is kept, as it is for anyone who has held a guess twice.
 fn Stake.merged(self, merge: Merge) -> Stake {
+  claim result.is_merged_from(self, merge)
+
   owner = merge.successor(@owner)
   var rivals = List<PartyId>()
   for rival in @rivals {
@@ -176,8 +199,15 @@ fn Stake.merged(self, merge: Merge) -> Stake {
 
 // Passes the stakes and the candidacies of the party that goes to the one that's kept.
 pub fn Register.hand_over(edit self, merge: Merge) {
+  claim @is_merged_from(old @stakes, merge)
+
   @stakes = @stakes.map(stake => stake.merged(merge))
 }
 
 // Returns a register with these stakes, and then the other's.
-pub fn Register.joined(self, other: Register) -> Register { Register.of(@stakes + other.stakes) }
+pub fn Register.joined(self, other: Register) -> Register {
+  claim fails == is_overfull(@stakes + other.stakes)
+  claim if succeeds { result.stakes == @stakes + other.stakes }
+
+  Register.of(@stakes + other.stakes)
+}
