@@ -44,6 +44,15 @@ Then come the guesses that decide control, which are the ones to chase, and the 
 - A company with over 1,024 readings isn't compared. Confirm a guess, or rule out a candidate.
 - The screen waits while a comparison or the report is worked out. Your outline is saved first, and closing the window meanwhile loses nothing.
 
+## Merging two spellings of a name
+If "Kestrel Ports Ltd" turns out to be "Kestrel Ports", select it, press `r` and type the other name. You're asked "Merge Kestrel Ports Ltd into Kestrel Ports?" `y` merges, and Esc cancels. It works for two companies or two people, and one `u` undoes it.
+
+The one that already had the name stays, and takes over the other's holdings, shareholders and candidacies. Each holding keeps its figures and its source note, and a guess stays a guess.
+
+- **Two holdings never become one.** If you entered the same stake under both spellings, delete one, or it's counted twice.
+- A merge is refused if the two companies' shareholders together would have over 100% of the profits or of the votes. Correct or delete a holding first.
+- If one of the two held a stake in the other, that becomes a stake in itself, which is flagged as circular.
+
 ## Keys
 | Key | What it does |
 |-|-|
@@ -52,7 +61,7 @@ Then come the guesses that decide control, which are the ones to chase, and the 
 | `.` | Pin the findings, to watch one company while you change others |
 | `p`, `c` | Add a person or a company |
 | `a` | Add a holding under the selected person or company |
-| `e`, `r`, `d` | Edit a holding, rename, delete |
+| `e`, `r`, `d` | Edit a holding, rename or merge, delete |
 | `g` | Mark a holding as a guess, or confirm it |
 | `m`, Space | Move a guess to another owner, or to its next candidate |
 | `v` | Compare all the readings |
@@ -83,6 +92,7 @@ The proofs go from the stakes in an outline to the findings that the pages are w
 - **Guesses.** A payout is marked if one of its chains has a guess, or if it differs with the guesses struck out. A majority is marked exactly when it stands differently with them struck out. A "Control:" line with no mark is also true of the filings alone. That no payout or "Control:" line is marked needlessly is only tested.
 - **Circles.** Every holding on a circle is flagged, and no share or control is concluded through a flagged one. That rests on the order in which a library lists the circles, which is checked on every change. That no other holding is flagged is only tested.
 - **Readings.** Only a guess can be moved, and that changes no share, no other stake and no other party. It forgets no candidate. Editing or confirming a stake, or ruling out a candidate, changes no owner and no other stake.
+- **Merging.** A merge keeps every other party and every stake, with its figures, its source note and whether it's a guess. The shareholders of the party that stays come first. That party replaces the other as holder and as candidate, no guess names anyone twice, and nothing in the outline refers to the party that went. A merge is refused just for a person and a company, or for stakes over the whole, and then nothing changes. Finding the party that a typed name means, the order of a guess's candidates, the question, the selection, the pin and undo are only tested.
 - **Comparisons.** Given the guesses to vary, every way of giving them out is listed, and the list is refused just when there are over 1,024. Each listed reading is counted once, with the right control answer and the right share for each person, and so are the filings alone. No reading has an answer that isn't listed, or a share outside its range. The moves for an answer or a range's end give exactly that, and no reading that gives it takes fewer. A line is marked exactly when some reading, or the filings alone, would differ. Only tested are finding the guesses and the companies that bear on a company, passing each company its own list of readings, making a list of moves in turn, adding up the unknown and unresolved totals, and which guesses decide control.
 - **Saving.** When the screen closes or the terminal fails, a run that changed anything has a last save, or else a rescue, or else something is printed. It's printed only after both have failed, and nobody sees it if the window was closed. A run that changed nothing tries neither at the end. Knowing that there was a change, what's written or printed, that a rescue works whenever the folder can be written, and that it overwrites nobody's file, are only tested.
 
@@ -90,6 +100,7 @@ The proofs go from the stakes in an outline to the findings that the pages are w
 - The pages are compared with a slow model on generated outlines (src/model.tests and src/printed.tests). That covers the "Control:" and "Profits:" lines with their totals and marks, the votes that are quoted for a majority, each chain, flag and source, and the figures on the outline's rows.
 - "In another reading, X would have", and the mark that it puts on the "Control:" line, are compared with trying every reading.
 - Comparisons are checked against the same model, given every reading of a generated outline (src/compared.tests). Their wording and order, a person's comparison, that choosing moves makes them as one change, and that looking changes nothing, have example tests.
+- A merge is compared with entering the same holdings under one name, on generated outlines (src/merged.tests).
 - That a key makes the right change, and that deleting a party moves no stake.
 - The screen, undo, and reading and writing percentages and files have example tests and generated ones. Saving is tried against kills, power cuts, disk errors, a full disk, changes from outside and a second copy of the program. Rescuing is tried against disk errors, a full disk and files that are replaced, deleted or made read-only, and test/closed_window.py closes a real terminal, also during a long comparison and a long report.
-- test/large.py checks the built program's report against Python's fractions, for 2,000 companies and for more chains than could ever be listed. At 2,000 companies a change takes about 0.1 s. It also compares 50 companies under the same 1,024 readings, which takes a second or less. The time grows with the stakes in and above those companies: it's about 5 s with 500 people among their owners, and 7 s if each of the 50 is held by all those before it.
+- test/large.py checks the built program's report against Python's fractions, for 2,000 companies and for more chains than could ever be listed. At 2,000 companies a change, such as a merge, takes about 0.1 s. It also compares 50 companies under the same 1,024 readings, which takes a second or less. The time grows with the stakes in and above those companies: it's about 5 s with 500 people among their owners, and 7 s if each of the 50 is held by all those before it.
