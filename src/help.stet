@@ -1,20 +1,19 @@
 // The dialog that explains the keys and the marks.
 import extra/term_ui as ui
-import ./forms
+import extra/tui { Style }
 
 const guide = """
   ↑ ↓     choose a row                ← →     fold, or go to its holdings
   Tab     scroll the findings         .       pin the findings while you move
   p  c    add a person or a company   a       add a holding under this row
-  e       edit this holding           r       rename, or merge
+  e       edit this holding           r       rename
   g       mark or confirm a guess     d       delete
   m       move a guess to an owner    Space   try a guess's next candidate
   u  U    undo or redo                /       find by name
   w       write the report            q       quit, with everything saved
+  r, y    merge two spellings of a name, by renaming one to the other
   v       compare all the readings. A count of readings isn't a probability,
           and the true owner may be none of the candidates.
-
-  To merge two spellings of a name, rename one to the other, and press y.
 
   Profits are multiplied along each chain. Control takes over half the
   votes, counting those of companies that are already controlled.
@@ -34,7 +33,7 @@ pub fn show() -> Bool {
       is_closed = true
     }
 
-    forms.footer("", "Esc closes")
+    ui.label("Esc closes", style: Style { dim: true })
   })
 
   is_closed

@@ -85,9 +85,14 @@ test "the help fits on a small screen" {
   expect text.contains("pin the findings while you move") and text.contains("Esc closes")
   expect text.contains("v       compare all the readings. A count of readings isn't a probability")
   expect text.contains("the true owner may be none of the candidates")
-  expect text.contains("To merge two spellings of a name")
-    and text.contains("[1]         The source")
+  expect text.contains("merge two spellings of a name") and text.contains("[1]         The source")
   expect not screen.press(escape).contains("Keys and marks")
+}
+
+test "the help doesn't hide that saving fails" {
+  var screen = Screen.practice()
+  screen.desk.save_problem = "the disk is full"
+  expect screen.press("?").starts_with("Not saved: the disk is full")
 }
 
 test "the longest list of keys fits too" {
