@@ -83,18 +83,29 @@ To carry on from a rescue file, quit, and copy it to outline.json in a new folde
 The two outlines aren't merged for you. Delete a rescue file when you no longer need it. One gap is left: an outside change in the very instant that a save replaces the file can't be noticed, and is lost.
 
 ## What's proved
-The proofs go from the stakes in an outline to the findings that the pages are written from. They stop short of the words on a page, and they don't rule out a crash.
+The proofs go from the stakes in an outline to the conclusions drawn from them. They don't cover what a key does or how a page shows a conclusion, and they don't rule out a crash. "By the filings alone" means with every guess struck out.
 
-- **Stakes.** A company's stakes never exceed the whole, in profits or in votes, and its unknown remainder is exactly what they leave. The total is checked on every change to a share, and that check is proved to refuse just the totals that are too large.
+- **Stakes.** A company's stakes never exceed the whole, in profits or in votes, and exactly what they leave is unknown. The total is checked on every change to a share, and that check is proved to refuse just the totals that are too large.
 - **Fractions.** Adding and multiplying them is exact. The division that reduces one is checked on every call.
-- **Profits.** Each company's payouts add up to exactly the whole, and no recipient has two. Each is just what multiplying the stakes along every chain gives, and nobody who's due something is left out. A person who gets something by the filings alone has a payout too. If a guess cuts them off, it's zero and marked, and has the right figure without guesses. That nobody is listed at 0% needlessly, or twice, is only tested.
-- **Control.** A party is listed as a company's controller exactly when it has over half the votes, counting those of the companies that it already controls. It's listed as unresolved exactly when that's so only with circular holdings. The "Control:" line names the controller who controls all the others. It's "unresolved" or "nobody known" only when that's so.
-- **Guesses.** A payout is marked if one of its chains has a guess, or if it differs with the guesses struck out. A majority is marked exactly when it stands differently with them struck out. A "Control:" line with no mark is also true of the filings alone. That no payout or "Control:" line is marked needlessly is only tested.
-- **Circles.** Every holding on a circle is flagged, and no share or control is concluded through a flagged one. That rests on the order in which a library lists the circles, which is checked on every change. That no other holding is flagged is only tested.
-- **Readings.** Only a guess can be moved, and that changes no share, no other stake and no other party. It forgets no candidate. Editing or confirming a stake, or ruling out a candidate, changes no owner and no other stake.
-- **Merging.** A merge keeps every other party and every stake, with its figures, its source note and whether it's a guess. The shareholders of the party that stays come first. That party replaces the other as holder and as candidate, no guess names anyone twice, and nothing in the outline refers to the party that went. A merge is refused just for a person and a company, or for stakes over the whole, and then nothing changes. Finding the party that a typed name means, the order of a guess's candidates, the question, the selection, the pin and undo are only tested.
-- **Comparisons.** Given the guesses to vary, every way of giving them out is listed, and the list is refused just when there are over 1,024. Each listed reading is counted once, with the right control answer and the right share for each person, and so are the filings alone. No reading has an answer that isn't listed, or a share outside its range. The moves for an answer or a range's end give exactly that, and no reading that gives it takes fewer. A line is marked exactly when some reading, or the filings alone, would differ. Only tested are finding the guesses and the companies that bear on a company, passing each company its own list of readings, making a list of moves in turn, adding up the unknown and unresolved totals, and which guesses decide control.
-- **Saving.** When the screen closes or the terminal fails, a run that changed anything has a last save, or else a rescue, or else something is printed. It's printed only after both have failed, and nobody sees it if the window was closed. A run that changed nothing tries neither at the end. Knowing that there was a change, what's written or printed, that a rescue works whenever the folder can be written, and that it overwrites nobody's file, are only tested.
+- **Circles.** Every holding on a circle is flagged, and no share or control is concluded through a flagged one. That rests on a library's answer, which is checked on every change.
+- **Profits.** Each person's share is just what multiplying the stakes along every chain gives. With the unknown and unresolved parts, the shares add up to exactly the whole. Nobody who gets something, in this reading or by the filings alone, is left out. If a guess cuts them off, they're listed at 0% and marked. That nobody is listed at 0% needlessly, or twice, is only tested.
+- **Control.** A party is listed as a company's controller exactly when it has over half the votes, counting those of the companies that it already controls. It's listed as unresolved exactly when that takes circular holdings. The "Control:" line names the controller who controls all the others, and says "unresolved" or "nobody known" only when that's so.
+- **Guesses.** A share is marked if one of its chains has a guess, or if the filings alone give another figure. A party's control is marked exactly when the filings alone give another answer. A "Control:" line with no mark is also true by the filings alone. That no share or "Control:" line is marked needlessly is only tested.
+- **Moving and editing.** Only a guess can be moved. That changes no stake's figures and no other stake, and forgets no candidate. Editing or confirming a stake, or ruling out a candidate, changes no owner and no other stake.
+- **Merging.**
+  - A merge keeps every other party and every stake, with its figures, its source note and whether it's a guess. The shareholders of the party that stays come first.
+  - That party replaces the other as holder and as candidate, and no guess names anyone twice. Nothing in the outline refers to the party that went, though a source note may still mention its name.
+  - A merge fails just for a person and a company, or for stakes over the whole, and then nothing changes.
+  - Only tested: which party a typed name means, the dialog's question or refusal, the order of candidates, the selection, the pin and undo.
+- **Comparisons.**
+  - Every way of giving out the guesses that were found is listed, unless there are over 1,024.
+  - Each reading that's compared is counted once, with the right control answer and the right share for each person. The answer and shares by the filings alone are right too.
+  - No compared reading has an answer that isn't listed, or a share outside its range. A line is marked unless it's the same in all of them and by the filings alone.
+  - The moves for an answer, or for the end of a range, are the fewest that give it.
+  - Only tested: finding the guesses and owners above a company, comparing it under its own readings with none repeated, carrying out a reading's moves, and which guesses decide control.
+- **Saving.** A run that changed anything tries to save as it ends, even if the window closes or the terminal fails. If that fails it tries a rescue file, and only if both fail does it print the outline, which nobody sees if the window was closed. A run that changed nothing tries neither. Only these tries and their order are proved. Noticing that there was a change, that the right outline is written or printed, and that nobody's file is overwritten, are only tested.
+
+Profits, control and comparisons all rely on no holding being flagged as circular by mistake, which is only tested. So is adding up a company's "unknown" and "unresolved" totals.
 
 ## What's only tested
 - The pages are compared with a slow model on generated outlines (src/model.tests and src/printed.tests). That covers the "Control:" and "Profits:" lines with their totals and marks, the votes that are quoted for a majority, each chain, flag and source, and the figures on the outline's rows.
