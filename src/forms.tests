@@ -155,3 +155,23 @@ test "a new spelling of a party's own name is no merge, and nor is adding a name
   expect screen.press("{key}{name}\r").contains("{name} is already in the outline.")
   expect screen.desk.app.revision == 1
 }
+
+test "votes that were filled in stay when the profits are corrected, until they're cleared" {
+  var screen = Screen(Outline.new())
+  screen.press("pAnn\raCo\t60\t60\tFiling\r")
+  expect screen.selection().contains("─ 60% Co")
+  match each("at once", "reopened", "merged") {
+    "reopened" => screen.reopen()
+    "merged" => screen.press("cCo Ltd\r/Co\rr Ltd\ry")
+    else => {}
+  }
+
+  expect screen.press("/Co\re").contains("Votes    60%")
+  screen.press("{clear_field}10\r")
+  expect screen.selection().contains("─ 10% (votes 60%) Co")
+  expect screen.findings("Co").starts_with("Control: Ann\nProfits: Ann 10% · unknown 90%\n")
+
+  expect screen.press("e\t{clear_field}\r").contains("Control: nobody known")
+  expect screen.press("e{clear_field}70\r").contains("Control: Ann")
+  expect screen.selection().contains("─ 70% Co")
+}

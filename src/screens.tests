@@ -38,3 +38,8 @@ pub fn Screen.press(edit self, keys: Str) -> ignorable Text {
 }
 
 pub fn Screen.selection(edit self) -> Text { ui.highlighted_text(@frame()) }
+
+// Starts again from what would be saved.
+pub fn Screen.reopen(edit self) {
+  self = Screen(outline_file.decode(outline_file.encode(@desk.app.outline())))
+}
