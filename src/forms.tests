@@ -1,4 +1,4 @@
-import ./helpers { outline_of, two_kestrels }
+import ./helpers { outline_of, share, two_kestrels }
 import ./screens { Screen, clear_field, down, escape }
 import ./outline_file
 
@@ -174,4 +174,40 @@ test "votes that were filled in stay when the profits are corrected, until they'
   expect screen.press("e\t{clear_field}\r").contains("Control: nobody known")
   expect screen.press("e{clear_field}70\r").contains("Control: Ann")
   expect screen.selection().contains("─ 70% Co")
+}
+
+// There are few, so that the two fields often agree. Some are one share in two spellings.
+const figures: List<Text> = ["60", "3/5", "10", "33 1/3", "1/3", "1/3%", "512345/987654"]
+
+type Edit = profits(u8) | votes(u8) | clear_votes | source | toggle_guess | undo_and_redo | reopen
+
+test "after any edits, each figure is as it was last typed, and blank votes follow the profits" (
+  edits: List<Edit>,
+) {
+  var screen = Screen(Outline.new()), profits = "60", votes = each("", "60", "10")
+  screen.press("pAnn\raCo\t{profits}\t{votes}\tFiling\r")
+  for step in edits.first_items(12) {
+    match step {
+      :profits(choice) => {
+        profits = figures[choice % figures.size]
+        screen.press("e{clear_field}{profits}\r")
+      }
+      :votes(choice) => {
+        votes = figures[choice % figures.size]
+        screen.press("e\t{clear_field}{votes}\r")
+      }
+      :clear_votes => {
+        votes = ""
+        screen.press("e\t{clear_field}\r")
+      }
+      :source => screen.press("e\t\ts\r")
+      :toggle_guess => screen.press("g")
+      :undo_and_redo => screen.press("uU")
+      :reopen => screen.reopen()
+    }
+
+    shares = page.shares_text(share(profits), share(if votes == "" { profits } else { votes }))
+    screen.press("/Co\r")
+    expect screen.selection().contains("─ {shares} Co")
+  }
 }
