@@ -20,11 +20,12 @@
 14. Closing the window during a long comparison or report loses no work.
 15. A merge loses no holding and no source note, and turns no guess into a fact.
 16. After a merge, nothing in the outline refers to the party that went.
+17. Editing a holding changes no figure that was filled in and left alone.
 
 ## Other rules
 - Only a company can be owned. Profits end with a person, with a company's unknown remainder or at a circular holding. A company can be a controller, and each one along a chain of control is named, the topmost first.
 - Exactly half isn't control. Unknown and circular votes still count toward the whole.
-- Votes may differ from profits. A holding's votes are the same as its profits unless they're filled in.
+- Votes may differ from profits. Blank votes follow the profits. Votes that are filled in stay so until they're changed or cleared, even if they equal the profits, and also after reopening.
 - Every holding on a circle is flagged and unresolved, however small the way back. The profits that reach one are shown as unresolved. If control would follow from counting them, it's shown as unresolved too, with the name of who would have it.
 - A company's stake in itself is circular.
 - A share is marked if one of its chains has a guess, or if it differs with every guess struck out. Control is marked if it doesn't stand with every guess struck out. The "Control:" line is also marked if it would then name someone else, as when a guess closes a circle further up. Having no controller is marked if moving guesses among their candidates would give someone a majority. Unresolved control is also marked if that could resolve it.

@@ -69,7 +69,7 @@ The one that already had the name stays, and takes over the other's holdings, sh
 | `/`, `?` | Find by name, help |
 | `w`, `q` | Write the report, quit |
 
-A share can be typed as `25`, `12.5%`, `33 1/3%` or `1/3`, which is a third of the whole. A holding's votes are the same as its profits unless you fill them in.
+A share can be typed as `25`, `12.5%`, `33 1/3%` or `1/3`, which is a third of the whole. A holding's votes follow its profits while you leave them blank. Once you fill them in, they stay until you change or clear them.
 
 ## If the outline can't be saved
 If something else changes outline.json while it's open, as a synced folder may, the program leaves it alone. Then, and whenever else it can't be saved, your whole outline is kept beside it in rescued-N.json, with the lowest N that's free. The "Not saved" line and the closing message name that file.

@@ -175,10 +175,10 @@ fn move_text(outline: Outline, move: Move) -> Text {
   alike = company.register.stakes.count(other => {
     other.owner == stake.owner
       and other.terms.profits == terms.profits
-      and other.terms.votes == terms.votes
+      and other.terms.votes() == terms.votes()
   })
 
-  var text = "move {shares_text(terms.profits, terms.votes)} {company.name}"
+  var text = "move {shares_text(terms.profits, terms.votes())} {company.name}"
   if alike > 1 { text.add(" (stake {move.holding.position + 1})") }
   "{text} from {outline.name(stake.owner)} to {outline.name(move.owner)}"
 }

@@ -71,7 +71,7 @@ fn ballots(outline: Outline, can_vote: fn(PartyId, PartyId) -> Bool) -> Ballots 
   for company, party in outline.parties {
     for stake in party.register.stakes {
       holders = stake.candidates().filter(holder => can_vote(holder, company))
-      offered.add(company, Vote { holders, share: stake.terms.votes })
+      offered.add(company, Vote { holders, share: stake.terms.votes() })
     }
   }
 

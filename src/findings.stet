@@ -390,7 +390,7 @@ pub fn Findings.support_for_control(self, company: PartyId, found: Control) -> L
   @network.between(found.head, company, holding => {
     bloc.has(@network.owner(holding))
       and holding.company != found.head
-      and not @network.outline.stake(holding).terms.votes.is_zero()
+      and not @network.outline.stake(holding).terms.votes().is_zero()
       and (found.is_unresolved or not @network.is_circular(holding))
   })
 }

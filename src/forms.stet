@@ -89,7 +89,7 @@ pub fn HoldingForm.editing(outline: Outline, holding: HoldingId) -> HoldingForm 
     target: :existing(holding),
     company: outline.name(holding.company),
     profits: percent.text(terms.profits),
-    votes: if terms.votes == terms.profits { "" } else { percent.text(terms.votes) },
+    votes: terms.entered_votes.map(percent.text) else "",
     source: terms.source,
     is_guess: terms.is_guess,
   }
@@ -139,8 +139,8 @@ fn HoldingForm.enter(edit self, edit app: App) -> Bool {
 
 fn HoldingForm.submit(self, edit app: App) {
   profits = typed_share(@profits)
-  votes = if @votes.is_blank() { profits } else { typed_share(@votes) }
-  terms = Terms { profits, votes, source: @source, is_guess: @is_guess }
+  entered_votes: Fraction? = if @votes.is_blank() { none } else { typed_share(@votes) }
+  terms = Terms { profits, entered_votes, source: @source, is_guess: @is_guess }
   app.apply(match @target {
     :new_under(owner) => :add_holding(owner, @company, terms)
     :existing(holding) => :amend(holding, terms)

@@ -7,7 +7,7 @@ import ./register { PartyId, Terms }
 pub fn share(text: Str) -> Fraction { percent.parse(text) else panic("{text} isn't a share") }
 
 pub fn filed(percentage: Str) -> Terms {
-  Terms { profits: share(percentage), votes: share(percentage), source: "Filing", is_guess: false }
+  Terms { profits: share(percentage), source: "Filing", is_guess: false }
 }
 
 pub fn id_of(outline: Outline, name: Str) -> PartyId {
@@ -40,7 +40,7 @@ pub fn outline_of(holdings: Str) -> Outline {
     (profits, votes) = figures.trim_suffix("?").cut(':')
     terms = Terms {
       ..filed(profits),
-      votes: share(votes else profits),
+      entered_votes: votes.map(share),
       is_guess: figures.ends_with("?"),
     }
 

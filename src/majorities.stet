@@ -13,7 +13,7 @@ pub type Counting = without_circles | with_circles
 pub type Standing = controls | unresolved | no_majority
 
 spec fn is_counted(network: Network, counting: Counting, company: PartyId, stake: Stake) -> Bool {
-  stake.terms.votes.top.value() > 0
+  stake.terms.votes().top.value() > 0
     and (counting is :with_circles or not network.is_flagged(stake, company))
 }
 
@@ -26,7 +26,7 @@ spec fn votes_of(
 ) -> [Fraction] {
   network.stakes_in(company)
     .filter(stake => is_counted(network, counting, company, stake) and parties.has(stake.owner))
-    .map(stake => stake.terms.votes)
+    .map(stake => stake.terms.votes())
 }
 
 // Says that the head comes first, and each later party is won with over half of its votes by those
@@ -144,7 +144,7 @@ spec fn ballot_papers(
 ) -> [Vote] {
   stakes
     .filter(stake => is_counted(network, counting, company, stake))
-    .map(stake => Vote { holders: [stake.owner], share: stake.terms.votes })
+    .map(stake => Vote { holders: [stake.owner], share: stake.terms.votes() })
 }
 
 spec fn are_ballots_of(ballots: Ballots, network: Network, counting: Counting) -> Bool {
@@ -190,12 +190,12 @@ fn add_votes(edit ballots: Ballots, network: Network, counting: Counting, compan
       other == company or ballots.cast_in(other) == (old ballots).cast_in(other)
     }
 
-    if stake.terms.votes.is_zero() { continue }
+    if stake.terms.votes().is_zero() { continue }
     if counting is :without_circles and network.is_circular(HoldingId { company, position }) {
       continue
     }
 
-    ballots.add(company, Vote { holders: [stake.owner], share: stake.terms.votes })
+    ballots.add(company, Vote { holders: [stake.owner], share: stake.terms.votes() })
   }
 }
 

@@ -1,9 +1,9 @@
 // Checks a merge against entering the same holdings with one name from the start.
 import random
-import ./model { Row, over, parties, people }
+import ./model { Row, parties, people }
 import ./outline { Outline, Refusal }
 import ./outline_file
-import ./register { Merge, PartyId, Terms }
+import ./register { Merge, PartyId }
 
 // Enters the rows as a reporter would who knew that `gone` is `kept`.
 fn with_one_name(rows: [Row], gone: Int, kept: Int) -> Outline {
@@ -15,15 +15,8 @@ fn with_one_name(rows: [Row], gone: Int, kept: Int) -> Outline {
   outline.remove_party(PartyId(gone))
   ids = List.filled_by(parties, party => PartyId(if party == gone { kept } else { party }))
   for row in rows.sorted_by(one => one.company == gone) {
-    terms = Terms {
-      profits: over(row.profits, 12),
-      votes: over(row.votes, 12),
-      source: "Filing {row.number}",
-      is_guess: row.is_guess,
-    }
-
     holders = (row.rivals + [row.owner]).map(party => ids[party])
-    holding = outline.add_holding(holders[0], "P{Int(ids[row.company])}", terms)
+    holding = outline.add_holding(holders[0], "P{Int(ids[row.company])}", row.terms())
     for holder in holders[1..] { outline.move_holding(holding, holder) }
   }
 

@@ -161,6 +161,16 @@ pub fn over(top: Int, bottom: Int) -> Fraction {
   Fraction(Nat.from_u64(u64(top)), Nat.from_u64(u64(bottom)))
 }
 
+// Half of the rows whose votes equal their profits leave them blank.
+pub fn Row.terms(self) -> Terms {
+  Terms {
+    profits: over(@profits, 12),
+    entered_votes: if @votes == @profits and @number % 2 == 0 { none } else { over(@votes, 12) },
+    source: "Filing {@number}",
+    is_guess: @is_guess,
+  }
+}
+
 // Tries some holdings on both sides. Most of them point down the list of parties, since a world
 // that's one large circle has nothing to conclude.
 pub fn world(seed: u64) -> (List<Row>, Outline) {
@@ -190,15 +200,9 @@ pub fn world(seed: u64) -> (List<Row>, Outline) {
     others = rows.filter(other => other.company == company)
     fits = others.sum(other => other.profits) + profits <= 12
       and others.sum(other => other.votes) + votes <= 12
-    terms = Terms {
-      profits: over(profits, 12),
-      votes: over(votes, 12),
-      source: "Filing {number}",
-      is_guess: row.is_guess,
-    }
 
     var was_added = true
-    _ = outline.add_holding(PartyId(owner), "P{company}", terms) catch _ { was_added = false }
+    _ = outline.add_holding(PartyId(owner), "P{company}", row.terms()) catch _ { was_added = false }
     expect was_added == fits
     if fits { rows.push(row) }
   }
@@ -310,7 +314,7 @@ fn rows_of(outline: Outline, holdings: [HoldingId]) -> List<Row> {
       owner: Int(stake.owner),
       company: Int(holding.company),
       profits: twelfths(stake.terms.profits),
-      votes: twelfths(stake.terms.votes),
+      votes: twelfths(stake.terms.votes()),
       is_guess: stake.terms.is_guess,
     }
   })

@@ -210,7 +210,7 @@ pub fn Outline.amend(edit self, holding: HoldingId, terms: Terms) {
 fn checked(terms: Terms) -> Terms {
   claim if succeeds { result == Terms { ..terms, source: result.source } }
 
-  if terms.profits.is_zero() and terms.votes.is_zero() {
+  if terms.profits.is_zero() and terms.votes().is_zero() {
     fail Refusal { message: "A holding needs some of the profits or some of the votes." }
   }
 

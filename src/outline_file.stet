@@ -11,7 +11,7 @@ data SavedHolding {
   owner: Text,
   company: Text,
   profits: Text,
-  // Left out if they're the same as the profits.
+  // Left out if they follow the profits.
   votes: Text?,
   source: Text,
   is_guess: Bool = false,
@@ -47,7 +47,7 @@ fn to_saved(outline: Outline, company: Str, stake: Stake) -> SavedHolding {
     owner: outline.name(stake.owner),
     company,
     profits: percent.text(terms.profits),
-    votes: if terms.votes == terms.profits { none } else { percent.text(terms.votes) },
+    votes: terms.entered_votes.map(percent.text),
     source: terms.source,
     is_guess: terms.is_guess,
     other_candidates: stake.rivals.map(rival => Text(outline.name(rival))),
@@ -74,8 +74,8 @@ pub fn decode(contents: [u8]) -> Outline {
 fn add_saved(edit outline: Outline, saved: SavedHolding) {
   _ = listed(outline, saved.company)
   profits = parse_share(saved.profits)
-  votes = if saved.votes is some(text) { parse_share(text) } else { profits }
-  terms = Terms { profits, votes, source: saved.source, is_guess: saved.is_guess }
+  entered_votes = saved.votes.map(parse_share)
+  terms = Terms { profits, entered_votes, source: saved.source, is_guess: saved.is_guess }
 
   // A stake remembers whoever has held it, so it visits the other candidates on its way.
   holders = saved.other_candidates + [saved.owner]

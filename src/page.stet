@@ -22,8 +22,8 @@ pub type Measure = profits | votes | both
 fn Measure.figures(self, terms: Terms) -> Text {
   match self {
     :profits => percent.text(terms.profits)
-    :votes => percent.text(terms.votes)
-    :both => shares_text(terms.profits, terms.votes)
+    :votes => percent.text(terms.votes())
+    :both => shares_text(terms.profits, terms.votes())
   }
 }
 

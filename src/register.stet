@@ -5,7 +5,15 @@ import ./fraction { Fraction, exceeds_whole, fills_whole }
 pub type PartyId = distinct Int
 
 // What the reporters know of a stake, whoever holds it.
-pub data Terms { profits: Fraction, votes: Fraction, source: Text, is_guess: Bool }
+pub data Terms {
+  profits: Fraction,
+  // There are none if the reporter left them blank, and then the votes follow the profits.
+  entered_votes: Fraction? = none,
+  source: Text,
+  is_guess: Bool,
+}
+
+pub fn Terms.votes(self) -> Fraction { @entered_votes else @profits }
 
 // `rivals` are the other candidates for a guessed stake, in the order that they'll be tried.
 pub data Stake { owner: PartyId, terms: Terms, rivals: List<PartyId> = [] }
@@ -19,7 +27,7 @@ pub type Register {
 }
   // The stakes and the unknown remainder make exactly the whole.
   claim fills_whole(@stakes.map(stake => stake.terms.profits), @unknown_profits)
-  claim fills_whole(@stakes.map(stake => stake.terms.votes), @unknown_votes)
+  claim fills_whole(@stakes.map(stake => stake.terms.votes()), @unknown_votes)
 
   // So nobody is ever credited with a share that doesn't exist.
   claim not is_overfull(@stakes)
@@ -28,7 +36,7 @@ pub type Overfull = profits | votes
 
 pub spec fn is_overfull(stakes: [Stake]) -> Bool {
   exceeds_whole(stakes.map(stake => stake.terms.profits))
-    or exceeds_whole(stakes.map(stake => stake.terms.votes))
+    or exceeds_whole(stakes.map(stake => stake.terms.votes()))
 }
 
 pub fn Register.empty() -> Register {
@@ -47,7 +55,7 @@ fn Register.of(take stakes: List<Stake>) -> Register {
   claim if succeeds { result.stakes == old stakes }
 
   profits = stakes.map(stake => stake.terms.profits)
-  votes = stakes.map(stake => stake.terms.votes)
+  votes = stakes.map(stake => stake.terms.votes())
   unknown_profits = fraction.remainder(profits) else fail Overfull.profits
   unknown_votes = fraction.remainder(votes) else fail Overfull.votes
   Register { stakes, unknown_profits, unknown_votes }

@@ -7,7 +7,7 @@ const cy = PartyId(3)
 fn share(text: Str) -> Fraction { percent.parse(text) else panic("{text} isn't a share") }
 
 fn terms(profits: Str, votes: Str, is_guess: Bool = false) -> Terms {
-  Terms { profits: share(profits), votes: share(votes), source: "Filing", is_guess }
+  Terms { profits: share(profits), entered_votes: share(votes), source: "Filing", is_guess }
 }
 
 test "the remainder is unknown, and a stake that's larger is refused" {

@@ -233,7 +233,7 @@ fn add_shareholders(edit sheet: Page, network: Network, company: PartyId) {
   for holding in network.holdings_in(company) {
     terms = network.outline.stake(holding).terms
     var text =
-      "{network.outline.name(network.owner(holding))}: {shares_text(terms.profits, terms.votes)}"
+      "{network.outline.name(network.owner(holding))}: {shares_text(terms.profits, terms.votes())}"
     if terms.is_guess { text.add(" (guess)") }
     if network.is_circular(holding) { text.add(" (circular)") }
     sheet.add("{text} {sheet.cite(holding)}", if terms.is_guess { :guess } else { :plain }, 1)

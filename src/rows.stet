@@ -27,8 +27,8 @@ pub fn home_of(network: Network, party: PartyId) -> Place {
   var best: HoldingId? = none
   for holding in network.holdings_in(party) {
     if network.is_circular(holding) { continue }
-    votes = network.outline.stake(holding).terms.votes
-    if best is some(rival) and not votes.is_over(network.outline.stake(rival).terms.votes) {
+    votes = network.outline.stake(holding).terms.votes()
+    if best is some(rival) and not votes.is_over(network.outline.stake(rival).terms.votes()) {
       continue
     }
 

@@ -196,7 +196,7 @@ fn row_runs(network: Network, row: Row) -> List<Run> {
     :top(_) => runs.push(run(party.name, :heading))
     :holding(holding) => {
       terms = network.outline.stake(holding).terms
-      shares = page.shares_text(terms.profits, terms.votes)
+      shares = page.shares_text(terms.profits, terms.votes())
       runs.push(run("{shares} {party.name}", if terms.is_guess { :guess } else { :plain }))
       if network.is_circular(holding) { runs.push(run(" (circular)", :circular)) }
       if terms.is_guess {

@@ -24,7 +24,7 @@ proof fn same_votes_among(
   claim control.held_among(ballot_papers(network, counting, company, stakes), parties)
     == stakes
       .filter(stake => is_counted(network, counting, company, stake) and parties.has(stake.owner))
-      .map(stake => stake.terms.votes)
+      .map(stake => stake.terms.votes())
 
   if stakes.last() is some(last) {
     earlier = stakes[..stakes.size - 1]
@@ -48,7 +48,7 @@ proof fn majority_grows(
 
   fraction.more_parts_keep_a_majority(
     network.stakes_in(company),
-    stake => stake.terms.votes,
+    stake => stake.terms.votes(),
     stake => is_counted(network, narrow, company, stake) and few.has(stake.owner),
     stake => is_counted(network, wide, company, stake) and many.has(stake.owner),
   )
@@ -178,7 +178,7 @@ proof fn one_majority(network: Network, company: PartyId, ours: [PartyId], their
 
   fraction.majorities_overlap(
     network.stakes_in(company),
-    stake => stake.terms.votes,
+    stake => stake.terms.votes(),
     stake => is_counted(network, :without_circles, company, stake) and ours.has(stake.owner),
     stake => is_counted(network, :without_circles, company, stake) and theirs.has(stake.owner),
   )
