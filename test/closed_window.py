@@ -1,20 +1,10 @@
 #!/usr/bin/env python3
 """Closes the terminal of the built program, $PROGRAM, while its outline can't be saved or it's busy."""
-import fcntl
 import json
 import os
-import pty
-import select
-import signal
-import subprocess
-import termios
 import time
-from contextlib import contextmanager
-from pathlib import Path
 
-
-def outline_of(person):
-    return json.dumps({"people": [person], "companies": [], "holdings": []})
+from terminal import outline_of, people_in, press, wait_until, window
 
 
 def long_chain(count, profits, guesses):
@@ -23,51 +13,6 @@ def long_chain(count, profits, guesses):
     chain = [{"owner": f"C{n - 1}", "company": f"C{n}", "profits": profits} for n in range(1, count)]
     holdings = [one | {"source": "Filing"} for one in [guess] * guesses + chain]
     return json.dumps({"people": ["Ann", "Al"], "companies": [f"C{n}" for n in range(count)], "holdings": holdings})
-
-
-def press(keyboard, keys, text):
-    os.write(keyboard, keys)
-    seen = b""
-    while text not in seen:
-        assert select.select([keyboard], [], [], 30)[0], f"it didn't show {text}"
-        seen += os.read(keyboard, 65536)
-
-
-def wait_until(is_done):
-    deadline = time.monotonic() + 30
-    while not is_done():
-        assert time.monotonic() < deadline, "it took too long"
-        time.sleep(0.02)
-
-
-def people_in(path):
-    return json.loads(Path(path).read_text())["people"]
-
-
-@contextmanager
-def window(folder, contents=outline_of("Ann")):
-    """Opens an outline, and closes the window afterward."""
-    os.mkdir(folder)
-    outline = Path(folder, "outline.json")
-    outline.write_text(contents)
-    keyboard, terminal = pty.openpty()
-    program = subprocess.Popen(
-        [os.environ["PROGRAM"], folder],
-        stdin=terminal,
-        stdout=terminal,
-        stderr=terminal,
-        start_new_session=True,
-        preexec_fn=lambda: fcntl.ioctl(0, termios.TIOCSCTTY, 0),
-    )
-    os.close(terminal)
-    try:
-        press(keyboard, b"", b"Ann")
-        yield keyboard, outline
-        os.close(keyboard)
-        assert program.wait(30) == -signal.SIGHUP
-    finally:
-        program.kill()
-    assert sorted(os.listdir(folder)) == ["outline.json", "rescued-1.json"]
 
 
 with window("replaced") as (keyboard, outline):
