@@ -1,3 +1,4 @@
+import tasks
 import ./findings { Findings }
 import ./helpers { outline_of }
 import ./outline { Outline }
@@ -226,4 +227,51 @@ test "after any keys, the findings are current, the outline reads back and undo 
   screen.press(escape)
   screen.press("u".repeat(app.revision))
   expect screen.desk.app.outline() == outline_file.practice()
+}
+
+// Presses a key as if a signal came while it was handled. As in main, nothing is shown afterward.
+fn Screen.press_as_it_stops(edit self, key: Str) {
+  (revision, subject) = (@desk.app.revision, @desk.app.subject)
+  @session.send_keys(key)
+  _ = tasks.within(0s, () => @session.render((edit provider) => with ui.View = edit provider {
+    if @desk.app.revision == revision and @desk.app.subject == subject { show(edit @desk) }
+  }))
+}
+
+test "a key that a signal overtakes makes its whole change, and works nothing out" (
+  choices: List<u8>,
+) {
+  var screen = Screen.practice()
+  for choice in choices.first_items(3) { screen.press(moves[choice % moves.size]) }
+  screen.press(escape)
+  screen.press("/heron\r")
+  for (earlier, last) in [
+    ("pZoe", "\r"),
+    ("aFresh\r60\rTip", "\r"),
+    ("e\x1510", "\r"),
+    ("rx", "\r"),
+    ("/dario\rr\x15Ivo Brandt\r", "y"),
+    ("", "g"),
+    ("", "d"),
+    ("", " "),
+    ("mZoe", "\r"),
+    ("m", "\x18"),
+    ("v{down}{down}{down}", "\r"),
+    ("d", "u"),
+    ("du", "U"),
+    ("", down),
+    ("/salt", "\r"),
+  ] {
+    var stopped = Screen { desk: screen.desk, session: ui.Session.new((80, 24)) }
+    var finished = Screen { desk: screen.desk, session: ui.Session.new((80, 24)) }
+    finished.press("{earlier}{last}")
+    stopped.press(earlier)
+    before = copy stopped.desk.app
+    stopped.press_as_it_stops(last)
+
+    app = stopped.desk.app
+    expect app.outline() == finished.desk.app.outline()
+    expect app.revision == finished.desk.app.revision
+    expect app.network().outline == before.network().outline and app.page == before.page
+  }
 }

@@ -38,6 +38,11 @@ with window("replaced", circle) as (keyboard, outline):
 assert count_holdings(outline.with_name("rescued-1.json")) == 849
 assert outline.read_text() == outline_of("Cy")
 
+# Keys that change nothing can be slow too, since each row has a page.
+with window("paging", circle, is_rescued=False) as (keyboard, outline):
+    type_ahead(keyboard, "pZed\r/C849\r" + "\x1b[A" * 100)
+assert people_in(outline) == ["Ann", "Zed"]
+
 people, zeds = ["Ann"] + [f"P{n}" for n in range(99)], [f"Zed {n}" for n in range(1, 41)]
 with window("typed_ahead", three_holders_each(people, 2000), is_rescued=False) as (keyboard, outline):
     type_ahead(keyboard, "".join(f"p{zed}\r" for zed in zeds))
