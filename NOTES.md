@@ -21,6 +21,7 @@
 15. A merge loses no holding and no source note, and turns no guess into a fact.
 16. After a merge, nothing in the outline refers to the party that went.
 17. Editing a holding changes no figure that was filled in and left alone.
+18. However long a change takes to work out, closing the window meanwhile loses neither it nor an earlier one. Nor does SIGTERM.
 
 ## Other rules
 - Only a company can be owned. Profits end with a person, with a company's unknown remainder or at a circular holding. A company can be a controller, and each one along a chain of control is named, the topmost first.

@@ -10,6 +10,8 @@ A full-screen terminal program for untangling holding companies. You nest each s
 
 Changes are saved as you go, in the folder's outline.json. `w` writes the conclusions about every company to findings.txt beside it, with the comparison of each one that has several readings.
 
+In a very large outline, the screen waits while a change is worked out. If you close the window meanwhile, or the program gets SIGTERM, that change and every earlier one are saved. Keys that you typed ahead, and that the program hadn't reached, are dropped.
+
 ## A first try
 In the practice tangle, type `/kestrel` and Enter, and then `.` to pin the findings about Kestrel Ports:
 

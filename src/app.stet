@@ -1,5 +1,9 @@
 // The state of the interface, and what a reporter can do to it. It knows nothing about the
 // terminal.
+//
+// Findings and pages can take any length of time, so they're worked out where a signal or a closed
+// window can stop that. The outline then has every change, but the rest is unfit to be shown.
+import cores
 import ./findings { Findings }
 import ./network { Network }
 import ./outline { HoldingId, Kind, Move, Outline }
@@ -29,6 +33,7 @@ type Version {
 
 // The large parts are Frozen, because the state is copied for each key.
 pub type App {
+  latest: Frozen<Outline>,
   pub readonly findings: Frozen<Findings>,
   pub readonly rows: Frozen<List<Row>> = Frozen.of([]),
   pub readonly selected: Size = 0,
@@ -46,14 +51,15 @@ pub type App {
 }
 
 pub fn App.new(take outline: Outline) -> App {
-  var app = App { findings: Frozen.of(Findings(Frozen.of(outline))) }
+  latest = Frozen.of(outline)
+  var app = App { latest, findings: Frozen.of(Findings(latest)) }
   app.lay_out()
   app.turn_page()
   app
 }
 
 pub fn App.network(self) -> read Network { @findings.network }
-pub fn App.outline(self) -> read Outline { @findings.network.outline.value }
+pub fn App.outline(self) -> read Outline { @latest.value }
 
 // There's none only in an empty outline.
 pub fn App.place(self) -> Place? { @rows.value.get(@selected)?.place }
@@ -171,12 +177,14 @@ pub fn App.redo(edit self) {
 pub fn App.tell(edit self, notice: Str) { @notice = notice }
 
 fn App.version(self, merge: Merge?) -> Version {
-  Version { outline: @network().outline, place: @place(), merge }
+  Version { outline: @latest, place: @place(), merge }
 }
 
 fn App.show(edit self, version: Version) {
   @revision += 1
-  before = replace(edit @findings, Frozen.of(Findings(version.outline)))
+  @latest = version.outline
+  after = cores.compute(() => Frozen.of(Findings(version.outline))) else return
+  before = replace(edit @findings, after)
   @notice = report.changes_of_control(before.value, @findings.value)
 
   // Findings that are pinned on a party follow it through a merge.
@@ -201,6 +209,11 @@ fn App.lay_out(edit self) { @rows = Frozen.of(rows.lay_out(@network(), @folded))
 
 fn App.turn_page(edit self) {
   if not @is_pinned { @subject = @place()?.party() }
-  @page =
-    Frozen.of(if @subject is some(party) { report.page_for(@findings.value, party) } else { [] })
+  party = @subject else {
+    @page = Frozen.of([])
+    return
+  }
+
+  found = @findings
+  @page = cores.compute(() => Frozen.of(report.page_for(found.value, party))) else return
 }

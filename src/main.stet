@@ -6,6 +6,7 @@ import cores
 import io
 import screen_io { ScreenIo }
 import system
+import tasks
 import terminal
 import extra/term_ui as ui
 import ./app { App }
@@ -72,6 +73,9 @@ fn State.compare(edit self, party: PartyId) {
 
 // After a failure, the reporter can go on working, and the save is tried again.
 fn show_and_save(edit state: State) {
+  // After a signal or a closed window, keys that were typed ahead mustn't hold up the last save.
+  if not tasks.yield_now() { return ui.quit() }
+
   view.show(edit state.desk)
   if replace(edit state.desk.wants_report, false) { state.write_report() }
   if state.desk.wants_comparison.take() is some(party) { state.compare(party) }
