@@ -211,3 +211,33 @@ test "after any edits, each figure is as it was last typed, and blank votes foll
     expect screen.selection().contains("─ {shares} Co")
   }
 }
+
+fn check_one_company(first: Str, second: Str) {
+  var screen = Screen(Outline.new())
+  screen.press("pAnn\ra{first}\r30\rBid\r/Ann\ra{second}\r25\rReturn\r")
+  expect screen.desk.app.outline().parties.map((_, party) => party.name) == ["Ann", first]
+  expect screen.findings(second).starts_with("Control: Ann\nProfits: Ann 55% · unknown 45%\n")
+}
+
+test "an invisible character doesn't split a company" {
+  pasted = each(
+    "Kestrel Ports\u{200b}",
+    "Kes\u{ad}trel Ports",
+    "Kestrel Ports\u{200e}",
+    "\u{feff}Kestrel Ports",
+  )
+
+  check_one_company("Kestrel Ports", pasted)
+  check_one_company(pasted, "Kestrel Ports")
+}
+
+test "a name of invisible characters is blank" {
+  var screen = Screen(Outline.new())
+  expect screen.press("p{each("\u{200b}", "\u{200e} \u{feff}")}\r").contains("can't be blank")
+  expect screen.desk.app.revision == 0
+}
+
+test "Turkish capitals don't split a company" {
+  check_one_company("Yıldız", "YILDIZ")
+  check_one_company("İpek", "ipek")
+}
