@@ -46,7 +46,8 @@
 - Where votes differ from profits, both figures are shown in the outline's rows and their remainders, under Shareholders and in the list of circular holdings. A remainder is shown if either figure is above zero. A conclusion's chains, and the holdings that are listed in their place, have one figure.
 - A conclusion with over 20 chains lists the holdings that make them up instead. Its figure still counts every chain.
 - A holding needs a source note, and some profits or some votes. One owner may have several holdings in a company.
-- Names that differ only in case or spacing are the same name.
+- Names are the same, in matching, searching and sorting, if they differ only in case, in invisible characters, or in extra spaces between words or at the ends. I, İ, ı and i are one letter. `J.P. Kestrel` and `J. P. Kestrel` are two names, as `Li An` and `Lian` must be.
+- The invisible characters are Unicode's format characters and those that it calls ignorable. A name keeps them, and one that has nothing else is blank.
 - Renaming a party to another's name asks whether to merge them. Only `y` merges, and Esc closes the dialog. A merge that can't be made is refused in the dialog, with no question. `p` and `c` refuse a name that's taken.
 - In a merge, the party that had the name stays, with its spelling and its place among the parties. Its own shareholders come first. Two holdings never become one, and a stake that one of the two had in the other becomes a stake in itself.
 - A guess names a merged party once: as its holder if either held it, or else in the later of their turns, as if there had been one name. It stays a guess even with no other candidate left.

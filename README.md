@@ -47,6 +47,13 @@ Then come the guesses that decide control, which are the ones to chase, and the 
 - The screen waits while a comparison or the report is worked out. Your outline is saved first, and closing the window meanwhile loses nothing.
 
 ## Merging two spellings of a name
+These differences don't count when you type or search for a name, and a party keeps its first spelling:
+- Upper and lower case. I, İ, ı and i are all one letter, so `Yıldız` is `YILDIZ`.
+- Extra spaces, between words or at the ends.
+- Invisible characters, such as the zero-width spaces, soft hyphens and direction marks that come with pasted text.
+
+Any other difference makes another name, as with `Café` and `Cafe`, or `J.P. Kestrel` and `J. P. Kestrel`. Merge those with `r`.
+
 If "Kestrel Ports Ltd" turns out to be "Kestrel Ports", select it, press `r` and type the other name. You're asked "Merge Kestrel Ports Ltd into Kestrel Ports?" `y` merges, and Esc cancels. It works for two companies or two people, and one `u` undoes it.
 
 The one that already had the name stays, and takes over the other's holdings, shareholders and candidacies. Each holding keeps its figures and its source note, and a guess stays a guess.

@@ -4,6 +4,7 @@ import ./amount { Amount }
 import ./comparison { Comparison }
 import ./findings { Verdict }
 import ./outcome { Payee }
+import ./names
 import ./outline { Move, Outline }
 import ./page { Line, shares_text, verdict_text }
 import ./percent
@@ -116,7 +117,7 @@ fn payees_in_order(outline: Outline, tally: Tally) -> List<Payee> {
 // Returns a key for sorting, which ignores case and accents.
 fn alphabetical(name: Str) -> Text {
   var key = ""
-  for letter in unicode.nfd(unicode.name_key(name)).chars {
+  for letter in unicode.nfd(names.key_of(name)).chars {
     if unicode.category(letter) is not :nonspacing_mark { key.push_char(letter) }
   }
 

@@ -169,6 +169,12 @@ test "the commonest name comes first, and ties are alphabetical whatever the cas
     == ["ann", "émile", "eve", "zed", "unknown"]
 }
 
+test "an invisible character or a dotless i doesn't put a name out of order" {
+  text = text_of("Co", outline_of("jo/ışık/\u{feff}bo 60? Co"))
+  expect section(text, "Control")[..3].map(line => line.words().list()[1])
+    == ["\u{feff}bo", "ışık", "jo"]
+}
+
 test "a person's comparison has their lines from each company, with the moves" {
   route = "move 100% Blue Heron Nominees from Marta Voss to Dario Quill"
   expect text_of("Dario Quill", outline_file.practice()) == """

@@ -1,9 +1,9 @@
 // The dialogs for typing a name or a holding. Each one's `show` returns true once it's finished.
-import unicode
 import extra/term_ui as ui
 import extra/tui { Style }
 import ./app { App }
 import ./fraction { Fraction }
+import ./names
 import ./outline { HoldingId, Kind, Outline, Refusal }
 import ./page
 import ./percent
@@ -154,22 +154,15 @@ fn typed_share(text: Str) -> Fraction {
 
 // A slip in a name would make a second company, so this says which one the name means.
 fn company_hint(outline: Outline, typed: Str) -> Text {
-  if typed.is_blank() { return "one that's in the outline, or a new one" }
+  if names.is_blank(typed) { return "one that's in the outline, or a new one" }
   if outline.find(typed) is some(id) {
     party = outline.party(id)
     if party.kind is :person { return "a person" }
     return "in the outline, with {page.shares_text(party.register.unknown_profits, party.register.unknown_votes)} unknown"
   }
 
-  key = unicode.name_key(typed)
-  similar = outline.parties.filter_map((_, party) => {
-    if party.kind is :company and unicode.name_key(party.name).contains(key) {
-      party.name
-    } else {
-      none
-    }
-  })
-
+  companies = outline.search(typed).filter(id => outline.party(id).kind is :company)
+  similar = companies.map(id => Text(outline.name(id)))
   if similar.is_empty() { "a new company" } else { "a new company, and not {similar.join(" or ")}" }
 }
 

@@ -1,7 +1,7 @@
 // The people and companies, and every change that a reporter can make to them. A change that's
 // refused leaves the outline as it was.
 import graph
-import unicode
+import ./names { key_of, on_one_line }
 import ./percent
 import ./register { Merge, Overfull, PartyId, Register, Stake, Terms }
 
@@ -37,11 +37,14 @@ pub fn Outline.stake(self, holding: HoldingId) -> read Stake {
   @party(holding.company).register.stakes[holding.position]
 }
 
-// Names that differ only in their case or their spacing are the same name.
 pub fn Outline.find(self, name: Str) -> PartyId? { @ids_by_key.get(key_of(name)) }
 
-fn key_of(name: Str) -> Text { unicode.name_key(on_one_line(name)) }
-fn on_one_line(text: Str) -> Text { unicode.words(text).join(" ") }
+// Returns the parties that have this in their names, in the outline's order.
+pub fn Outline.search(self, part: Str) -> List<PartyId> {
+  wanted = key_of(part)
+  found = Set.of(@ids_by_key.filter_map((key, id) => if key.contains(wanted) { id } else { none }))
+  @parties.keys().filter(id => found.has(id))
+}
 
 pub fn Outline.add_party(edit self, name: Str, kind: Kind) -> PartyId {
   id = @next_id
@@ -60,7 +63,7 @@ pub fn Outline.rename(edit self, id: PartyId, name: Str) {
 }
 
 fn Outline.check_name(self, id: PartyId, name: Str) {
-  if key_of(name).is_empty() { fail Refusal { message: "A name can't be blank." } }
+  if names.is_blank(name) { fail Refusal { message: "A name can't be blank." } }
   if @find(name) is some(other) and other != id {
     fail Refusal { message: "{@name(other)} is already in the outline." }
   }

@@ -1,9 +1,9 @@
 // The dialog for choosing a party by part of its name, either to go to it or to give it a stake.
-import unicode
 import extra/term_ui as ui
 import extra/tui { Style }
 import ./app { App }
 import ./forms
+import ./names
 import ./outline { HoldingId, Kind, Outline }
 import ./register { PartyId }
 import ./rows
@@ -61,10 +61,8 @@ pub fn Picker.show(edit self, edit app: App) -> Bool {
 
 // The party with exactly the name that's typed comes first, and then the stake's candidates.
 fn Picker.choices(self, outline: Outline) -> List<Choice> {
-  key = unicode.name_key(@typed)
   exact = outline.find(@typed)
-  var parties = outline.parties.keys()
-    .filter(party => party == exact or unicode.name_key(outline.name(party)).contains(key))
+  var parties = outline.search(@typed)
   var candidates = List<PartyId>()
   if @purpose is :move(holding) {
     candidates = outline.stake(holding).rivals
@@ -78,7 +76,7 @@ fn Picker.choices(self, outline: Outline) -> List<Choice> {
     Choice.other(party)
   })
 
-  if @purpose is :move(_) and not key.is_empty() and exact is none {
+  if @purpose is :move(_) and not names.is_blank(@typed) and exact is none {
     for kind in Kind.all { choices.push(:newcomer(kind)) }
   }
 

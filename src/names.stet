@@ -1,0 +1,35 @@
+// Which differences between names count.
+import unicode
+
+const dot_above = '\u{307}'
+
+// Two names are the same if their keys are. Case, extra spaces and invisible characters don't
+// count.
+pub fn key_of(name: Str) -> Text {
+  var visible = ""
+  for char in name.chars {
+    if not is_invisible(char) { visible.push_char(char) }
+  }
+
+  with_one_i(unicode.name_key(on_one_line(visible)))
+}
+
+pub fn is_blank(name: Str) -> Bool { key_of(name).is_empty() }
+
+pub fn on_one_line(text: Str) -> Text { unicode.words(text).join(" ") }
+
+fn is_invisible(char: Char) -> Bool {
+  unicode.is_default_ignorable(char) or unicode.category(char) is :format
+}
+
+// Turkish pairs ı with I and i with İ, and a name doesn't tell its language. In lower case, İ is an
+// i with a second dot.
+fn with_one_i(lower_case: Str) -> Text {
+  var key = "", is_on_i = false
+  for char in unicode.nfd(lower_case.replace("ı", "i")).chars {
+    if unicode.category(char) is not :nonspacing_mark { is_on_i = char == 'i' }
+    if not (is_on_i and char == dot_above) { key.push_char(char) }
+  }
+
+  unicode.nfc(key)
+}
