@@ -22,6 +22,7 @@
 16. After a merge, nothing in the outline refers to the party that went.
 17. Editing a holding changes no figure that was filled in and left alone.
 18. However long a change takes to work out, closing the window meanwhile loses neither it nor an earlier one. Nor does SIGTERM.
+19. Every outline that the program has saved still opens, with the same parties, holdings and figures.
 
 ## Other rules
 - Only a company can be owned. Profits end with a person, with a company's unknown remainder or at a circular holding. A company can be a controller, and each one along a chain of control is named, the topmost first.
@@ -58,6 +59,7 @@
 - Undo goes back as far as the start of the session.
 - findings.txt is the reading at the time of the last `w`, which replaces it. Each company with several readings has its comparison, or the refusal, after its page. Writing it is refused if a link makes it the same file as outline.json or a rescue file.
 - Only one copy of the program can have a folder open. An outline.json that breaks a rule is refused and left alone, and one that's changed from outside while it's open isn't overwritten.
+- When an older outline is opened, the later of two names that now count as one is the later in the file, where people come before companies. A number isn't free if any name in the file has it. Two names that differ only in ordinary case or spaces were never saved, so a file with them is refused.
 - While saving fails, the screen says so, and outline.json and the rescue file are both tried again. The "Not saved" line names the rescue file only if the latest try at it worked.
 - A run keeps one rescue file, and writes it again if it's deleted. It moves on to the lowest free name only if that file is changed from outside, can't be replaced, as when it's read-only, or fails at the last try.
 - Once outline.json can be saved again, the rescue file stays as it was until it's next needed. None is ever removed.

@@ -62,6 +62,8 @@ The one that already had the name stays, and takes over the other's holdings, sh
 - A merge is refused if the two companies' shareholders together would have over 100% of the profits or of the votes. Correct or delete a holding first.
 - If one of the two held a stake in the other, that becomes a stake in itself, which is flagged as circular.
 
+An older outline may have two names that now count as one, or a name that's now refused. It opens with nothing merged. The later or refused name gets " (2)", or the lowest free number above that, and the screen says so. The new names are saved with your next change.
+
 ## Keys
 | Key | What it does |
 |-|-|

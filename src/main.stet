@@ -100,6 +100,11 @@ fn lock_folder(folder: Path) -> io.Lock {
   io.lock("{folder}/", 0s)
 }
 
+fn renaming_notice(new_names: [Text]) -> Text {
+  if new_names.is_empty() { return "" }
+  "{new_names.size.with_noun("name was", "names were")} changed to fit the rules for names: {new_names.join(" · ")}. Press r on one to rename or merge it."
+}
+
 fn run(chosen: cli.File?) -> ui.Ending {
   // There's a last try at saving, even if the terminal fails.
   claim after run_on_screen(_) returned _ { save_at_end called }
@@ -123,10 +128,10 @@ fn run(chosen: cli.File?) -> ui.Ending {
     fail Failure { message: "can't read outline.json: {reason}" }
   }
 
-  is_new = saved is none
-  outline = saved else if chosen is none { outline_file.practice() } else { Outline.new() }
+  outline = saved?.outline else if chosen is none { outline_file.practice() } else { Outline.new() }
   var state = State { desk: Desk(App(outline)), files }
-  if chosen is none and is_new { state.desk.app.tell(practice_hint) }
+  if chosen is none and saved is none { state.desk.app.tell(practice_hint) }
+  if saved is some(loaded) { state.desk.app.tell(renaming_notice(loaded.new_names)) }
   ending = run_on_screen(edit state) catch e {
     save_at_end(edit state)
     fail Failure { message: "can't use the terminal: {e}" }

@@ -613,3 +613,19 @@ test "a person who's merged away is in neither the report nor the saved outline"
     press(program, "/kestrel\rv", "? Ivo Brandt 40% to 55% (by the filings alone 40%)")
   })
 }
+
+test "an older outline opens with its clashing names numbered, says so, and isn't written"
+    with scenarios {
+  scenarios.run(main, autostart: false, () => {
+    older = `{"people":["Ann","Bo"],"companies":["Yıldız","YILDIZ"],"holdings":[`
+      + `{"owner":"Ann","company":"Yıldız","profits":"70%","source":"Filing"},`
+      + `{"owner":"Bo","company":"YILDIZ","profits":"60%","source":"Filing"}]}`
+    write_file("case/outline.json", older)
+    program = open("case")
+    press(program, "", "1 name was changed")
+    press(program, "/Yıldız\r", "Control: Ann")
+    press(program, "/YILDIZ (2)\r", "Control: Bo")
+    wait(1s)
+    expect quit(program) == 0 and folder_contents() == Map.of_pairs([("outline.json", older)])
+  })
+}

@@ -1,7 +1,9 @@
 // An outline as JSON, which names its parties so that people can read and edit it too.
 import json { Json }
+import unicode
 import ./fraction { Fraction }
-import ./outline { Outline, Refusal }
+import ./names
+import ./outline { Kind, Outline, Refusal }
 import ./percent
 import ./register { PartyId, Stake, Terms }
 
@@ -54,37 +56,68 @@ fn to_saved(outline: Outline, company: Str, stake: Stake) -> SavedHolding {
   }
 }
 
+// An outline as it's read from a file.
+pub type Loaded {
+  pub readonly outline: Outline,
+  // The names that were given to parties who couldn't keep their own.
+  pub readonly new_names: List<Text> = [],
+  ids_by_reference: Map<Text, PartyId> = Map(),
+}
+
+pub fn decode(contents: [u8]) -> Outline { load(contents).outline }
+
 // The outline is built by the same changes that a reporter makes, so it's held to the same rules.
-pub fn decode(contents: [u8]) -> Outline {
+pub fn load(contents: [u8]) -> Loaded {
   saved = json.decode_saved<SavedOutline>(contents) catch e { fail Refusal { message: "{e}" } }
-  var outline = Outline.new()
-  for name in saved.people { _ = outline.add_party(name, :person) }
-  for name in saved.companies { _ = outline.add_party(name, :company) }
+  var loaded = Loaded { outline: Outline.new() }
+  var taken_keys = Set.of((saved.people + saved.companies).map(name => names.key_of(name)))
+  for name in saved.people { loaded.add_party(name, :person, edit taken_keys) }
+  for name in saved.companies { loaded.add_party(name, :company, edit taken_keys) }
   for at, holding in saved.holdings {
-    add_saved(edit outline, holding) catch e {
+    loaded.add_holding(holding) catch e {
       fail Refusal {
         message: "Holding {at + 1} ({holding.owner} in {holding.company}): {e.message}",
       }
     }
   }
 
-  outline
+  loaded
 }
 
-fn add_saved(edit outline: Outline, saved: SavedHolding) {
-  _ = listed(outline, saved.company)
+// How a file tells its parties apart. Earlier versions saved any names whose references differ and
+// aren't empty, so this mustn't follow `names.key_of`.
+fn reference_to(name: Str) -> Text { unicode.name_key(unicode.words(name).join(" ")) }
+
+// A name that an earlier version allowed, and this one refuses, gets the lowest free number.
+fn Loaded.add_party(edit self, name: Str, kind: Kind, edit taken_keys: Set<Text>) {
+  reference = reference_to(name)
+  id = @outline.add_party(name, kind) catch e {
+    if reference.is_empty() or @ids_by_reference.has(reference) { fail e }
+
+    var number = 2
+    while not taken_keys.add(names.key_of("{name} ({number})")) { number += 1 }
+    @new_names.push("{name} ({number})")
+    @outline.add_party("{name} ({number})", kind)
+  }
+
+  @ids_by_reference[reference] = id
+}
+
+fn Loaded.add_holding(edit self, saved: SavedHolding) {
+  company = Text(@outline.name(@listed(saved.company)))
   profits = parse_share(saved.profits)
   entered_votes = saved.votes.map(parse_share)
   terms = Terms { profits, entered_votes, source: saved.source, is_guess: saved.is_guess }
 
   // A stake remembers whoever has held it, so it visits the other candidates on its way.
-  holders = saved.other_candidates + [saved.owner]
-  holding = outline.add_holding(listed(outline, holders[0]), saved.company, terms)
-  for name in holders[1..] { outline.move_holding(holding, listed(outline, name)) }
+  holders = (saved.other_candidates + [saved.owner]).map(name => @listed(name))
+  holding = @outline.add_holding(holders[0], company, terms)
+  for holder in holders[1..] { @outline.move_holding(holding, holder) }
 }
 
-fn listed(outline: Outline, name: Str) -> PartyId {
-  outline.find(name)
+fn Loaded.listed(self, name: Str) -> PartyId {
+  @ids_by_reference.get(reference_to(name))
+    else @outline.find(name)
     else fail Refusal { message: "{name} isn't among the people or the companies." }
 }
 

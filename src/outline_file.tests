@@ -1,6 +1,7 @@
+import random
 import ./helpers { filed, id_of }
 import ./model
-import ./outline { HoldingId }
+import ./outline { HoldingId, Party }
 
 fn problem_with(holding: Str) -> Text {
   contents = `{"people":["Ann","Bo"],"companies":["Acme"],"holdings":[` + holding + "]}"
@@ -47,4 +48,58 @@ test "a file that breaks a rule is refused, with the place and the reason" {
 test "a misspelled field is refused, so that a guess can't pass for a fact" {
   misspelled = `{"owner":"Ann","company":"Acme","profits":"6","source":"Tip","is_gess":true}`
   expect problem_with(misspelled).contains(`"holdings[0].*": isn't known`)
+}
+
+fn file_of(people: [Text], companies: [Text]) -> Text {
+  json.encode(SavedOutline { people, companies, holdings: [] })
+}
+
+test "a name that's now taken or blank gets the lowest number that nobody in the file has" {
+  loaded = load(file_of(["İpek", "\u{200b}"], ["ipek", "ıpek", "IPEK (2)", "\u{feff}"]))
+  expect loaded.outline.parties.map((_, party) => party.name)
+    == ["İpek", "\u{200b} (2)", "ipek (3)", "ıpek (4)", "IPEK (2)", "\u{feff} (3)"]
+  expect loaded.new_names == ["\u{200b} (2)", "ipek (3)", "ıpek (4)", "\u{feff} (3)"]
+}
+
+test "names that no version could have saved are refused" {
+  people: List<Text> = each(["Ann", "ANN"], ["İpek", "ipek", "Ipek"], [" "])
+  expect decode(file_of(people, [])) fails Refusal { .. }
+}
+
+// Earlier versions allowed all of these together.
+const old_names: List<Text> = [
+  "Yıldız",
+  "YILDIZ",
+  "YİLDİZ",
+  "Yıldız\u{200b}",
+  "Yıldız (2)",
+  "YILDIZ (2)",
+  "yildiz (3)",
+  "\u{200b}",
+  "\u{200e} \u{ad}",
+  "(2)",
+  "unknown",
+  "unknown (2)",
+  "UNRESOLVED",
+  "nobody\u{feff} known",
+]
+
+test "any older outline opens with the same parties, holdings and figures" (seed: u64) {
+  (_, original) = model.world(seed)
+  var rng = random.new(seed), spellings = copy old_names, contents = encode(original)
+  rng.shuffle(edit spellings)
+  for id, party in original.parties {
+    contents = contents.replace("\"{party.name}\"", "\"{spellings[Int(id)]}\"")
+  }
+
+  loaded = load(contents)
+  expect loaded.outline.parties.keys() == original.parties.keys()
+  for id, party in loaded.outline.parties {
+    expect party == Party { ..original.parties[id], name: party.name }
+    expect party.name.starts_with(spellings[Int(id)])
+    expect loaded.new_names.has(party.name) == (party.name != spellings[Int(id)])
+  }
+
+  again = load(encode(loaded.outline))
+  expect again.outline == loaded.outline and again.new_names.is_empty()
 }
