@@ -241,3 +241,23 @@ test "Turkish capitals don't split a company" {
   check_one_company("Yıldız", "YILDIZ")
   check_one_company("İpek", "ipek")
 }
+
+test "a name that would read as a finding is refused wherever a party is named, with the reason" {
+  name = each("Unknown", "UNRESOLVED", "nobody known")
+  keys = each(
+    "p{name}\r",
+    "c{name}\r",
+    "r{clear_field}{name}\r",
+    "a{name}\r5\rTip\r",
+    "m{name}\r",
+    "m{name}{down}\r",
+  )
+
+  var screen = Screen(outline_of("ann 60? Co"))
+  expect screen.press("{down}{keys}").contains("would read as a finding")
+  expect screen.desk.app.revision == 0
+
+  screen.press(escape)
+  screen.press(keys.replace(name, "Unknown buyer"))
+  expect screen.desk.app.outline().find("Unknown buyer") is not none
+}
