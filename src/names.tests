@@ -1,6 +1,9 @@
 import random
+import ./findings { Findings }
 import ./helpers { filed, id_of, outline_of }
+import ./model
 import ./outline { Outline, Refusal }
+import ./report
 import ./screens { Screen, escape }
 
 // Each is one letter, in all the ways that it's written here.
@@ -78,4 +81,27 @@ test "names that a reader can tell apart stay apart" {
   (first, second) = each(("Café", "Cafe"), ("J.P. Kestrel", "J. P. Kestrel"), ("Li An", "Lian"))
   var outline = Outline.new()
   expect outline.add_party(first, :company) != outline.add_party(second, :company)
+}
+
+const digits = ascii_set("0123456789")
+
+test "whatever a summary says in place of a name can't be a name, in any spelling" (seed: u64) {
+  (_, world) = model.world(seed)
+  var rng = random.new(seed), outline = copy world
+  found = Findings(Frozen.of(world))
+  for company, _ in found.by_company {
+    lines = report.page_for(found, company)
+    parts = lines[1].text.trim_prefix("Profits: ").replace(" ?", "")
+    payees = parts.split_text(" · ").map(part => Text(part.split_in(digits).list()[0]))
+    for label in payees + [lines[0].text.trim_prefix("Control: ").trim_suffix(" ?")] {
+      if label.starts_with("P") { continue }  // The parties are P0, P1 and so on.
+
+      name = "{unseen(edit rng)} {pick(edit rng, [label, label.upper_ascii()])}"
+      expect outline.add_party(name, :person) fails Refusal { .. }
+      expect outline.add_holding(company, name, filed("5")) fails Refusal { .. }
+      expect outline.rename(company, name) fails Refusal { .. }
+    }
+  }
+
+  expect outline == world
 }
