@@ -49,6 +49,7 @@
 - A holding needs a source note, and some profits or some votes. One owner may have several holdings in a company.
 - Names are the same, in matching, searching and sorting, if they differ only in case, in invisible characters, or in extra spaces between words or at the ends. I, İ, ı and i are one letter. `J.P. Kestrel` and `J. P. Kestrel` are two names, as `Li An` and `Lian` must be.
 - The invisible characters are Unicode's format characters and those that it calls ignorable. A name keeps them, and one that has nothing else is blank.
+- No party can be added as, or renamed to, "unknown", "unresolved" or "nobody known", in any spelling that counts as the same name.
 - Renaming a party to another's name asks whether to merge them. Only `y` merges, and Esc closes the dialog. A merge that can't be made is refused in the dialog, with no question. `p` and `c` refuse a name that's taken.
 - In a merge, the party that had the name stays, with its spelling and its place among the parties. Its own shareholders come first. Two holdings never become one, and a stake that one of the two had in the other becomes a stake in itself.
 - A guess names a merged party once: as its holder if either held it, or else in the later of their turns, as if there had been one name. It stays a guess even with no other candidate left.

@@ -155,6 +155,7 @@ fn typed_share(text: Str) -> Fraction {
 // A slip in a name would make a second company, so this says which one the name means.
 fn company_hint(outline: Outline, typed: Str) -> Text {
   if names.is_blank(typed) { return "one that's in the outline, or a new one" }
+  if names.is_reserved(typed) { return "a name that isn't allowed" }
   if outline.find(typed) is some(id) {
     party = outline.party(id)
     if party.kind is :person { return "a person" }

@@ -617,14 +617,15 @@ test "a person who's merged away is in neither the report nor the saved outline"
 test "an older outline opens with its clashing names numbered, says so, and isn't written"
     with scenarios {
   scenarios.run(main, autostart: false, () => {
-    older = `{"people":["Ann","Bo"],"companies":["Yıldız","YILDIZ"],"holdings":[`
+    older = `{"people":["Ann","unknown"],"companies":["Yıldız","YILDIZ"],"holdings":[`
       + `{"owner":"Ann","company":"Yıldız","profits":"70%","source":"Filing"},`
-      + `{"owner":"Bo","company":"YILDIZ","profits":"60%","source":"Filing"}]}`
+      + `{"owner":"unknown","company":"YILDIZ","profits":"60%","source":"Filing"}]}`
     write_file("case/outline.json", older)
     program = open("case")
-    press(program, "", "1 name was changed")
+    press(program, "", "2 names were changed")
     press(program, "/Yıldız\r", "Control: Ann")
-    press(program, "/YILDIZ (2)\r", "Control: Bo")
+    press(program, "/YILDIZ (2)\r", "Control: unknown (2)")
+    press(program, "", "Profits: unknown (2) 60% · unknown 40%")
     wait(1s)
     expect quit(program) == 0 and folder_contents() == Map.of_pairs([("outline.json", older)])
   })

@@ -1,5 +1,8 @@
-// Which differences between names count.
+// Which differences between names count, and which names nobody may have.
 import unicode
+
+// The findings say these where a name would be.
+const reserved_keys: List<Text> = ["unknown", "unresolved", "nobody known"]
 
 const dot_above = '\u{307}'
 
@@ -15,6 +18,7 @@ pub fn key_of(name: Str) -> Text {
 }
 
 pub fn is_blank(name: Str) -> Bool { key_of(name).is_empty() }
+pub fn is_reserved(name: Str) -> Bool { reserved_keys.has(key_of(name)) }
 
 pub fn on_one_line(text: Str) -> Text { unicode.words(text).join(" ") }
 

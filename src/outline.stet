@@ -64,6 +64,12 @@ pub fn Outline.rename(edit self, id: PartyId, name: Str) {
 
 fn Outline.check_name(self, id: PartyId, name: Str) {
   if names.is_blank(name) { fail Refusal { message: "A name can't be blank." } }
+  if names.is_reserved(name) {
+    fail Refusal {
+      message: "\"{on_one_line(name)}\" would read as a finding. Try a name such as Unknown buyer.",
+    }
+  }
+
   if @find(name) is some(other) and other != id {
     fail Refusal { message: "{@name(other)} is already in the outline." }
   }
