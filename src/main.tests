@@ -630,3 +630,19 @@ test "an older outline opens with its clashing names numbered, says so, and isn'
     expect quit(program) == 0 and folder_contents() == Map.of_pairs([("outline.json", older)])
   })
 }
+
+test "the report has no trace of direction marks, and keeps a Persian name whole" with scenarios {
+  scenarios.run(main, autostart: false, () => {
+    persian = "علی\u{200c}رضا"
+    program = open("case")
+    press(program, "pAnn\raKestrel Ports\u{200e}\r60\rRegister \u{202a}12345\u{202c}\r", "60%")
+    press(program, "p{persian}\raKestrel Ports\r5\rTip\rw", "findings.txt")
+
+    files = folder_contents()
+    written = files["findings.txt"]
+    expect written.contains("\nKestrel Ports\n=============\nControl: Ann\n")
+    expect written.contains("Ann in Kestrel Ports: Register 12345\n")
+    expect not written.contains("\u{fffd}")
+    expect written.contains(persian) and files["outline.json"].contains(persian)
+  })
+}
