@@ -1,7 +1,10 @@
+import unicode
 import ./comparison_page
-import ./helpers { id_of, outline_of }
+import ./helpers { filed, id_of, outline_of }
 import ./outline { HoldingId }
 import ./outline_file
+import ./register { Terms }
+import ./screens { Screen, down }
 
 fn page_of(name: Str, outline: Outline) -> Text {
   page.plain_text(page_for(Findings(Frozen.of(outline)), id_of(outline, name)))
@@ -232,4 +235,38 @@ test "the list of circular holdings has their votes too, where those differ" {
       Top → 90% Sub (circular) [3]
       Sub → 0% (votes 25%) Top (circular) [2]
     """)
+}
+
+// Returns the text without the characters that nobody can see.
+fn as_read(text: Str) -> Text {
+  seen = text.char_list().filter(char => {
+    not unicode.is_default_ignorable(char) and unicode.category(char) is not :format
+  })
+
+  seen.map(char => "{char}").join("")
+}
+
+fn check_reads_as_on_screen(char: Char) {
+  var outline = Outline.new()
+  ann = outline.add_party("A{char}nn", :person)
+  _ = outline.add_holding(ann, "C{char}o", Terms { ..filed("60"), source: "No{char}te" })
+  var screen = Screen(outline, (80, 50))
+  shown = screen.press(down).lines().first_where(line => line.contains("  [1] ")).map(as_read)
+
+  lines = report_of(outline).split('\n').map(line => Text(line))
+  written = lines.first_where(line => line.starts_with("  [1] ")) else panic("there's no source")
+  expect shown is some(line) and line.contains(as_read(written))
+  expect not lines.any(one => one.char_list().any(part => part.is_unsafe_to_print()))
+}
+
+test "names and notes read in the report as on the screen, whatever is in them" (char: Char) {
+  check_reads_as_on_screen(char)
+}
+
+test "each character that a terminal mustn't be sent reads in the report as on the screen" {
+  for code in 0..0x110000 {
+    if Char.of(u32(code)) is some(char) and char.is_unsafe_to_print() {
+      check_reads_as_on_screen(char)
+    }
+  }
 }
