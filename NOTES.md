@@ -59,6 +59,7 @@
 - A person or a company can be deleted only when it's in no holding. Deleting a holding keeps its company.
 - Undo goes back as far as the start of the session.
 - findings.txt is the reading at the time of the last `w`, which replaces it. Each company with several readings has its comparison, or the refusal, after its page. Writing it is refused if a link makes it the same file as outline.json or a rescue file.
+- As on the screen, findings.txt leaves out direction marks, and has `?` for a control character. It keeps other invisible characters, such as the U+200C in a Persian name.
 - Only one copy of the program can have a folder open. An outline.json that breaks a rule is refused and left alone, and one that's changed from outside while it's open isn't overwritten.
 - When an older outline is opened, the later of two names that now count as one is the later in the file, where people come before companies. A number isn't free if any name in the file has it. Two names that differ only in ordinary case or spaces were never saved, so a file with them is refused.
 - While saving fails, the screen says so, and outline.json and the rescue file are both tried again. The "Not saved" line names the rescue file only if the latest try at it worked.

@@ -22,7 +22,7 @@ pub fn is_reserved(name: Str) -> Bool { reserved_keys.has(key_of(name)) }
 
 pub fn on_one_line(text: Str) -> Text { unicode.words(text).join(" ") }
 
-fn is_invisible(char: Char) -> Bool {
+pub fn is_invisible(char: Char) -> Bool {
   unicode.is_default_ignorable(char) or unicode.category(char) is :format
 }
 

@@ -1,8 +1,8 @@
 // The conclusions in words: a page for each company or person, and the report that has them all.
-import printf
 import ./contenders { Prospect }
 import ./findings { Conclusions, Control, Findings, Headline, Payout }
 import ./fraction
+import ./names { is_invisible }
 import ./network { Network }
 import ./outline { Outline }
 import ./page { Line, Page, Start, Tone, shares_text }
@@ -28,11 +28,25 @@ pub fn write<E>(findings: Findings, comparisons: Map<PartyId, List<Line>>, add: 
     """)
 
   for company, _ in findings.by_company {
-    name = findings.network.outline.name(company)
+    name = printable(findings.network.outline.name(company))
     var text = "\n\n{name}\n{"=".repeat(name.char_count())}\n{page.plain_text(company_page(findings, company))}"
     if comparisons.get(company) is some(lines) { text.add("\n{page.plain_text(lines)}") }
-    for line in text.lines() { add("{printf.replace_control_chars(line)}\n") }
+    for line in text.lines() { add("{printable(line)}\n") }
   }
+}
+
+// As on the screen, a direction mark is left out, and a control character becomes a question mark.
+fn printable(line: Str) -> Text {
+  var text = ""
+  for char in line.chars {
+    if not char.is_unsafe_to_print() {
+      text.push_char(char)
+    } else if not is_invisible(char) {
+      text.push('?')
+    }
+  }
+
+  text
 }
 
 fn company_page(findings: Findings, company: PartyId) -> List<Line> {
