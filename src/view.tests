@@ -1,6 +1,6 @@
 import tasks
 import ./findings { Findings }
-import ./helpers { outline_of }
+import ./helpers { filed, outline_of }
 import ./outline { Outline }
 import ./outline_file
 import ./report
@@ -273,5 +273,24 @@ test "a key that a signal overtakes makes its whole change, and works nothing ou
     expect app.outline() == finished.desk.app.outline()
     expect app.revision == finished.desk.app.revision
     expect app.network().outline == before.network().outline and app.page == before.page
+  }
+}
+
+// Ann holds all of Holding 1, which holds all of Holding 2, and so on.
+fn chain_of(count: Int) -> Outline {
+  var outline = Outline.new()
+  var owner = outline.add_party("Ann", :person)
+  for number in 1..=count {
+    owner = outline.add_holding(owner, "Holding {number}", filed("100")).company
+  }
+
+  outline
+}
+
+test "each row of a long chain shows its share and its name when it's selected" {
+  var screen = Screen(chain_of(30))
+  for number in 1..=30 {
+    screen.press(down)
+    expect screen.selection().contains("100% Holding {number}")
   }
 }
