@@ -1,6 +1,7 @@
 import tasks
+import unicode
 import ./findings { Findings }
-import ./helpers { filed, outline_of }
+import ./helpers { filed, outline_of, share }
 import ./outline { Outline }
 import ./outline_file
 import ./report
@@ -293,4 +294,28 @@ test "each row of a long chain shows its share and its name when it's selected" 
     screen.press(down)
     expect screen.selection().contains("100% Holding {number}")
   }
+}
+
+test "at any depth, the selected row has its share and 20 columns of its name" (
+  depth: u8,
+  extra_columns: u8,
+  name_size: u8,
+  share_size: u8,
+  is_wide: Bool,
+  has_votes: Bool,
+) {
+  name = "Z" + (if is_wide { "山" } else { "o" }).repeat(name_size % 40)
+  count = "7".repeat(1 + share_size % 20)
+  var terms = Terms { ..filed("{count}/{count}1"), is_guess: true }
+  if has_votes { terms.entered_votes = share("{count}/{count}3") }
+
+  var outline = chain_of(Int(depth % 60))
+  _ = outline.add_holding(outline.parties.keys()[depth % 60], name, terms)
+  var screen = Screen(outline, (each(80, 140, 80 + Int(extra_columns)), 24))
+  screen.press(each("/Z\r", "\x1b[F"))
+
+  // A long share may be wrapped.
+  shown = screen.selection().words().list().join("")
+  start = unicode.first_graphemes(name, if is_wide { 11 } else { 20 })
+  expect shown.contains(page.shares_text(terms.profits, terms.votes()).replace(" ", "") + start)
 }
