@@ -55,6 +55,7 @@
 - A guess names a merged party once: as its holder if either held it, or else in the later of their turns, as if there had been one name. It stays a guess even with no other candidate left.
 - A merge is one change, and selects the merged party. Findings that were pinned on either show it, also when the merge is redone. Undoing it leaves the pin where it is.
 - A company with several owners has a row under each. Its own holdings are nested under the owner with the most votes, leaving circular holdings aside.
+- At 80 columns or more, the selected row shows its share and at least 20 columns of its name. If that takes it, every row loses the same outer levels of indentation, and has "…" in their place. If the share alone is too long, the name goes on the next line.
 - Whoever has held a guess stays a candidate for it, until they're ruled out or deleted, or the guess is confirmed.
 - A person or a company can be deleted only when it's in no holding. Deleting a holding keeps its company.
 - Undo goes back as far as the start of the session.

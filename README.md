@@ -80,6 +80,8 @@ An older outline may have two names that now count as one, or a name that's now 
 | `/`, `?` | Find by name, help |
 | `w`, `q` | Write the report, quit |
 
+Deep in a chain, the rows lose some of their indentation, and begin with `…`, so that the selected one's share and name stay in sight.
+
 Nobody can be named "unknown", "unresolved" or "nobody known", since that would read as a finding. "Unknown buyer" is fine.
 
 A share can be typed as `25`, `12.5%`, `33 1/3%` or `1/3`, which is a third of the whole. A holding's votes follow its profits while you leave them blank. Once you fill them in, they stay until you change or clear them.

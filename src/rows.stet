@@ -22,6 +22,25 @@ pub type Branch = leaf | open | folded | elsewhere
 // `guides` are the lines that lead to the row, such as "│  ├─ ".
 pub data Row { place: Place, guides: Text, branch: Branch }
 
+const columns_per_level = 3
+
+// Returns how many levels have to be hidden for the guides to fit in the room. One always stays.
+pub fn Row.levels_beyond(self, room: Int) -> Size {
+  max(@guides.char_count() / columns_per_level - max(room / columns_per_level, 1), 0)
+}
+
+// Returns the guides with some of the outer levels hidden, and an ellipsis in place of the next.
+pub fn Row.guides_without(self, levels: Size) -> Text {
+  if levels == 0 or @guides.is_empty() { return @guides }
+
+  var guides = "…  "
+  for at, char in @guides.char_list() {
+    if at / columns_per_level > levels { guides.push_char(char) }
+  }
+
+  guides
+}
+
 // A company's home is under the owner with the most votes, or the first of those that tie.
 pub fn home_of(network: Network, party: PartyId) -> Place {
   var best: HoldingId? = none

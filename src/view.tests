@@ -319,3 +319,17 @@ test "at any depth, the selected row has its share and 20 columns of its name" (
   start = unicode.first_graphemes(name, if is_wide { 11 } else { 20 })
   expect shown.contains(page.shares_text(terms.profits, terms.votes()).replace(" ", "") + start)
 }
+
+test "the rows around a deep one still nest, and are as before once a shallow one is selected" {
+  var screen = Screen(chain_of(30))
+  at_top = screen.press("")
+  lines = screen.press("\x1b[F").lines().map(line => Text(line))
+  expect lines[8].starts_with("│…{" ".repeat(53)}└─ 100% Holding 29")
+  expect lines[9].starts_with("│…{" ".repeat(56)}└─ 100% Holding 30")
+  expect screen.press("\x1b[H") == at_top and not at_top.contains("│…")
+}
+
+test "a shallow outline keeps its guides, however narrow the screen is" {
+  var screen = Screen(chain_of(3), (each(20, 40, 80, 140), 24))
+  expect screen.press("\x1b[F").contains("│      └─ 100% H")
+}
