@@ -1,7 +1,7 @@
 # Notes
 
 ## Open questions about the spec
-- **What should a merge do if two companies' stakes together exceed the whole?** That's likely when one stake was entered under both spellings. A merge may not drop or join holdings, and rule 1 has to hold, so here it's refused until the reporter corrects or deletes one.
+There are none.
 
 ## Rules that must always hold
 1. The stakes in a company never add up to more than the whole, in profits or in votes, and what's left is shown as unknown.
@@ -46,24 +46,28 @@
 - With 50 companies under the same 1,024 readings, a comparison or the report takes at most 5 seconds. That's for ordinary outlines, with a few holders to a company. Longer times for extreme ones are accepted.
 - Where votes differ from profits, both figures are shown in the outline's rows and their remainders, under Shareholders and in the list of circular holdings. A remainder is shown if either figure is above zero. A conclusion's chains, and the holdings that are listed in their place, have one figure.
 - A conclusion with over 20 chains lists the holdings that make them up instead. Its figure still counts every chain.
+- A space in a share always separates a whole number from a fraction, so `2 500/10000` is 2.05%.
 - A holding needs a source note, and some profits or some votes. One owner may have several holdings in a company.
 - Names are the same, in matching, searching and sorting, if they differ only in case, in invisible characters, or in extra spaces between words or at the ends. I, İ, ı and i are one letter. `J.P. Kestrel` and `J. P. Kestrel` are two names, as `Li An` and `Lian` must be.
 - The invisible characters are Unicode's format characters and those that it calls ignorable. A name keeps them, and one that has nothing else is blank.
 - No party can be added as, or renamed to, "unknown", "unresolved" or "nobody known", in any spelling that counts as the same name.
 - Renaming a party to another's name asks whether to merge them. Only `y` merges, and Esc closes the dialog. A merge that can't be made is refused in the dialog, with no question. `p` and `c` refuse a name that's taken.
+- A merge whose stakes would exceed the whole is refused, until the reporter corrects or deletes one. The question doesn't warn of a stake that's under both names.
 - In a merge, the party that had the name stays, with its spelling and its place among the parties. Its own shareholders come first. Two holdings never become one, and a stake that one of the two had in the other becomes a stake in itself.
 - A guess names a merged party once: as its holder if either held it, or else in the later of their turns, as if there had been one name. It stays a guess even with no other candidate left.
 - A merge is one change, and selects the merged party. Findings that were pinned on either show it, also when the merge is redone. Undoing it leaves the pin where it is.
 - A company with several owners has a row under each. Its own holdings are nested under the owner with the most votes, leaving circular holdings aside.
 - At 80 columns or more, the selected row shows its share and at least 20 columns of its name. If that takes it, every row loses the same outer levels of indentation, and has "…" in their place. If the share alone is too long, the name goes on the next line.
 - Whoever has held a guess stays a candidate for it, until they're ruled out or deleted, or the guess is confirmed.
-- A person or a company can be deleted only when it's in no holding. Deleting a holding keeps its company.
-- Undo goes back as far as the start of the session.
+- A person or a company can be deleted only when it's in no holding. Deleting a holding keeps its company. Deleting a candidate gives no warning.
+- Undo goes back as far as the start of the session. Moving a guess to a new name is two changes.
 - findings.txt is the reading at the time of the last `w`, which replaces it. Each company with several readings has its comparison, or the refusal, after its page. Writing it is refused if a link makes it the same file as outline.json or a rescue file.
+- findings.txt has no date, and doesn't repeat README.md's warnings. Ctrl-C waits for it to be written. Neither it nor a rescue file takes outline.json's permissions.
 - As on the screen, findings.txt leaves out direction marks, and has `?` for a control character. It keeps other invisible characters, such as the U+200C in a Persian name.
 - Only one copy of the program can have a folder open. An outline.json that breaks a rule is refused and left alone, and one that's changed from outside while it's open isn't overwritten.
 - When an older outline is opened, the later of two names that now count as one is the later in the file, where people come before companies. A number isn't free if any name in the file has it. Two names that differ only in ordinary case or spaces were never saved, so a file with them is refused.
 - While saving fails, the screen says so, and outline.json and the rescue file are both tried again. The "Not saved" line names the rescue file only if the latest try at it worked.
+- If the folder is moved or deleted while it's open, saving and rescuing both fail.
 - A run keeps one rescue file, and writes it again if it's deleted. It moves on to the lowest free name only if that file is changed from outside, can't be replaced, as when it's read-only, or fails at the last try.
 - Once outline.json can be saved again, the rescue file stays as it was until it's next needed. None is ever removed.
 - A run that has changed anything, even if it was undone, checks outline.json as it ends: by `q`, Ctrl-C, a signal, a closed window or a failed terminal. A missing one is written again, and one that was changed from outside can't be saved. A run that changed nothing writes neither it nor a rescue file.

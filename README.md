@@ -118,7 +118,7 @@ The proofs go from the stakes in an outline to the conclusions drawn from them. 
   - No compared reading has an answer that isn't listed, or a share outside its range. A line is marked unless it's the same in all of them and by the filings alone.
   - The moves for an answer, or for the end of a range, are the fewest that give it.
   - Only tested: finding the guesses and owners above a company, comparing it under its own readings with none repeated, carrying out a reading's moves, and which guesses decide control.
-- **Saving.** A run that changed anything tries to save as it ends, even if the window closes or the terminal fails. If that fails it tries a rescue file, and only if both fail does it print the outline, which nobody sees if the window was closed. A run that changed nothing tries neither. Only these tries and their order are proved. Noticing that there was a change, that the right outline is written or printed, and that nobody's file is overwritten, are only tested.
+- **Saving.** A run that changed anything tries to save once the screen has closed, however that came about. If that fails it tries a rescue file, and only if both fail does it print the outline, which nobody sees if the window was closed. A run that changed nothing tries neither. Only these tries and their order are proved. That a closed window or a signal stops slow work in time for them, noticing that there was a change, that the right outline is written or printed, and that nobody's file is overwritten, are only tested.
 
 Profits, control and comparisons all rely on no holding being flagged as circular by mistake, which is only tested. So is adding up a company's "unknown" and "unresolved" totals.
 
@@ -127,6 +127,8 @@ Profits, control and comparisons all rely on no holding being flagged as circula
 - "In another reading, X would have", and the mark that it puts on the "Control:" line, are compared with trying every reading.
 - Comparisons are checked against the same model, given every reading of a generated outline (src/compared.tests). Their wording and order, a person's comparison, that choosing moves makes them as one change, and that looking changes nothing, have example tests.
 - A merge is compared with entering the same holdings under one name, on generated outlines (src/merged.tests).
-- That a key makes the right change, and that deleting a party moves no stake.
-- The screen, undo, and reading and writing percentages and files have example tests and generated ones. Saving is tried against kills, power cuts, disk errors, a full disk, changes from outside and a second copy of the program. Rescuing is tried against disk errors, a full disk and files that are replaced, deleted or made read-only, and test/closed_window.py closes a real terminal, also during a long comparison and a long report.
-- test/large.py checks the built program's report against Python's fractions, for 2,000 companies and for more chains than could ever be listed. At 2,000 companies a change, such as a merge, takes about 0.1 s. It also compares 50 companies under the same 1,024 readings, which takes a second or less. The time grows with the stakes in and above those companies: it's about 5 s with 500 people among their owners, and 7 s if each of the 50 is held by all those before it.
+- That a key makes the right change, that editing a holding keeps the figures that were left alone, and that deleting a party moves no stake.
+- Which names are the same or refused, on generated spellings (src/names.tests), and that older outlines open with nothing merged.
+- That the selected row shows its name at any depth, and that the report reads as the screen does.
+- The screen, undo, and reading and writing percentages and files have example tests and generated ones. Saving is tried against kills, power cuts, disk errors, a full disk, changes from outside and a second copy of the program. Rescuing is tried against disk errors, a full disk and files that are replaced, deleted or made read-only, and test/closed_window.py closes a real terminal, also during a long comparison and a long report. test/slow_change.py closes one during slow changes and pages, and so does slow/long_chain.py, which is run by hand.
+- test/large.py checks the built program's report against Python's fractions, for 2,000 companies and for more chains than could ever be listed. At 2,000 companies a change, such as a merge, takes about 0.1 s if most have one holder, and a second or two with three each. In a chain of 850 it takes about 11 s. It also compares 50 companies under the same 1,024 readings, which takes a second or less. The time grows with the stakes in and above those companies: it's about 5 s with 500 people among their owners, and 7 s if each of the 50 is held by all those before it.
