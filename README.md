@@ -127,7 +127,7 @@ Profits, control and comparisons all rely on no holding being flagged as circula
 - "In another reading, X would have", and the mark that it puts on the "Control:" line, are compared with trying every reading.
 - Comparisons are checked against the same model, given every reading of a generated outline (src/compared.tests). Their wording and order, a person's comparison, that choosing moves makes them as one change, and that looking changes nothing, have example tests.
 - A merge is compared with entering the same holdings under one name, on generated outlines (src/merged.tests).
-- That a key makes the right change, that editing a holding keeps the figures that were left alone, and that deleting a party moves no stake.
+- That a key makes the right change, that editing a holding keeps the figures that were left alone, that blank votes follow the profits, and that deleting a party moves no stake.
 - Which names are the same or refused, on generated spellings (src/names.tests), and that older outlines open with nothing merged.
 - That the selected row shows its name at any depth, and that the report reads as the screen does.
 - The screen, undo, and reading and writing percentages and files have example tests and generated ones. Saving is tried against kills, power cuts, disk errors, a full disk, changes from outside and a second copy of the program. Rescuing is tried against disk errors, a full disk and files that are replaced, deleted or made read-only, and test/closed_window.py closes a real terminal, also during a long comparison and a long report. test/slow_change.py closes one during slow changes and pages, and so does slow/long_chain.py, which is run by hand.

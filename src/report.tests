@@ -237,10 +237,12 @@ test "the list of circular holdings has their votes too, where those differ" {
     """)
 }
 
-// Returns the text without the characters that nobody can see.
+// Returns the text without the characters that nobody can see. A Hangul vowel or final consonant
+// takes no column, so the screen can't draw one outside a syllable.
 fn as_read(text: Str) -> Text {
   seen = text.char_list().filter(char => {
-    not unicode.is_default_ignorable(char) and unicode.category(char) is not :format
+    is_jamo = char is '\u{1160}'..='\u{11ff}' | '\u{d7b0}'..='\u{d7ff}'
+    not (unicode.is_default_ignorable(char) or unicode.category(char) is :format or is_jamo)
   })
 
   seen.map(char => "{char}").join("")
