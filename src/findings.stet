@@ -212,6 +212,11 @@ pub fn Findings.new(outline: Frozen<Outline>) -> Findings {
       and divides(filed_divisions[company], filed, company)
     prove pays_out(payouts, network, filed, company)
     displaced = displaced_in(divisions[company], filed_divisions[company])
+    prove every person: PartyId {
+      due(filed, company, :person(person)) == profits.nothing()
+        or filed_divisions[company].has(:person(person))
+    }
+
     prove drops_nobody(payouts, displaced, network, filed, company)
     by_company[company] = Conclusions {
       headline,
