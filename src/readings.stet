@@ -65,21 +65,18 @@ pub fn all(outline: Outline, guesses: [HoldingId]) -> List<List<Move>>? {
     invariant readings.size == count_of(outline, guesses[..at])
       and readings.size <= 1024
       and readings[0].is_empty()
+
+    // Every way of giving out the guesses so far is listed.
     invariant every choice: Choice {
       any moves in readings { moves == choice.moves(outline, guesses[..at]) }
     }
 
     rivals = outline.stake(holding).rivals
-    prove rivals == rivals_for(outline, holding)
-    prove guesses[..at + 1][..at] == guesses[..at]
     prove count_of(outline, guesses[..at + 1]) == readings.size * (rivals.size + 1)
     proof count_grows(outline, guesses, at + 1)
     if readings.size * (rivals.size + 1) > max_readings { return none }
-    spec before = readings
     readings = varied(readings, holding, rivals)
-    prove every choice: Choice { readings.has(choice.moves(outline, guesses[..at + 1])) } by {
-      prove before.has(choice.moves(outline, guesses[..at]))
-    }
+    prove every choice: Choice { readings.has(choice.moves(outline, guesses[..at + 1])) }
   }
 
   readings

@@ -163,8 +163,6 @@ proof fn widening(before: Range, after: Range, payee: Payee, seen: [Reading], ne
   // An end only moves outward, so the earlier readings stay inside both.
   prove every reading in seen {
     after.least.share.value().is_at_most(reading.outcome.worth(payee))
-  } by {
-    ratio.order_is_transitive(share, least, reading.outcome.worth(payee))
   }
 
   prove every reading in seen {
