@@ -32,6 +32,29 @@ test "editing a holding keeps what isn't retyped" {
   expect screen.desk.app.outline() == outline_of("ann 20:60? A")
 }
 
+test "an edit that confirms a guess and changes control says both" {
+  var screen = Screen(outline_of("bo/ann 60? Co"), (139, 24))
+  expect screen.press("{down}e{clear_field}40\t\t\t \r")
+    .lines()
+    .has(
+      "Confirmed, so its other candidates are dropped. Press u to undo. Control changes in 1 company. Co: nobody known"
+    )
+}
+
+test "the hint under Company says what the name means" {
+  (typed, hint) = each(
+    ("", "one that's in the outline, or a new one"),
+    ("ann", "a person"),
+    ("Unknown", "a name that isn't allowed"),
+    ("co", "in the outline, with 90% (votes 40%) unknown"),
+  )
+
+  var screen = Screen(Outline.new())
+  text = screen.press("pAnn\raCo\t10\t60\tFiling\r/Ann\ra{typed}")
+  below = text.cut_text("Company ").1 else panic("the form isn't open")
+  expect below.lines()[1].contains("  {hint}  ")
+}
+
 test "Escape changes nothing, and letters in a form aren't commands" {
   var screen = Screen(outline_of("ann 60 A"))
   screen.press("{down}{each("a", "e", "r", "p", "c")}qdu{escape}")

@@ -59,6 +59,12 @@ fn make_link(path: Path, target: Path) {
   })
 }
 
+fn rename_folder(from: Path, to: Path) {
+  main_host().edit_disk(disk => with Fs, Disk, FileInfo, FileControl = edit disk {
+    expect Fs.rename(:path(from), :path(to)) is :done
+  })
+}
+
 fn open_with_ann() -> HostProcess {
   write_file("case/outline.json", just_ann)
   open("case")
@@ -508,6 +514,33 @@ test "saved work that's been deleted is written again at the end" with scenarios
     remove_file("case/outline.json")
     expect quit(program) == 0 and saved_people() == ["Ann", "Bo"]
     expect folder_contents().keys() == ["outline.json"]
+  })
+}
+
+test "a run whose only change was undone still writes a deleted outline again" with scenarios {
+  scenarios.run(main, autostart: false, () => {
+    program = open("case")
+    program.type_text("pAnn\ru")
+    wait(1s)
+    expect saved_people().is_empty()
+    remove_file("case/outline.json")
+    expect quit(program) == 0
+    expect folder_contents()["outline.json"].words().list().join("") == nobody
+  })
+}
+
+test "if the folder is renamed, there's no rescue file, and the outline is printed" with scenarios {
+  scenarios.run(main, autostart: false, () => {
+    program = open("first")
+    program.type_text("pAnn\r")
+    wait(1s)
+    rename_folder("first", "case")
+    press(program, "pBo\r", "Not saved")
+    expect not screen(program).contains("rescued-")
+
+    expect quit(program) == 1
+    expect program.stdout().words().list().join("").contains(`{"people":["Ann","Bo"],`)
+    expect folder_contents().keys() == ["outline.json"] and saved_people() == ["Ann"]
   })
 }
 

@@ -50,3 +50,14 @@ test "confirming a guess says that its other candidates are dropped" {
   expect screen.press("/heron\rg").contains("its other candidates are dropped")
   expect screen.press("u").contains("(guess, or Ivo Brandt, or Dario Quill)")
 }
+
+test "Space asks for a candidate if there's none, and a move to a new name takes two undos" {
+  var screen = Screen(outline_of("ann 60? Co"))
+  expect screen.press("{down} ").contains("Who else might hold this stake in Co?")
+  expect screen.press("Cy\r").lines().has("Moved to Cy. Control changes in 1 company. Co: Cy ?")
+
+  text = screen.press("u")
+  expect text.lines()[2].starts_with("│└─ 60% Co (guess) ") and text.lines()[3].starts_with("│Cy ")
+  expect not screen.press("u").contains("Cy")
+  expect screen.desk.app.outline() == outline_of("ann 60? Co")
+}

@@ -5,7 +5,7 @@ import ./helpers { filed, outline_of, share }
 import ./outline { Outline }
 import ./outline_file
 import ./report
-import ./screens { Screen, down, escape, left, right }
+import ./screens { Screen, clear_field, down, escape, left, right }
 
 test "a row has its percentage, its flags, the remainder and the source" {
   var screen = Screen(outline_of("ann 10:60 A, A 1/3? B, B 5 A"))
@@ -332,4 +332,54 @@ test "the rows around a deep one still nest, and are as before once a shallow on
 test "a shallow outline keeps its guides, however narrow the screen is" {
   var screen = Screen(chain_of(3), (each(20, 40, 80, 140), 24))
   expect screen.press("\x1b[F").contains("│      └─ 100% H")
+}
+
+test "choosing a move lists each company whose control changes, even one that stays unresolved" {
+  var screen = Screen(outline_file.practice(), (139, 24))
+  expect screen.press("/salt\r").contains("Control: unresolved ?")
+  screen.press("/kestrel\rv")
+  screen.go_down_to("to Ivo Brandt")
+  notice = screen.press("\r").lines()[22..].map(line => Text(line.trim()))
+  expect notice.size == 2
+  expect notice.join(" ")
+    == "Moved 1 guess. Press u to undo. Control changes in 4 companies. Blue Heron Nominees: Ivo Brandt ? · Kestrel Ports: Ivo Brandt ? · Tidewater Leasing: Ivo Brandt ? · Saltmarsh Finance: unresolved ?"
+}
+
+test "a company's holdings are under the first of two equal owners, until the other has more" {
+  var screen = Screen(Outline.new())
+  screen.press("pAnn\rpBo\raCo\r50\rFiling\raDock\r60\rFiling\r/Ann\raCo\r50\rFiling\r")
+  expect screen.first_rows(5) == [
+    "Ann",
+    "└─ 50% Co → · Filing",
+    "Bo",
+    "└─ 50% Co · Filing",
+    "   └─ 60% Dock · 40% unknown · Filing",
+  ]
+
+  form = screen.press("/Bo\r{down}e")
+  screen.press(escape)
+  expect screen.press("\r") == form and form.contains("╭ Bo in Co ")
+  screen.press("{clear_field}40\r")
+  expect screen.first_rows(5) == [
+    "Ann",
+    "└─ 50% Co · 10% unknown · Filing",
+    "   └─ 60% Dock · 40% unknown · Filing",
+    "Bo",
+    "└─ 40% Co → · Filing",
+  ]
+}
+
+// Returns the top of the outline, without the panel's border.
+fn Screen.first_rows(edit self, count: Size) -> List<Text> {
+  @press("").lines()[1..=count].map(line => Text(line.trim_prefix("│").trim_suffix("│").trim_end()))
+}
+
+test "the findings are beside the outline at 140 columns, and below it at 139" {
+  var wide = Screen(outline_of("ann 60 A"), (140, 24))
+  top = Text(wide.press("").lines()[0])
+  expect top.starts_with("╭ Outline ") and top.contains("╮╭ ann ")
+
+  var narrow = Screen(outline_of("ann 60 A"), (139, 24))
+  text = narrow.press("")
+  expect text.starts_with("╭ Outline ") and text.contains("╯\n╭ ann ")
 }
