@@ -1,8 +1,7 @@
 import big { Nat }
+import ./helpers { over }
 
 type Positive = u8 where it > 0
-
-fn over(top: u8, bottom: Positive) -> Fraction { Fraction(Nat.from_u64(top), Nat.from_u64(bottom)) }
 
 test "amounts work out as fractions do, however they're written" (
   tops: (u8, u8),

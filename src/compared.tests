@@ -3,7 +3,8 @@
 import random
 import ./comparison
 import ./findings { Verdict }
-import ./model { Row, over, parties, people, standings, trails, units }
+import ./helpers { over }
+import ./model { Row, filings, parties, people, standings, trails, units }
 import ./outcome { Payee }
 import ./outline { HoldingId, Move, Outline }
 import ./register { PartyId }
@@ -92,7 +93,7 @@ test "control answers, their marks and moves, and the deciding guesses agree wit
     (company, tally) = (Int(id), found[id].tally)
     all = readings_of(rows, company)
     verdicts = all.map(reading => verdict_in(reading, company))
-    filed = verdict_in(rows.filter(row => not row.is_guess), company)
+    filed = verdict_in(filings(rows), company)
     expect tally.readings == all.size and tally.filed.verdict == filed
     expect Set.of(tally.answers.keys()) == Set.of(verdicts)
     for verdict, answer in tally.answers {
@@ -124,7 +125,7 @@ test "ranges of profits, their marks and their moves agree with the model" (seed
     all = readings_of(rows, company)
     for payee in payees {
       amounts = all.map(reading => amount_in(reading, company, payee))
-      filed = amount_in(rows.filter(row => not row.is_guess), company, payee)
+      filed = amount_in(filings(rows), company, payee)
       expect tally.ranges.has(payee) == (amounts + [filed]).any(amount => amount > 0)
       range = tally.ranges.get(payee) else continue
       expect tally.filed.share(payee).reduced() == over(filed, units)

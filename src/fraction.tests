@@ -1,6 +1,6 @@
-type Denominator = u16 where it > 0
+import ./helpers { over }
 
-fn over(top: u64, bottom: u64) -> Fraction { Fraction(Nat.from_u64(top), Nat.from_u64(bottom)) }
+type Denominator = u16 where it > 0
 
 test "three thirds are exactly the whole" {
   thirds = List.filled(3, over(1, 3))

@@ -1,8 +1,14 @@
-// Short ways to write an outline in a test.
+// Short ways to write shares and outlines in a test.
+import big { Nat }
 import ./fraction { Fraction }
 import ./outline { Outline }
 import ./percent
 import ./register { PartyId, Terms }
+
+// An i128 holds any Int or u64, so a test can pass either.
+pub fn over(top: i128, bottom: i128) -> Fraction {
+  Fraction(Nat.from_u64(u64(top)), Nat.from_u64(u64(bottom)))
+}
 
 pub fn share(text: Str) -> Fraction { percent.parse(text) else panic("{text} isn't a share") }
 

@@ -1,9 +1,9 @@
 // Compares the findings with a slow model, which is written from SPEC.md. The model follows each
 // chain separately, in whole numbers, and calls none of the program's code.
-import big { Nat }
 import random
 import ./findings { Findings }
 import ./fraction { Fraction }
+import ./helpers { over }
 import ./outline { HoldingId, Outline }
 import ./percent
 import ./profits { Recipient }
@@ -27,6 +27,9 @@ pub data Row {
   is_guess: Bool,
   rivals: List<Int> = [],
 }
+
+// Strikes out the guesses.
+pub fn filings(rows: [Row]) -> List<Row> { rows.filter(row => not row.is_guess) }
 
 pub fn reaches(rows: [Row], from: Int, to: Int) -> Bool {
   var reached = Set.of([from])
@@ -88,7 +91,7 @@ pub fn received(rows: [Row], company: Int, recipient: Recipient) -> Int {
 
 // Returns the people who get something with the guesses struck out, and nothing with them.
 pub fn cut_off(rows: [Row], company: Int) -> List<Int> {
-  filed = rows.filter(row => not row.is_guess)
+  filed = filings(rows)
   List.filled_by(people, person => person).filter(person => {
     recipient: Recipient = :person(PartyId(person))
     received(filed, company, recipient) > 0 and received(rows, company, recipient) == 0
@@ -155,10 +158,6 @@ pub fn can_move_a_circle(rows: [Row]) -> Bool {
   readings(rows).any(reading => {
     reading.any(row => not row.rivals.is_empty() and is_circular(reading, row))
   })
-}
-
-pub fn over(top: Int, bottom: Int) -> Fraction {
-  Fraction(Nat.from_u64(u64(top)), Nat.from_u64(u64(bottom)))
 }
 
 // Half of the rows whose votes equal their profits leave them blank.
@@ -230,7 +229,7 @@ test "profits and their marks agree with the model" (seed: u64) {
   (rows, outline) = world(seed)
   findings = Findings(Frozen.of(outline))
   divisions = profits.divide_all(findings.network)
-  filed = rows.filter(row => not row.is_guess)
+  filed = filings(rows)
   for company in people..parties {
     payouts = findings.by_company[PartyId(company)].payouts
     expect fraction.sum(payouts.map(payout => payout.share)) == fraction.whole()
@@ -253,7 +252,7 @@ test "profits and their marks agree with the model" (seed: u64) {
 test "control and its marks agree with the model" (seed: u64) {
   (rows, outline) = world(seed)
   findings = Findings(Frozen.of(outline))
-  (current, filed) = (standings(rows), standings(rows.filter(row => not row.is_guess)))
+  (current, filed) = (standings(rows), standings(filings(rows)))
   for company in people..parties {
     controls = findings.by_company[PartyId(company)].controls
     for head in 0..parties {

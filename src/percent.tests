@@ -1,6 +1,6 @@
-type Denominator = u64 where it > 0
+import ./helpers { over }
 
-fn over(top: u64, bottom: u64) -> Fraction { Fraction(Nat.from_u64(top), Nat.from_u64(bottom)) }
+type Denominator = u64 where it > 0
 
 test "a share can be typed in several ways" {
   expect parse(each("25", "25%", " 25 % ", "25.0", "1/4", "24 2/2", "50/2%")) == over(1, 4)

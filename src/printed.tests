@@ -1,7 +1,8 @@
 // Compares what the pages print with the model in model.tests, since that's what gets quoted.
 import ./findings { Findings }
+import ./helpers { over }
 import ./model {
-  Row, Standings, Trail, is_circular, over, parties, people, standings, trails, units, world,
+  Row, Standings, Trail, filings, is_circular, parties, people, standings, trails, units, world,
 }
 import ./page { Line }
 import ./percent
@@ -9,8 +10,6 @@ import ./profits { Recipient }
 import ./register { PartyId }
 import ./report
 import ./screens { Screen }
-
-fn filings(rows: [Row]) -> List<Row> { rows.filter(row => not row.is_guess) }
 
 fn mark(is_marked: Bool) -> Str {
   if is_marked { " ?" } else { "" }

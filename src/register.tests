@@ -1,10 +1,8 @@
-import ./percent
+import ./helpers { share }
 
 const ann = PartyId(1)
 const bo = PartyId(2)
 const cy = PartyId(3)
-
-fn share(text: Str) -> Fraction { percent.parse(text) else panic("{text} isn't a share") }
 
 fn terms(profits: Str, votes: Str, is_guess: Bool = false) -> Terms {
   Terms { profits: share(profits), entered_votes: share(votes), source: "Filing", is_guess }
