@@ -10,10 +10,10 @@ import tempfile
 from pathlib import Path
 
 sys.path.insert(0, str(Path(__file__).resolve().parents[1] / "test"))
-from terminal import chain, large_outline, outline_of, people_in, type_ahead, window
+from outlines import chain, guess, outline_of, people_in
+from terminal import type_ahead, window
 
-guess = {"owner": "Ann", "company": "C0", "profits": "60", "is_guess": True, "other_candidates": ["Bo"]}
-contents = large_outline(["Ann", "Bo"], 850, [guess] + chain(850))
+contents = outline_of(["Ann", "Bo"], 850, [guess("60")] + chain(850))
 folder = tempfile.TemporaryDirectory()
 os.chdir(folder.name)
 
@@ -23,7 +23,7 @@ for ending in [signal.SIGHUP, signal.SIGTERM]:
     assert people_in(outline) == ["Ann", "Bo", "Zed"]
 
 with window("replaced", contents) as (keyboard, outline):
-    outline.write_text(outline_of("Cy"))
+    outline.write_text(outline_of(["Cy"]))
     type_ahead(keyboard, "pZed\r")
 assert people_in("replaced/rescued-1.json") == ["Ann", "Bo", "Zed"]
-assert outline.read_text() == outline_of("Cy")
+assert outline.read_text() == outline_of(["Cy"])

@@ -1,26 +1,17 @@
 #!/usr/bin/env python3
 """Closes the terminal of the built program, $PROGRAM, while its outline can't be saved or it's busy."""
-import json
 import os
 import time
 
-from terminal import outline_of, people_in, press, wait_until, window
-
-
-def long_chain(count, profits, guesses):
-    """Al holds some guesses at the top of a chain of companies, and Ann is their other candidate."""
-    guess = {"owner": "Al", "company": "C0", "profits": "6", "is_guess": True, "other_candidates": ["Ann"]}
-    chain = [{"owner": f"C{n - 1}", "company": f"C{n}", "profits": profits} for n in range(1, count)]
-    holdings = [one | {"source": "Filing"} for one in [guess] * guesses + chain]
-    return json.dumps({"people": ["Ann", "Al"], "companies": [f"C{n}" for n in range(count)], "holdings": holdings})
-
+from outlines import chain, guess, outline_of, people_in
+from terminal import press, wait_until, window
 
 with window("replaced") as (keyboard, outline):
-    outline.write_text(outline_of("Zed"))
+    outline.write_text(outline_of(["Zed"]))
     press(keyboard, b"pBo\r", b"rescued-1.json")
     press(keyboard, b"pCy\r", b"Cy")
 assert people_in("replaced/rescued-1.json") == ["Ann", "Bo", "Cy"]
-assert outline.read_text() == outline_of("Zed")
+assert outline.read_text() == outline_of(["Zed"])
 
 # The last check mustn't wait for a pipe's writer.
 with window("piped") as (keyboard, outline):
@@ -31,11 +22,12 @@ with window("piped") as (keyboard, outline):
 assert people_in("piped/rescued-1.json") == ["Ann", "Bo"]
 
 # The change is saved before the long work begins, and the last check doesn't wait for that to end.
-slow_readings, slow_pages = long_chain(600, "100", guesses=10), long_chain(300, "51", guesses=0)
+slow_readings = outline_of(["Ann", "Al"], 600, [guess("6", "Al", "Ann")] * 10 + chain(600, "100"))
+slow_pages = outline_of(["Ann", "Al"], 300, chain(300))
 for folder, key, contents in [("comparing", "v", slow_readings), ("reporting", "w", slow_readings), ("writing", "w", slow_pages)]:
     with window(folder, contents) as (keyboard, outline):
         os.write(keyboard, f"pBo\r/Ann\r{key}".encode())
         wait_until(lambda: "Bo" in people_in(outline))
         time.sleep(0.5)
-        outline.write_text(outline_of("Zed"))
+        outline.write_text(outline_of(["Zed"]))
     assert people_in(f"{folder}/rescued-1.json") == ["Ann", "Al", "Bo"]

@@ -1,79 +1,22 @@
 #!/usr/bin/env python3
 """Opens large outlines in the built program, $PROGRAM, moves a guess, merges, compares readings and writes the report."""
-import fcntl
-import json
-import os
-import pty
-import random
-import select
-import struct
-import subprocess
-import termios
 import time
 from fractions import Fraction
 
-
-def holding(owner, company, profits):
-    return {"owner": owner, "company": company, "profits": profits, "source": "Filing"}
-
-
-def conglomerate(count):
-    """Each company has a parent, and some have a second corporate owner."""
-    choose = random.Random(1)
-    holdings = []
-    for number in range(1, count):
-        holdings.append(holding(f"C{choose.randrange(number)}", f"C{number}", choose.choice(["51", "60", "2/3"])))
-        if number % 5 == 0:
-            holdings.append(holding(f"C{choose.randrange(number)}", f"C{number}", "12.5"))
-    return holdings
-
-
-def ladder(count):
-    """Each company is held by the two before it, so the chains grow like Fibonacci's numbers."""
-    holdings = [holding("C0", "C1", "100")]
-    for number in range(2, count):
-        holdings += [holding(f"C{number - 1}", f"C{number}", "2/3"), holding(f"C{number - 2}", f"C{number}", "1/3")]
-    return holdings
-
-
-def chain(count):
-    return [holding(f"C{number - 1}", f"C{number}", "51") for number in range(1, count)]
-
-
-def wait_for(keyboard, text):
-    seen = b""
-    while text not in seen:
-        assert select.select([keyboard], [], [], 120)[0], f"it didn't show {text}"
-        seen += os.read(keyboard, 65536)
+from outlines import chain, conglomerate, guess, holding, ladder, outline_of
+from terminal import launch, press, press_quit
 
 
 def run(folder, count, holdings, steps):
     """Takes the steps in a new outline. Returns the report, and how long the slowest step took."""
-    os.mkdir(folder)
-    with open(f"{folder}/outline.json", "w") as file:
-        json.dump({"people": ["Ann", "Bo"], "companies": [f"C{n}" for n in range(count)], "holdings": holdings}, file)
-
-    keyboard, terminal = pty.openpty()
-    fcntl.ioctl(terminal, termios.TIOCSWINSZ, struct.pack("4H", 24, 80, 0, 0))
-    program = subprocess.Popen([os.environ["PROGRAM"], folder], stdin=terminal, stdout=terminal)
-    os.close(terminal)
     times = []
-    try:
+    with launch(folder, outline_of(["Ann", "Bo"], count, holdings)) as (program, keyboard):
         for step, keys, expected in [("open", b"", b"Outline")] + steps:
             started = time.monotonic()
-            os.write(keyboard, keys)
-            wait_for(keyboard, expected)
+            press(keyboard, keys, expected)
             times.append(time.monotonic() - started)
             print(f"{folder} of {count}, {step}: {times[-1]:.2f} s")
-        os.write(keyboard, b"q")
-        try:
-            while os.read(keyboard, 65536):
-                pass
-        except OSError:
-            pass  # This is how Linux says that the program has closed the terminal.
-        assert program.wait() == 0
-    finally:
-        program.kill()
+        assert press_quit(program, keyboard) == 0
     with open(f"{folder}/findings.txt", encoding="utf-8") as file:
         return file.readlines(), max(times)
 
@@ -89,10 +32,6 @@ def shares_of_top(holdings):
 
 def first_figure(text):
     return sum(map(Fraction, text.split("%")[0].split()))
-
-
-def guess(profits):
-    return holding("Ann", "C0", profits) | {"is_guess": True, "other_candidates": ["Bo"]}
 
 
 def check(shape, count):

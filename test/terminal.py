@@ -1,28 +1,17 @@
-"""Runs the built program, $PROGRAM, in a terminal that's then closed."""
+"""Runs the built program, $PROGRAM, in a terminal of its own."""
 import fcntl
-import json
 import os
 import pty
 import select
 import signal
+import struct
 import subprocess
 import termios
 import time
 from contextlib import contextmanager
 from pathlib import Path
 
-
-def outline_of(person):
-    return json.dumps({"people": [person], "companies": [], "holdings": []})
-
-
-def large_outline(people, count, holdings):
-    holdings = [one | {"source": "Filing"} for one in holdings]
-    return json.dumps({"people": people, "companies": [f"C{n}" for n in range(count)], "holdings": holdings})
-
-
-def chain(count):
-    return [{"owner": f"C{n - 1}", "company": f"C{n}", "profits": "51"} for n in range(1, count)]
+from outlines import outline_of
 
 
 def type_ahead(keyboard, keys):
@@ -38,6 +27,17 @@ def press(keyboard, keys, text):
         seen += os.read(keyboard, 65536)
 
 
+def press_quit(program, keyboard):
+    """Returns the exit code. The program can't end until its last output has been read."""
+    os.write(keyboard, b"q")
+    try:
+        while os.read(keyboard, 65536):
+            pass
+    except OSError:
+        pass  # This is how Linux says that the program has closed the terminal.
+    return program.wait()
+
+
 def wait_until(is_done):
     deadline = time.monotonic() + 30
     while not is_done():
@@ -45,17 +45,13 @@ def wait_until(is_done):
         time.sleep(0.02)
 
 
-def people_in(path):
-    return json.loads(Path(path).read_text())["people"]
-
-
 @contextmanager
-def window(folder, contents=outline_of("Ann"), ending=signal.SIGHUP, is_rescued=True):
-    """Opens an outline, and afterward closes the window, or sends another signal."""
+def launch(folder, contents):
+    """Starts the program on an outline in a new folder, and afterward kills it if it's still running."""
     os.mkdir(folder)
-    outline = Path(folder, "outline.json")
-    outline.write_text(contents)
+    Path(folder, "outline.json").write_text(contents)
     keyboard, terminal = pty.openpty()
+    fcntl.ioctl(terminal, termios.TIOCSWINSZ, struct.pack("4H", 24, 80, 0, 0))
     program = subprocess.Popen(
         [os.environ["PROGRAM"], folder],
         stdin=terminal,
@@ -66,13 +62,20 @@ def window(folder, contents=outline_of("Ann"), ending=signal.SIGHUP, is_rescued=
     )
     os.close(terminal)
     try:
+        yield program, keyboard
+    finally:
+        program.kill()
+
+
+@contextmanager
+def window(folder, contents=outline_of(["Ann"]), ending=signal.SIGHUP, is_rescued=True):
+    """Opens an outline, and afterward closes the window, or sends another signal."""
+    with launch(folder, contents) as (program, keyboard):
         press(keyboard, b"", b"Ann")
-        yield keyboard, outline
+        yield keyboard, Path(folder, "outline.json")
         if ending == signal.SIGHUP:
             os.close(keyboard)
         else:
             program.send_signal(ending)
         assert program.wait(30) == -ending
-    finally:
-        program.kill()
     assert sorted(os.listdir(folder)) == ["outline.json"] + ["rescued-1.json"] * is_rescued
