@@ -23,6 +23,62 @@ pub type Change =
   | move_all(List<Move>)
   | rule_out(HoldingId, PartyId)
 
+// What a change does to the screen, once it's made.
+type Effect {
+  // The row to select. With none, it's whichever row moves up into the selected one's position.
+  place: Place?,
+  // What to tell the reporter, ahead of any changes of control.
+  notice: Text = "",
+  // The merge that pinned findings have to follow, if any.
+  merge: Merge? = none,
+}
+
+fn Change.make(self, edit draft: Outline, selected: Place?) -> Effect {
+  match self {
+    :add_party(name, kind) => Effect { place: :top(draft.add_party(name, kind)) }
+    :rename(party, name) => {
+      draft.rename(party, name)
+      Effect { place: selected }
+    }
+    :merge(merge) => {
+      draft.merge(merge)
+      Effect { place: :top(merge.kept), notice: with_undo_hint("Merged."), merge }
+    }
+    :add_holding(owner, company, terms) => Effect {
+      place: :holding(draft.add_holding(owner, company, terms)),
+    }
+    :amend(holding, terms) => {
+      drops_candidates = not terms.is_guess and not draft.stake(holding).rivals.is_empty()
+      draft.amend(holding, terms)
+      warning = with_undo_hint("Confirmed, so its other candidates are dropped.")
+      Effect { place: selected, notice: if drops_candidates { warning } else { "" } }
+    }
+    :remove(place) => {
+      match place {
+        :top(party) => draft.remove_party(party)
+        :holding(holding) => draft.remove_holding(holding)
+      }
+
+      Effect { place: none, notice: with_undo_hint("Deleted.") }
+    }
+    :move(holding, owner) => {
+      draft.move_holding(holding, owner)
+      Effect { place: :holding(holding), notice: "Moved to {draft.name(owner)}." }
+    }
+    :move_all(moves) => {
+      for move in moves { draft.move_holding(move.holding, move.owner) }
+      count = moves.size.with_noun("guess", "guesses")
+      Effect { place: selected, notice: with_undo_hint("Moved {count}.") }
+    }
+    :rule_out(holding, candidate) => {
+      draft.rule_out(holding, candidate)
+      Effect { place: selected }
+    }
+  }
+}
+
+fn with_undo_hint(notice: Str) -> Text { "{notice} Press u to undo." }
+
 // An outline to go back to, and the row that was selected in it.
 type Version {
   outline: Frozen<Outline>,
@@ -109,28 +165,12 @@ pub fn App.toggle_pin(edit self) {
 // Fails with a Refusal, and changes nothing, if the change breaks a rule.
 pub fn App.apply(edit self, change: Change) {
   var draft = copy @outline()
-  new_place = make(edit draft, change)
-  place: Place? = if change is :remove(_) { none } else { new_place else @place() }
+  Effect { place, notice, merge } = change.make(edit draft, @place())
   if draft == @outline() { return }
 
-  drops_candidates = change is :amend(holding, terms)
-    and not terms.is_guess
-    and not @outline().stake(holding).rivals.is_empty()
-
-  merge: Merge? = if change is :merge(both) { both } else { none }
   @past.push(@version(merge))
   @undone.clear()
-  @show(Version { outline: Frozen.of(draft), place, merge })
-  if change is :merge(_) { @notice = "Merged. Press u to undo. {@notice}" }
-  if change is :remove(_) { @notice = "Deleted. Press u to undo. {@notice}" }
-  if drops_candidates {
-    @notice = "Confirmed, so its other candidates are dropped. Press u to undo. {@notice}"
-  }
-
-  if change is :move(_, owner) { @notice = "Moved to {@outline().name(owner)}. {@notice}" }
-  if change is :move_all(moves) {
-    @notice = "Moved {moves.size.with_noun("guess", "guesses")}. Press u to undo. {@notice}"
-  }
+  @switch_to(Version { outline: Frozen.of(draft), place, merge }, notice)
 }
 
 // Like `apply`, but a refusal becomes the notice.
@@ -138,40 +178,16 @@ pub fn App.attempt(edit self, change: Change) {
   @apply(change) catch e { @tell(e.message) }
 }
 
-// Returns the row that the change adds, moves or merges into, if any.
-fn make(edit draft: Outline, change: Change) -> Place? {
-  match change {
-    :add_party(name, kind) => return :top(draft.add_party(name, kind))
-    :add_holding(owner, company, terms) => return :holding(draft.add_holding(owner, company, terms))
-    :rename(party, name) => draft.rename(party, name)
-    :merge(merge) => {
-      draft.merge(merge)
-      return :top(merge.kept)
-    }
-    :amend(holding, terms) => draft.amend(holding, terms)
-    :remove(:top(party)) => draft.remove_party(party)
-    :remove(:holding(holding)) => draft.remove_holding(holding)
-    :move(holding, owner) => {
-      draft.move_holding(holding, owner)
-      return :holding(holding)
-    }
-    :move_all(moves) => for move in moves { draft.move_holding(move.holding, move.owner) }
-    :rule_out(holding, candidate) => draft.rule_out(holding, candidate)
-  }
-
-  none
-}
-
 pub fn App.undo(edit self) {
   version = @past.pop() else return @tell("There's nothing to undo.")
   @undone.push(@version(version.merge))
-  @show(version)
+  @switch_to(version)
 }
 
 pub fn App.redo(edit self) {
   version = @undone.pop() else return @tell("There's nothing to redo.")
   @past.push(@version(version.merge))
-  @show(version)
+  @switch_to(version)
 }
 
 pub fn App.tell(edit self, notice: Str) { @notice = notice }
@@ -180,12 +196,14 @@ fn App.version(self, merge: Merge?) -> Version {
   Version { outline: @latest, place: @place(), merge }
 }
 
-fn App.show(edit self, version: Version) {
+// Takes the version's outline, and then brings everything else up to date with it.
+fn App.switch_to(edit self, version: Version, notice: Str = "") {
   @revision += 1
   @latest = version.outline
   after = cores.compute(() => Frozen.of(Findings(version.outline))) else return
   before = replace(edit @findings, after)
-  @notice = report.changes_of_control(before.value, @findings.value)
+  changes = report.changes_of_control(before.value, @findings.value)
+  @tell(if notice.is_empty() { changes } else { "{notice} {changes}" })
 
   // Findings that are pinned on a party follow it through a merge.
   if version.merge is some(merge) { @subject = @subject.map(party => merge.successor(party)) }
