@@ -1,7 +1,8 @@
 // What the screen shows, and what each key does.
 import extra/term_ui as ui
 import extra/tui { Run, Style }
-import unicode/wrapping
+import ./chooser { Chooser }
+import ./styles { draw_line, style_of }
 import ./app { App }
 import ./forms { HoldingForm, NameForm }
 import ./help
@@ -20,13 +21,7 @@ const side_by_side_columns = 140
 const min_name_columns = 20
 const min_list_columns = side_by_side_columns / 2 - 2
 
-// A list scrolls by whole items, so a longer line is split, or its middle could never be read.
-const max_item_chars = 500.0
-
 type Dialog = name(NameForm) | holding(HoldingForm) | picker(Picker) | help | comparison(Chooser)
-
-// A comparison's lines, of which one is selected.
-type Chooser { lines: Frozen<List<Line>>, selected: Size = 0 }
 
 pub type Desk {
   pub app: App,
@@ -41,25 +36,10 @@ pub type Desk {
 
 pub fn Desk.new(take app: App) -> Desk { Desk { app } }
 
-pub fn Desk.open_comparison(edit self, lines: [Line]) {
-  pieces = lines.flat_map(line => {
-    texts = wrapping.at_spaces(line.text, max_item_chars, word => F64(word.char_count()))
-    texts.map(text => Line { ..line, text })
-  })
-
-  @dialog = :comparison(Chooser { lines: Frozen.of(pieces) })
-}
+pub fn Desk.open_comparison(edit self, lines: [Line]) { @dialog = :comparison(Chooser(lines)) }
 
 // The mouse is left to the terminal, so that reporters can select and copy what they find.
 pub fn options() -> ui.Options { ui.Options { uses_mouse: false } }
-
-table style_of(tone: Tone) -> Style {
-  :heading  => Style { bold: true }
-  :plain    => Style {}
-  :guess    => Style { color: :yellow }
-  :circular => Style { color: :magenta }
-  :muted    => Style { dim: true }
-}
 
 // This runs again after every key, so the state changes only inside a handler.
 pub fn show(edit desk: Desk) {
@@ -271,32 +251,4 @@ fn findings_panel(app: App, height: ui.Length) {
     if ui.has_changed("subject", "{Int(app.subject else -1)}") { ui.scroll_to("findings", 0) }
     ui.scroll_list("findings", app.page.size, at => draw_line(app.page.value[at]))
   })
-}
-
-fn draw_line(line: Line) {
-  ui.row(() => {
-    ui.label("", width: :fixed(2 * line.depth))
-    ui.text(line.text, style: style_of(line.tone), width: :fill)
-  })
-}
-
-// Returns true once it's closed. Every line can be selected, so that ↑ and ↓ scroll to all of them.
-fn Chooser.show(edit self, edit app: App) -> Bool {
-  var is_closed = false
-
-  // The "Not saved" line stays in sight above it.
-  ui.dialog("comparison", "All the readings", width: :fill, height: :percent(85), () => {
-    @selected = ui.list("lines", @lines.size, @selected, at => draw_line(@lines.value[at]))
-    moves = @lines.value[@selected].moves
-    if moves is some(chosen) and ui.is_pressed(:enter) {
-      app.attempt(:move_all(chosen))
-      is_closed = true
-    }
-
-    if ui.is_pressed(:escape) { is_closed = true }
-    action = if moves is none { "↑ ↓ choose a move" } else { "Enter goes to that reading" }
-    ui.label("{action} · Esc closes", style: style_of(:muted))
-  })
-
-  is_closed
 }
