@@ -14,7 +14,8 @@ import ./comparison_page
 import ./outline { Outline, Refusal }
 import ./outline_file
 import ./register { PartyId }
-import ./view { Desk }
+import ./desk { Desk }
+import ./view
 import ./workspace { Workspace }
 
 // Traces who controls each company and who gets its profits. The outline is saved in FOLDER. With

@@ -5,7 +5,8 @@ import ./app { App }
 import ./comparison_page
 import ./outline { Outline }
 import ./outline_file
-import ./view { Desk }
+import ./desk { Desk }
+import ./view
 
 pub const up = "\x1b[A"
 pub const down = "\x1b[B"

@@ -1,15 +1,15 @@
-// What the screen shows, and what each key does.
+// The layout of the screen.
 import extra/term_ui as ui
 import extra/tui { Run, Style }
 import ./chooser { Chooser }
 import ./styles { draw_line, style_of }
 import ./app { App }
-import ./forms { HoldingForm, NameForm }
+import ./desk { Desk }
+import ./keys
 import ./help
 import ./network { Network }
 import ./outline { HoldingId, Outline }
 import ./page { Line, Tone }
-import ./picker { Picker }
 import ./register { PartyId, Terms }
 import ./rows { Place, Row }
 
@@ -20,23 +20,6 @@ const side_by_side_columns = 140
 // those, the first with its panels side by side has the narrowest list.
 const min_name_columns = 20
 const min_list_columns = side_by_side_columns / 2 - 2
-
-type Dialog = name(NameForm) | holding(HoldingForm) | picker(Picker) | help | comparison(Chooser)
-
-pub type Desk {
-  pub app: App,
-  // Why the outline isn't saved, for as long as saving fails.
-  pub save_problem: Text = "",
-  // The view has no files of its own, so its caller writes the report and clears this.
-  pub wants_report: Bool = false,
-  // A comparison can take long, so the caller works that out too.
-  pub wants_comparison: PartyId? = none,
-  dialog: Dialog? = none,
-}
-
-pub fn Desk.new(take app: App) -> Desk { Desk { app } }
-
-pub fn Desk.open_comparison(edit self, lines: [Line]) { @dialog = :comparison(Chooser(lines)) }
 
 // The mouse is left to the terminal, so that reporters can select and copy what they find.
 pub fn options() -> ui.Options { ui.Options { uses_mouse: false } }
@@ -54,8 +37,7 @@ pub fn show(edit desk: Desk) {
   }
 
   panels(edit desk.app)
-  editing_keys(edit desk)
-  general_keys(edit desk)
+  keys.handle(edit desk)
   ui.column(height: :fixed(2), () => if desk.app.notice.is_empty() {
     ui.key_help()
   } else {
@@ -72,75 +54,6 @@ pub fn show(edit desk: Desk) {
   }
 
   if is_finished { desk.dialog = none }
-}
-
-fn editing_keys(edit desk: Desk) {
-  place = desk.app.place() else return
-  party = place.party()
-  if ui.is_pressed(:char('a'), help: "add holding") {
-    desk.dialog = :holding(HoldingForm { target: :new_under(party) })
-  }
-
-  if place is :holding(holding) {
-    if ui.is_pressed(:char('e'), help: "edit") or ui.is_pressed(:enter) {
-      desk.dialog = :holding(HoldingForm.editing(desk.app.outline(), holding))
-    }
-
-    terms = copy desk.app.outline().stake(holding).terms
-    if ui.is_pressed(:char('g'), help: if terms.is_guess { "confirm" } else { "guess" }) {
-      desk.app.attempt(:amend(holding, Terms { ..terms, is_guess: not terms.is_guess }))
-    }
-
-    moving_keys(edit desk, holding)
-  }
-
-  if ui.is_pressed(:char('r')) {
-    desk.dialog = :name(NameForm { named: :existing(party), name: desk.app.outline().name(party) })
-  }
-
-  if ui.is_pressed(:char('d'), help: "delete") { desk.app.attempt(:remove(place)) }
-}
-
-fn moving_keys(edit desk: Desk, holding: HoldingId) {
-  stake = copy desk.app.outline().stake(holding)
-  if not stake.terms.is_guess {
-    if ui.is_pressed(:char(' ')) or ui.is_pressed(:char('m')) {
-      desk.app.tell("This stake is from the filings. To move it, first make it a guess with g.")
-    }
-
-    return
-  }
-
-  if stake.rivals.first() is some(next) and ui.is_pressed(:char(' '), help: "next candidate") {
-    desk.app.attempt(:move(holding, next))
-  }
-
-  // With no other candidate yet, Space asks for one.
-  if ui.is_pressed(:char('m'), help: "move") or ui.is_pressed(:char(' ')) {
-    desk.dialog = :picker(Picker { purpose: :move(holding) })
-  }
-}
-
-fn general_keys(edit desk: Desk) {
-  if ui.is_pressed(:char('p'), help: "person") {
-    desk.dialog = :name(NameForm { named: :new_party(:person) })
-  }
-
-  if ui.is_pressed(:char('c'), help: "company") {
-    desk.dialog = :name(NameForm { named: :new_party(:company) })
-  }
-
-  if ui.is_pressed(:char('/'), help: "find") { desk.dialog = :picker(Picker { purpose: :find }) }
-  if ui.is_pressed(:char('u'), help: "undo") { desk.app.undo() }
-  if ui.is_pressed(:char('U')) { desk.app.redo() }
-  if ui.is_pressed(:char('.')) { desk.app.toggle_pin() }
-  if desk.app.subject is some(party) and ui.is_pressed(:char('v'), help: "compare") {
-    desk.wants_comparison = party
-  }
-
-  if ui.is_pressed(:char('w'), help: "write report") { desk.wants_report = true }
-  if ui.is_pressed(:char('?'), help: "help") { desk.dialog = :help }
-  if ui.is_pressed(:char('q'), help: "quit") { ui.quit() }
 }
 
 fn panels(edit app: App) {
