@@ -19,27 +19,18 @@ pub fn Place.party(self) -> PartyId {
 // `elsewhere` means that the company's holdings are under another of its rows.
 pub type Branch = leaf | open | folded | elsewhere
 
-// `guides` are the lines that lead to the row, such as "│  ├─ ".
-pub data Row { place: Place, guides: Text, branch: Branch }
-
-const columns_per_level = 3
-
-// Returns how many levels have to be hidden for the guides to fit in the room. One always stays.
-pub fn Row.levels_beyond(self, room: Int) -> Size {
-  max(@guides.char_count() / columns_per_level - max(room / columns_per_level, 1), 0)
+// One level of the lines that lead to a row.
+pub table Guide | text: Str {
+  fork          | "├─ "
+  last_fork     | "└─ "
+  trunk         | "│  "
+  blank         | "   "
 }
 
-// Returns the guides with some of the outer levels hidden, and an ellipsis in place of the next.
-pub fn Row.guides_without(self, levels: Size) -> Text {
-  if levels == 0 or @guides.is_empty() { return @guides }
+// `guides` has one for each level that the row is nested, with the outermost first.
+pub data Row { place: Place, guides: List<Guide>, branch: Branch }
 
-  var guides = "…  "
-  for at, char in @guides.char_list() {
-    if at / columns_per_level > levels { guides.push_char(char) }
-  }
-
-  guides
-}
+pub fn Row.depth(self) -> Size { @guides.size }
 
 // A company's home is under the owner with the most votes, or the first of those that tie.
 pub fn home_of(network: Network, party: PartyId) -> Place {
@@ -70,8 +61,8 @@ pub fn lay_out(network: Network, folded: Set<PartyId>) -> List<Row> {
   tops.sort_by(party => network.outline.party(party).kind is :company)
 
   // Each pending row has its own guides, and those that go on down past its children.
-  var rows = List<Row>(), pending = List<(Place, Text, Text)>()
-  for party in reverse tops { pending.push((:top(party), "", "")) }
+  var rows = List<Row>(), pending = List<(Place, List<Guide>, List<Guide>)>()
+  for party in reverse tops { pending.push((:top(party), [], [])) }
   while pending.pop() is some((place, guides, below)) {
     held = network.held_by(place.party())
     branch: Branch = if held.is_empty() {
@@ -87,8 +78,9 @@ pub fn lay_out(network: Network, folded: Set<PartyId>) -> List<Row> {
     rows.push(Row { place, guides, branch })
     if branch is not :open { continue }
     for at, holding in reverse held {
-      (fork, trunk) = if at == held.size - 1 { ("└─ ", "   ") } else { ("├─ ", "│  ") }
-      pending.push((:holding(holding), "{below}{fork}", "{below}{trunk}"))
+      is_last = at == held.size - 1
+      (fork, trunk): (Guide, Guide) = if is_last { (:last_fork, :blank) } else { (:fork, :trunk) }
+      pending.push((:holding(holding), below + [fork], below + [trunk]))
     }
   }
 

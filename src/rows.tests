@@ -3,7 +3,10 @@ import ./helpers { id_of, outline_of }
 fn drawn(holdings: Str, folded: [Str] = []) -> List<Text> {
   outline = Frozen.of(outline_of(holdings))
   rows = lay_out(Network(outline), Set.of(folded.map(name => id_of(outline.value, name))))
-  rows.map(row => "{row.guides}{outline.name(row.place.party())} {row.branch.name}")
+  rows.map(row => {
+    guides = row.guides.map(guide => guide.text).join("")
+    "{guides}{outline.name(row.place.party())} {row.branch.name}"
+  })
 }
 
 test "a company's holdings are nested under the owner with the most votes" {
