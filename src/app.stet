@@ -114,8 +114,11 @@ pub fn App.new(take outline: Outline) -> App {
   app
 }
 
-pub fn App.network(self) -> read Network { @findings.network }
+// This is the outline to show, save and work from. The one inside `findings` is an older one once
+// work has been stopped.
 pub fn App.outline(self) -> read Outline { @latest.value }
+
+fn App.network(self) -> read Network { @findings.network }
 
 // There's none only in an empty outline.
 pub fn App.place(self) -> Place? { @rows.value.get(@selected)?.place }
@@ -125,7 +128,8 @@ pub fn App.select(edit self, row: Size) {
   if not @is_pinned and @place()?.party() != @subject { @turn_page() }
 }
 
-pub fn App.go_to(edit self, place: Place) { @select(@uncover(place)) }
+fn App.go_to(edit self, place: Place) { @select(@uncover(place)) }
+pub fn App.go_to_party(edit self, party: PartyId) { @go_to(rows.home_of(@network(), party)) }
 
 // Unfolds whatever hides a place, and returns its row.
 fn App.uncover(edit self, place: Place) -> Size {

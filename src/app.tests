@@ -154,9 +154,7 @@ test "a company stays selected when moves take away its row at the top level" {
 
 const two_spellings = "ann 30 Co, ann 25 Ltd, bo 20 Ltd, Ltd 60 Dock"
 
-fn App.go_to_name(edit self, name: Str) {
-  @go_to(rows.home_of(@network(), id_of(@outline(), name)))
-}
+fn App.go_to_name(edit self, name: Str) { @go_to_party(id_of(@outline(), name)) }
 
 fn App.merge_names(edit self, gone: Str, kept: Str) {
   @apply(:merge(Merge { gone: id_of(@outline(), gone), kept: id_of(@outline(), kept) }))

@@ -98,7 +98,7 @@ pub fn HoldingForm.editing(outline: Outline, holding: HoldingId) -> HoldingForm 
 pub fn HoldingForm.show(edit self, edit app: App) -> Bool {
   title = match @target {
     :new_under(owner) => "New holding of {app.outline().name(owner)}"
-    :existing(holding) => "{app.outline().name(app.network().owner(holding))} in {@company}"
+    :existing(holding) => "{app.outline().name(app.outline().stake(holding).owner)} in {@company}"
   }
 
   var is_finished = false

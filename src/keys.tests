@@ -121,6 +121,7 @@ test "a key that a signal overtakes makes its whole change, and works nothing ou
     app = stopped.desk.app
     expect app.outline() == finished.desk.app.outline()
     expect app.revision == finished.desk.app.revision
-    expect app.network().outline == before.network().outline and app.page == before.page
+    expect app.findings.network.outline == before.findings.network.outline
+      and app.page == before.page
   }
 }

@@ -54,8 +54,8 @@ fn State.save_or_rescue(edit self) {
 // a signal or a closed window stops that, so that there's still time for the last save.
 fn State.work_out<R: Copy + Owned>(edit self, work: pure fn(Outline) -> R) -> R? {
   if @has_unsaved_changes() { @save_or_rescue() }
-  outline = @desk.app.network().outline
-  cores.compute(() => work(outline.value))
+  outline = @desk.app.outline()
+  cores.compute(() => work(outline))
 }
 
 fn State.write_report(edit self) {

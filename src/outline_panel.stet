@@ -2,7 +2,6 @@
 import extra/term_ui as ui
 import extra/tui { Run }
 import ./app { App }
-import ./network { Network }
 import ./outline { Outline }
 import ./page { Tone }
 import ./register { Terms }
@@ -32,7 +31,7 @@ fn outline_list(edit app: App, columns: Size) {
   selected = ui.list("outline", app.rows.size, app.selected, at => {
     row = app.rows.value[at]
     guides = guides_run(row, fit.hidden_levels)
-    (share, rest) = (share_run(app.outline(), row.place), name_and_details(app.network(), row))
+    (share, rest) = (share_run(app.outline(), row.place), name_and_details(app.outline(), row))
     if at == app.selected and fit.needs_two_lines {
       ui.styled_text([guides, share])
       ui.styled_text([run("   ", :plain)] + rest, wraps: false)
@@ -94,17 +93,17 @@ fn share_run(outline: Outline, place: Place) -> Run {
   run("{page.shares_text(terms.profits, terms.votes())} ", tone_of(terms))
 }
 
-fn name_and_details(network: Network, row: Row) -> List<Run> {
-  party = network.outline.party(row.place.party())
+fn name_and_details(outline: Outline, row: Row) -> List<Run> {
+  party = outline.party(row.place.party())
   var runs = List<Run>()
   match row.place {
     :top(_) => runs.push(run(party.name, :heading))
     :holding(holding) => {
-      terms = network.outline.stake(holding).terms
+      terms = outline.stake(holding).terms
       runs.push(run(party.name, tone_of(terms)))
-      if network.is_circular(holding) { runs.push(run(" (circular)", :circular)) }
+      if row.is_circular { runs.push(run(" (circular)", :circular)) }
       if terms.is_guess {
-        runs.push(run(" ({page.guess_label(network.outline.value, holding)})", :guess))
+        runs.push(run(" ({page.guess_label(outline, holding)})", :guess))
       }
     }
   }
@@ -116,15 +115,13 @@ fn name_and_details(network: Network, row: Row) -> List<Run> {
   }
 
   // A company's remainder is shown once, at its home.
-  if party.kind is :company
-      and party.register.has_remainder()
-      and row.place == rows.home_of(network, row.place.party()) {
+  if party.kind is :company and party.register.has_remainder() and row.is_home {
     unknown = page.shares_text(party.register.unknown_profits, party.register.unknown_votes)
     runs.push(run(" · {unknown} unknown", :plain))
   }
 
   if row.place is :holding(holding) {
-    runs.push(run(" · {network.outline.stake(holding).terms.source}", :muted))
+    runs.push(run(" · {outline.stake(holding).terms.source}", :muted))
   }
 
   runs

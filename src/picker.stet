@@ -6,7 +6,6 @@ import ./forms
 import ./names
 import ./outline { HoldingId, Kind, Outline }
 import ./register { PartyId }
-import ./rows
 
 pub type Purpose = find | move(HoldingId)
 pub data Picker { purpose: Purpose, typed: Text = "", selected: Size = 0 }
@@ -102,7 +101,7 @@ fn Picker.choose(self, edit app: App, choice: Choice) {
   }
 
   match @purpose {
-    :find => app.go_to(rows.home_of(app.network(), party))
+    :find => app.go_to_party(party)
     :move(holding) => app.apply(:move(holding, party))
   }
 }

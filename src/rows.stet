@@ -27,8 +27,14 @@ pub table Guide | text: Str {
   blank         | "   "
 }
 
-// `guides` has one for each level that the row is nested, with the outermost first.
-pub data Row { place: Place, guides: List<Guide>, branch: Branch }
+pub data Row {
+  place: Place,
+  // There's one for each level that the row is nested, with the outermost first.
+  guides: List<Guide>,
+  branch: Branch,
+  is_home: Bool,
+  is_circular: Bool,
+}
 
 pub fn Row.depth(self) -> Size { @guides.size }
 
@@ -65,9 +71,10 @@ pub fn lay_out(network: Network, folded: Set<PartyId>) -> List<Row> {
   for party in reverse tops { pending.push((:top(party), [], [])) }
   while pending.pop() is some((place, guides, below)) {
     held = network.held_by(place.party())
+    is_home = homes[place.party()] == place
     branch: Branch = if held.is_empty() {
       :leaf
-    } else if homes[place.party()] != place {
+    } else if not is_home {
       :elsewhere
     } else if folded.has(place.party()) {
       :folded
@@ -75,7 +82,8 @@ pub fn lay_out(network: Network, folded: Set<PartyId>) -> List<Row> {
       :open
     }
 
-    rows.push(Row { place, guides, branch })
+    is_circular = place is :holding(holding) and network.is_circular(holding)
+    rows.push(Row { place, guides, branch, is_home, is_circular })
     if branch is not :open { continue }
     for at, holding in reverse held {
       is_last = at == held.size - 1
