@@ -26,7 +26,7 @@ pub fn show(edit app: App) {
 }
 
 fn outline_list(edit app: App, columns: Size) {
-  current = app.rows.value.get(app.selected)
+  current: read Row? = app.rows.value.get(app.selected)
   fit = current.map(row => keep_in_sight(app.outline(), row, columns)) else Fit {}
   selected = ui.list("outline", app.rows.size, app.selected, at => {
     row = app.rows.value[at]
