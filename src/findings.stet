@@ -3,18 +3,18 @@
 // outside a conclusion's chains, by closing a circle or by shrinking a remainder.
 import ./contenders { Contender }
 import ./fraction { Fraction }
-import ./majorities { Majorities, standing_in, wins }
+import ./majorities { Counting, Majorities, standing_in, wins }
 import ./network { Network }
 import ./outline { HoldingId, Outline }
 import ./profits { Due, Recipient, credited, divides, due }
 import ./ratio
 import ./register { PartyId }
 
-// `head` has a majority of a company's votes. If it `is_unresolved`, that's only so when circular
-// holdings are counted.
+// `head` has a majority of a company's votes. It's counted with circular holdings only if it needs
+// them, and then it's unresolved.
 pub data Control {
   head: PartyId,
-  is_unresolved: Bool,
+  counting: Counting,
   votes: List<Fraction>,
   votes_without_guesses: Fraction,
   depends_on_guess: Bool,
@@ -110,15 +110,15 @@ spec fn lists_majorities(
 // Says that the head has this standing, and that it's marked just if the filings alone differ.
 spec fn Control.states(self, network: Network, filed: Network, company: PartyId) -> Bool {
   standing = standing_in(network, @head, company)
-  standing == (if @is_unresolved { :unresolved } else { :controls })
+  standing == (if @counting is :with_circles { :unresolved } else { :controls })
     and @depends_on_guess == (standing_in(filed, @head, company) != standing)
 }
 
 // If there's any controller, the first is one, and it controls all the others.
 spec fn is_topmost_first(controls: [Control], network: Network) -> Bool {
   every control in controls {
-    control.is_unresolved
-      or (not controls[0].is_unresolved
+    control.counting is :with_circles
+      or (controls[0].counting is :without_circles
         and wins(network, :without_circles, controls[0].head, control.head))
   }
 }
@@ -236,7 +236,7 @@ pub fn verdict_in(majorities: Majorities, company: PartyId) -> Verdict {
 
   heads = majorities.heads(company)
   controllers = heads.filter(head => majorities.standing(head, company) is :controls)
-  if controllers.max_by(head => majorities.bloc_size(head, false)) is some(top) {
+  if controllers.max_by(head => majorities.bloc_size(head, :without_circles)) is some(top) {
     prove every head in controllers { wins(majorities.network, :without_circles, top, head) } by {
       majorities.larger_bloc_wins(top, head, company)
     }
@@ -249,7 +249,7 @@ pub fn verdict_in(majorities: Majorities, company: PartyId) -> Verdict {
 
 fn verdict_of(controls: [Control]) -> Verdict {
   top = controls.first() else return :nobody_known
-  if top.is_unresolved { :unresolved } else { :controller(top.head) }
+  if top.counting is :with_circles { :unresolved } else { :controller(top.head) }
 }
 
 proof fn verdict_is_right(controls: [Control], network: Network, filed: Network, company: PartyId) {
@@ -275,7 +275,7 @@ fn controls_of(company: PartyId, current: Majorities, filed: Majorities) -> List
 
   spec unsorted = controls
   controls.sort_by(
-    found => (found.is_unresolved, -current.bloc_size(found.head, found.is_unresolved))
+    found => (found.counting is :with_circles, -current.bloc_size(found.head, found.counting))
   )
   proof permutation_has_same_items(controls, unsorted)
   prove every control in controls {
@@ -283,13 +283,13 @@ fn controls_of(company: PartyId, current: Majorities, filed: Majorities) -> List
   }
 
   prove every control in controls {
-    control.is_unresolved
-      or (not controls[0].is_unresolved
+    control.counting is :with_circles
+      or (controls[0].counting is :without_circles
         and current.reach(controls[0].head) >= current.reach(control.head))
   }
 
   prove every control in controls {
-    if not control.is_unresolved {
+    if control.counting is :without_circles {
       wins(current.network, :without_circles, controls[0].head, control.head)
     }
   } by {
@@ -309,12 +309,12 @@ fn control_by(head: PartyId, company: PartyId, current: Majorities, filed: Major
   claim current.reach(head) > 0
 
   standing = current.standing(head, company)
-  is_unresolved = standing is :unresolved
+  counting: Counting = if standing is :unresolved { :with_circles } else { :without_circles }
   Control {
     head,
-    is_unresolved,
-    votes: current.votes(head, company, is_unresolved),
-    votes_without_guesses: fraction.sum(filed.votes(head, company, is_unresolved)),
+    counting,
+    votes: current.votes(head, company, counting),
+    votes_without_guesses: fraction.sum(filed.votes(head, company, counting)),
     depends_on_guess: filed.standing(head, company) != standing,
   }
 }
@@ -391,12 +391,12 @@ fn displaced_in(current: profits.Division, filed: profits.Division) -> List<Payo
 
 // Returns the holdings whose votes make up a majority, and those that control their holders.
 pub fn Findings.support_for_control(self, company: PartyId, found: Control) -> List<HoldingId> {
-  bloc = @majorities.bloc(found.head, found.is_unresolved)
+  bloc = @majorities.bloc(found.head, found.counting)
   @network.between(found.head, company, holding => {
     bloc.has(@network.owner(holding))
       and holding.company != found.head
       and not @network.outline.stake(holding).terms.votes().is_zero()
-      and (found.is_unresolved or not @network.is_circular(holding))
+      and (found.counting is :with_circles or not @network.is_circular(holding))
   })
 }
 

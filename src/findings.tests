@@ -6,7 +6,7 @@ fn controls_in(company: Str, holdings: Str) -> Text {
   findings = Findings(outline)
   parts = findings.by_company[id_of(outline.value, company)].controls.map(found => {
     name = "{outline.name(found.head)}{if found.depends_on_guess { "?" } else { "" }}"
-    if found.is_unresolved { "[{name}]" } else { name }
+    if found.counting is :with_circles { "[{name}]" } else { name }
   })
 
   parts.join(" ")

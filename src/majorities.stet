@@ -215,51 +215,56 @@ fn bloc_of(network: Network, counting: Counting, ballots: Ballots, head: PartyId
 }
 
 pub type Majorities {
-  resolved: Count,
+  without_circles: Count,
   with_circles: Count,
   pub readonly network: ProofOnly<Network>,
 }
-  claim @resolved.is_of(@network, :without_circles)
+  claim @without_circles.is_of(@network, :without_circles)
   claim @with_circles.is_of(@network, :with_circles)
 
 pub fn Majorities.new(network: Network) -> Majorities {
   claim identical(result.network, network)
 
   Majorities {
-    resolved: Count(network, :without_circles),
+    without_circles: Count(network, :without_circles),
     with_circles: Count(network, :with_circles),
     network: proof_only(network),
   }
 }
 
-fn Majorities.count(self, is_unresolved: Bool) -> read Count {
-  if is_unresolved { @with_circles } else { @resolved }
+fn Majorities.count(self, counting: Counting) -> read Count {
+  match counting {
+    :without_circles => @without_circles
+    :with_circles => @with_circles
+  }
 }
 
 // The size of the head's bloc, without circular holdings.
-pub spec fn Majorities.reach(self, head: PartyId) -> Int { @resolved.blocs.get(head)?.size else 0 }
-
-pub fn Majorities.bloc(self, head: PartyId, is_unresolved: Bool) -> read Set<PartyId> {
-  @count(is_unresolved).blocs[head]
+pub spec fn Majorities.reach(self, head: PartyId) -> Int {
+  @without_circles.blocs.get(head)?.size else 0
 }
 
-pub fn Majorities.bloc_size(self, head: PartyId, is_unresolved: Bool) -> Size {
-  claim is_unresolved or result == @reach(head)
+pub fn Majorities.bloc(self, head: PartyId, counting: Counting) -> read Set<PartyId> {
+  @count(counting).blocs[head]
+}
 
-  @bloc(head, is_unresolved).size
+pub fn Majorities.bloc_size(self, head: PartyId, counting: Counting) -> Size {
+  claim counting is :with_circles or result == @reach(head)
+
+  @bloc(head, counting).size
 }
 
 pub fn Majorities.votes(
   self,
   head: PartyId,
   company: PartyId,
-  is_unresolved: Bool,
+  counting: Counting,
 ) -> List<Fraction> {
-  @count(is_unresolved).ballots.shares_of(company, @bloc(head, is_unresolved))
+  @count(counting).ballots.shares_of(company, @bloc(head, counting))
 }
 
 pub fn Majorities.has_controller(self, company: PartyId) -> Bool {
-  @resolved.heads.get(company) is some(heads) and not heads.is_empty()
+  @without_circles.heads.get(company) is some(heads) and not heads.is_empty()
 }
 
 // Returns those who have a majority in the company, whether or not it's resolved.
@@ -278,11 +283,11 @@ pub fn Majorities.heads(self, company: PartyId) -> [PartyId] {
 pub fn Majorities.standing(self, head: PartyId, company: PartyId) -> Standing {
   claim result == standing_in(@network, head, company) and @reach(head) > 0
 
-  (resolved, with_circles) = (@resolved.blocs[head], @with_circles.blocs[head])
-  proof bloc_is_what_is_won(@network, :without_circles, head, resolved.keys(), company)
+  (without_circles, with_circles) = (@without_circles.blocs[head], @with_circles.blocs[head])
+  proof bloc_is_what_is_won(@network, :without_circles, head, without_circles.keys(), company)
   proof bloc_is_what_is_won(@network, :with_circles, head, with_circles.keys(), company)
   if head == company { return :no_majority }
-  if resolved.has(company) { return :controls }
+  if without_circles.has(company) { return :controls }
   if with_circles.has(company) { :unresolved } else { :no_majority }
 }
 
@@ -293,7 +298,7 @@ pub proof fn Majorities.larger_bloc_wins(self, head: PartyId, other: PartyId, co
     standing_in(@network, other, company) is :controls
   claim wins(@network, :without_circles, head, other)
 
-  (large, small) = (@resolved.blocs[head].keys(), @resolved.blocs[other].keys())
+  (large, small) = (@without_circles.blocs[head].keys(), @without_circles.blocs[other].keys())
   bloc_is_what_is_won(@network, :without_circles, head, large, company)
   bloc_is_what_is_won(@network, :without_circles, other, small, company)
 

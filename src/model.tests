@@ -262,14 +262,16 @@ test "control and its marks agree with the model" (seed: u64) {
         continue
       }
 
-      expect expected == if found.is_unresolved { :unresolved } else { :controls }
+      expect expected == if found.counting is :with_circles { :unresolved } else { :controls }
       expect found.depends_on_guess == (filed[(head, company)] != expected)
-      counted = rows.filter(row => found.is_unresolved or not is_circular(rows, row))
+      counted = rows.filter(row => found.counting is :with_circles or not is_circular(rows, row))
       expect fraction.sum(found.votes) == over(votes_of(counted, head, company), 12)
     }
 
     // Two rivals never both control a company: the first one named controls any other.
-    heads = controls.filter(control => not control.is_unresolved).map(control => Int(control.head))
+    heads = controls
+      .filter(control => control.counting is :without_circles)
+      .map(control => Int(control.head))
     for at in 1..max(heads.size, 1) { expect current[(heads[0], heads[at])] is :controls }
   }
 }
@@ -332,7 +334,7 @@ test "the holdings given in support of a conclusion are enough to reach it" (see
     for found in findings.by_company[id].controls {
       support = rows_of(outline, findings.support_for_control(id, found))
       expect over(votes_of(support, Int(found.head), company), 12) == fraction.sum(found.votes)
-      expect found.is_unresolved or not support.any(row => is_circular(rows, row))
+      expect found.counting is :with_circles or not support.any(row => is_circular(rows, row))
     }
 
     for payout in findings.by_company[id].payouts {

@@ -2,6 +2,7 @@
 import ./contenders { Prospect }
 import ./findings { Conclusions, Control, Findings, Headline, Payout }
 import ./fraction
+import ./majorities { Counting }
 import ./names { is_invisible }
 import ./network { Network }
 import ./outline { Outline }
@@ -98,11 +99,11 @@ fn person_page(findings: Findings, person: PartyId) -> List<Line> {
   sheet.finish(findings.network)
 }
 
-// Says which companies have a different controller than before, if any.
+// Says which companies have a different leading majority than before, if any.
 pub fn changes_of_control(before: Findings, after: Findings) -> Text {
   changes = after.by_company.filter_map((company, found) => {
     earlier = try before.by_company.get(company)
-    if top_of(earlier) == top_of(found) { return none }
+    if leading_majority(earlier) == leading_majority(found) { return none }
     outline = after.network.outline.value
     "{outline.name(company)}: {control_summary(outline, found.headline)}"
   })
@@ -111,8 +112,10 @@ pub fn changes_of_control(before: Findings, after: Findings) -> Text {
   "Control changes in {changes.size.with_noun("company", "companies")}. {changes.join(" · ")}"
 }
 
-fn top_of(found: Conclusions) -> (PartyId, Bool)? {
-  found.controls.first().map(top => (top.head, top.is_unresolved))
+// This tells more apart than a Verdict, which names nobody while control is unresolved. A reporter
+// is also told when someone else would now have a company if circular holdings counted.
+fn leading_majority(found: Conclusions) -> (PartyId, Counting)? {
+  found.controls.first().map(first => (first.head, first.counting))
 }
 
 fn control_summary(outline: Outline, headline: Headline) -> Text {
@@ -192,7 +195,7 @@ fn add_control(edit sheet: Page, findings: Findings, company: PartyId, control: 
   }
 
   support = findings.support_for_control(company, control)
-  if control.is_unresolved {
+  if control.counting is :with_circles {
     text = "Unresolved: {name} would have {votes} if circular holdings counted.{aside}"
     add_conclusion(edit sheet, text, :circular, reason)
     sheet.add_holdings(network, support, :votes, 2)
