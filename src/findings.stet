@@ -56,15 +56,15 @@ pub type Findings {
 }
   claim @filed.outline.is_filed_part_of(@network.outline.value)
   claim every id, party in @network.outline.parties { party.kind is :person or @by_company.has(id) }
-  claim every company, found in @by_company { pays_out(found.payouts, @network, @filed, company) }
-  claim every company, found in @by_company {
-    lists_majorities(found.controls, @network, @filed, company)
-  }
+  claim every company, found in @by_company { found.states(@network, @filed, company) }
 
-  claim every company, found in @by_company { found.headline.states(@network, @filed, company) }
-  claim every company, found in @by_company {
-    drops_nobody(found.payouts, found.displaced, @network, @filed, company)
-  }
+// Says that a company's Control line, majorities and payouts are right, and that none is missing.
+spec fn Conclusions.states(self, network: Network, filed: Network, company: PartyId) -> Bool {
+  @headline.states(network, filed, company)
+    and lists_majorities(@controls, network, filed, company)
+    and pays_out(@payouts, network, filed, company)
+    and drops_nobody(@payouts, @displaced, network, filed, company)
+}
 
 // Says that the verdict is right, and that the filings alone bear it out unless it's marked.
 spec fn Headline.states(self, network: Network, filed: Network, company: PartyId) -> Bool {
@@ -167,67 +167,72 @@ spec fn Payout.states(self, current: Due, filed: Due) -> Bool {
     and if current.has_guess or current.share != filed.share { @depends_on_guess }
 }
 
+// The votes and the profits of one network, which are worked out for all its companies at once.
+type Workings { majorities: Majorities, divisions: Map<PartyId, profits.Division> }
+  claim every party, division in @divisions { divides(division, @majorities.network, party) }
+
+spec fn Workings.network(self) -> Network { @majorities.network }
+
+fn Workings.new(network: Network) -> Workings {
+  claim identical(result.network(), network)
+
+  Workings { majorities: Majorities(network), divisions: profits.divide_all(network) }
+}
+
 pub fn Findings.new(outline: Frozen<Outline>) -> Findings {
   claim identical(result.network.outline, outline)
 
   network = Network(outline)
   filed = Network(Frozen.of(outline.without_guesses()))
-  (majorities, filed_majorities) = (Majorities(network), Majorities(filed))
-  (divisions, filed_divisions) = (profits.divide_all(network), profits.divide_all(filed))
-  others = contenders.find(outline.value, company => not majorities.has_controller(company))
+  (current, by_filings) = (Workings(network), Workings(filed))
+  others = contenders.find(outline.value, company => not current.majorities.has_controller(company))
 
   var by_company = Map<PartyId, Conclusions>()
   for company, party in outline.parties {
-    invariant every done, found in by_company { pays_out(found.payouts, network, filed, done) }
-    invariant every done, found in by_company {
-      lists_majorities(found.controls, network, filed, done)
-    }
-
-    invariant every done, found in by_company { found.headline.states(network, filed, done) }
-    invariant every done, found in by_company {
-      drops_nobody(found.payouts, found.displaced, network, filed, done)
-    }
+    invariant every done, found in by_company { found.states(network, filed, done) }
 
     if party.kind is :person { continue }
-
-    controls = controls_of(company, majorities, filed_majorities)
-
-    // Another majority that needs a circle would leave an unresolved company just as it is.
-    hopefuls = (others.get(company) else []).filter(
-      one => controls.is_empty() or one.prospect is not :only_if_circular
-    )
-    verdict = verdict_of(controls)
-    filed_controls = controls_of(company, filed_majorities, filed_majorities)
-    headline = Headline {
-      verdict,
-      depends_on_guess: verdict != verdict_of(filed_controls)
-        or (controls.first()?.depends_on_guess else false)
-        or not hopefuls.is_empty(),
-    }
-
-    proof verdict_is_right(controls, network, filed, company)
-    proof verdict_is_right(filed_controls, filed, filed, company)
-    payouts = payouts_of(divisions[company], filed_divisions[company])
-    prove divides(divisions[company], network, company)
-      and divides(filed_divisions[company], filed, company)
-    prove pays_out(payouts, network, filed, company)
-    displaced = displaced_in(divisions[company], filed_divisions[company])
-    prove every person: PartyId {
-      due(filed, company, :person(person)) == profits.nothing()
-        or filed_divisions[company].has(:person(person))
-    }
-
-    prove drops_nobody(payouts, displaced, network, filed, company)
-    by_company[company] = Conclusions {
-      headline,
-      controls,
-      contenders: hopefuls,
-      payouts,
-      displaced,
-    }
+    by_company[company] = conclude(company, current, by_filings, others.get(company) else [])
   }
 
-  Findings { network, by_company, majorities, filed: proof_only(filed) }
+  Findings { network, by_company, majorities: current.majorities, filed: proof_only(filed) }
+}
+
+fn conclude(
+  company: PartyId,
+  current: Workings,
+  filed: Workings,
+  others: [Contender],
+) -> Conclusions {
+  claim result.states(current.network(), filed.network(), company)
+
+  controls = controls_of(company, current.majorities, filed.majorities)
+
+  // Another majority that needs a circle would leave an unresolved company just as it is.
+  hopefuls = others.filter(one => controls.is_empty() or one.prospect is not :only_if_circular)
+  verdict = verdict_in(current.majorities, company)
+  headline = Headline {
+    verdict,
+    depends_on_guess: verdict != verdict_in(filed.majorities, company)
+      or (controls.first()?.depends_on_guess else false)
+      or not hopefuls.is_empty(),
+  }
+
+  division = current.divisions[company]
+  filed_division = filed.divisions[company]
+  payouts = payouts_of(division, filed_division)
+  prove divides(division, current.network(), company)
+    and divides(filed_division, filed.network(), company)
+  prove pays_out(payouts, current.network(), filed.network(), company)
+
+  displaced = displaced_in(division, filed_division)
+  prove every person: PartyId {
+    due(filed.network(), company, :person(person)) == profits.nothing()
+      or filed_division.has(:person(person))
+  }
+
+  prove drops_nobody(payouts, displaced, current.network(), filed.network(), company)
+  Conclusions { headline, controls, contenders: hopefuls, payouts, displaced }
 }
 
 // Returns what the company's Control line says in one reading, marks aside.
@@ -245,16 +250,6 @@ pub fn verdict_in(majorities: Majorities, company: PartyId) -> Verdict {
   }
 
   if heads.is_empty() { :nobody_known } else { :unresolved }
-}
-
-fn verdict_of(controls: [Control]) -> Verdict {
-  top = controls.first() else return :nobody_known
-  if top.counting is :with_circles { :unresolved } else { :controller(top.head) }
-}
-
-proof fn verdict_is_right(controls: [Control], network: Network, filed: Network, company: PartyId) {
-  require lists_majorities(controls, network, filed, company)
-  claim verdict_of(controls).holds_in(network, company)
 }
 
 fn controls_of(company: PartyId, current: Majorities, filed: Majorities) -> List<Control> {
