@@ -3,8 +3,8 @@ import unicode
 import ./amount { Amount }
 import ./comparison { Comparison }
 import ./findings { Verdict }
+import ./names { StandIn }
 import ./outcome { Payee }
-import ./names
 import ./outline { Move, Outline }
 import ./page { Line, shares_text, verdict_text }
 import ./percent
@@ -127,8 +127,8 @@ fn alphabetical(name: Str) -> Text {
 fn payee_text(outline: Outline, payee: Payee) -> Text {
   match payee {
     :person(person) => outline.name(person)
-    :unknown => "unknown"
-    :unresolved => "unresolved"
+    :unknown => StandIn.unknown.text
+    :unresolved => StandIn.unresolved.text
   }
 }
 

@@ -159,7 +159,7 @@ fn company_hint(outline: Outline, typed: Str) -> Text {
   if outline.find(typed) is some(id) {
     party = outline.party(id)
     if party.kind is :person { return "a person" }
-    return "in the outline, with {page.shares_text(party.register.unknown_profits, party.register.unknown_votes)} unknown"
+    return "in the outline, with {page.remainder_text(party.register)}"
   }
 
   companies = outline.search(typed).filter(id => outline.party(id).kind is :company)

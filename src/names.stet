@@ -1,8 +1,17 @@
 // Which differences between names count, and which names nobody may have.
 import unicode
 
-// The findings say these where a name would be.
-const reserved_keys: List<Text> = ["unknown", "unresolved", "nobody known"]
+// The findings say these where a name would be, so nobody may be called by one.
+pub table StandIn | text: Str {
+  unknown         | "unknown"
+  unresolved      | "unresolved"
+  nobody_known    | "nobody known"
+}
+
+// For the start of a line.
+pub fn StandIn.capitalized(self) -> Text { "{@text[..1].upper_ascii()}{@text[1..]}" }
+
+const reserved_keys: List<Text> = StandIn.all.map(stand_in => key_of(stand_in.text))
 
 const dot_above = '\u{307}'
 

@@ -116,8 +116,7 @@ fn name_and_details(outline: Outline, row: Row) -> List<Run> {
 
   // A company's remainder is shown once, at its home.
   if party.kind is :company and party.register.has_remainder() and row.is_home {
-    unknown = page.shares_text(party.register.unknown_profits, party.register.unknown_votes)
-    runs.push(run(" · {unknown} unknown", :plain))
+    runs.push(run(" · {page.remainder_text(party.register)}", :plain))
   }
 
   if row.place is :holding(holding) {

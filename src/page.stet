@@ -2,10 +2,11 @@
 // written report show the same pages.
 import ./findings { Verdict }
 import ./fraction { Fraction }
+import ./names { StandIn }
 import ./network { Network }
 import ./outline { HoldingId, Move, Outline }
 import ./percent
-import ./register { PartyId, Terms }
+import ./register { PartyId, Register, Terms }
 
 // Chains can double with each layer of companies. Past this many for one conclusion, the page lists
 // the holdings that they're made of, which says as much in far less room.
@@ -140,12 +141,17 @@ pub fn plain_text(lines: [Line]) -> Text {
 pub fn verdict_text(outline: Outline, verdict: Verdict) -> Text {
   match verdict {
     :controller(top) => outline.name(top)
-    :unresolved => "unresolved"
-    :nobody_known => "nobody known"
+    :unresolved => StandIn.unresolved.text
+    :nobody_known => StandIn.nobody_known.text
   }
 }
 
 pub fn shares_text(profits: Fraction, votes: Fraction) -> Text {
   if profits == votes { return percent.text(profits) }
   "{percent.text(profits)} (votes {percent.text(votes)})"
+}
+
+// Returns what a company's stakes leave, such as "40% unknown".
+pub fn remainder_text(register: Register) -> Text {
+  "{shares_text(register.unknown_profits, register.unknown_votes)} {StandIn.unknown.text}"
 }

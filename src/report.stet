@@ -3,7 +3,7 @@ import ./contenders { Prospect }
 import ./findings { Conclusions, Control, Findings, Headline, Payout }
 import ./fraction
 import ./majorities { Counting }
-import ./names { is_invisible }
+import ./names { StandIn, is_invisible }
 import ./network { Network }
 import ./outline { Outline }
 import ./page { Line, Page, Start, Tone, shares_text }
@@ -131,8 +131,8 @@ fn profits_summary(outline: Outline, found: Conclusions) -> Text {
 
   unknown = listed.filter(payout => payout.recipient is :unknown(_))
   unresolved = listed.filter(payout => payout.recipient is :circle(_))
-  if not unknown.is_empty() { parts.push(total_for("unknown", unknown)) }
-  if not unresolved.is_empty() { parts.push(total_for("unresolved", unresolved)) }
+  if not unknown.is_empty() { parts.push(total_for(StandIn.unknown.text, unknown)) }
+  if not unresolved.is_empty() { parts.push(total_for(StandIn.unresolved.text, unresolved)) }
   parts.join(" · ")
 }
 
@@ -230,7 +230,7 @@ fn start_of(edit sheet: Page, network: Network, payout: Payout) -> Start {
     :person(_) => Start { party, text: name }
     :unknown(_) => {
       share = network.outline.party(party).register.unknown_profits
-      Start { party, text: "unknown → {percent.text(share)} {name}", share }
+      Start { party, text: "{StandIn.unknown.text} → {percent.text(share)} {name}", share }
     }
     :circle(_) => {
       circular = network.holdings_in(party).filter(holding => network.is_circular(holding))
@@ -258,6 +258,7 @@ fn add_shareholders(edit sheet: Page, network: Network, company: PartyId) {
 
   register = network.outline.party(company).register
   if register.has_remainder() {
-    sheet.add("Unknown: {shares_text(register.unknown_profits, register.unknown_votes)}", :plain, 1)
+    shares = shares_text(register.unknown_profits, register.unknown_votes)
+    sheet.add("{StandIn.unknown.capitalized()}: {shares}", :plain, 1)
   }
 }
