@@ -101,7 +101,7 @@ fn name_and_details(outline: Outline, row: Row) -> List<Run> {
     :holding(holding) => {
       terms = outline.stake(holding).terms
       runs.push(run(party.name, tone_of(terms)))
-      if row.is_circular { runs.push(run(" (circular)", :circular)) }
+      if row.is_circular { runs.push(run(page.circular_flag, :circular)) }
       if terms.is_guess {
         runs.push(run(" ({page.guess_label(outline, holding)})", :guess))
       }

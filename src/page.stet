@@ -12,6 +12,10 @@ import ./register { PartyId, Register, Terms }
 // the holdings that they're made of, which says as much in far less room.
 const max_listed_chains = 20
 
+// These follow a holding wherever it's named.
+pub const guess_flag = " (guess)"
+pub const circular_flag = " (circular)"
+
 pub type Tone = heading | plain | guess | circular | muted
 
 // A line is indented by `depth` steps. In a comparison, choosing one makes its `moves`.
@@ -101,10 +105,15 @@ pub fn Page.add_holdings(
 
 fn Page.link(edit self, network: Network, holding: HoldingId, measure: Measure) -> Text {
   terms = network.outline.stake(holding).terms
-  var text = "{measure.figures(terms)} {network.outline.name(holding.company)}"
-  if terms.is_guess { text.add(" (guess)") }
-  if network.is_circular(holding) { text.add(" (circular)") }
-  "{text} {@cite(holding)}"
+  @annotated("{measure.figures(terms)} {network.outline.name(holding.company)}", network, holding)
+}
+
+// Returns some text about a holding, followed by that holding's flags and its citation.
+pub fn Page.annotated(edit self, take text: Text, network: Network, holding: HoldingId) -> Text {
+  if network.outline.stake(holding).terms.is_guess { text.add(guess_flag) }
+  if network.is_circular(holding) { text.add(circular_flag) }
+  text.add(" {@cite(holding)}")
+  text
 }
 
 // Ends the page with the source of each holding that it cites.

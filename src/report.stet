@@ -237,8 +237,8 @@ fn start_of(edit sheet: Page, network: Network, payout: Payout) -> Start {
       terms = circular.map(holding => network.outline.stake(holding).terms)
       share = fraction.sum(terms.map(one => one.profits))
       is_guess = terms.any(one => one.is_guess)
-      var text =
-        "circular holdings → {percent.text(share)} {name}{if is_guess { " (guess)" } else { "" }} "
+      flag = if is_guess { page.guess_flag } else { "" }
+      var text = "circular holdings → {percent.text(share)} {name}{flag} "
       for holding in circular { text.add(sheet.cite(holding)) }
       Start { party, text, share, is_guess }
     }
@@ -249,11 +249,13 @@ fn add_shareholders(edit sheet: Page, network: Network, company: PartyId) {
   sheet.add_heading("Shareholders")
   for holding in network.holdings_in(company) {
     terms = network.outline.stake(holding).terms
-    var text =
+    text =
       "{network.outline.name(network.owner(holding))}: {shares_text(terms.profits, terms.votes())}"
-    if terms.is_guess { text.add(" (guess)") }
-    if network.is_circular(holding) { text.add(" (circular)") }
-    sheet.add("{text} {sheet.cite(holding)}", if terms.is_guess { :guess } else { :plain }, 1)
+    sheet.add(
+      sheet.annotated(text, network, holding),
+      if terms.is_guess { :guess } else { :plain },
+      1,
+    )
   }
 
   register = network.outline.party(company).register
