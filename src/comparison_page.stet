@@ -6,7 +6,7 @@ import ./findings { Verdict }
 import ./names { StandIn }
 import ./outcome { Payee }
 import ./outline { Move, Outline }
-import ./page { Line, shares_text, verdict_text }
+import ./page { Line, Page, shares_text, verdict_text }
 import ./percent
 import ./readings { max_readings }
 import ./register { PartyId }
@@ -27,77 +27,95 @@ pub fn for_report(outline: Outline) -> Map<PartyId, List<Line>> {
 }
 
 fn company_page(outline: Outline, company: PartyId, all: Map<PartyId, Comparison>) -> List<Line> {
-  found = all.get(company) else return refusal(outline, company)
+  var sheet = Page.new()
+  found = all.get(company) else {
+    add_refusal(edit sheet, outline, company)
+    return sheet.finish()
+  }
+
   tally = found.tally
-  var lines: List<Line> = [title(outline, company, tally)]
+  add_title(edit sheet, outline, company, tally)
 
-  lines.append(heading("Control"))
+  sheet.add_heading("Control")
   for verdict in verdicts_in_order(outline, tally) {
-    lines.append(answer_lines(outline, tally, verdict))
+    add_answer(edit sheet, outline, tally, verdict, depth: 1)
   }
 
-  filed = verdict_text(outline, tally.filed.verdict)
-  lines.push(Line { text: "By the filings alone: {filed}", depth: 1 })
+  sheet.add("By the filings alone: {verdict_text(outline, tally.filed.verdict)}", depth: 1)
 
-  lines.append(heading("Guesses that decide control"))
-  if found.deciding.is_empty() { lines.push(Line { text: "None", depth: 1 }) }
+  sheet.add_heading("Guesses that decide control")
+  if found.deciding.is_empty() { sheet.add("None", depth: 1) }
   for guess in found.deciding {
-    lines.push(Line { text: page.source_text(outline, guess), tone: :guess, depth: 1 })
+    sheet.add(page.source_text(outline, guess), :guess, depth: 1)
   }
 
-  lines.append(heading("Profits"))
-  for payee in payees_in_order(outline, tally) { lines.append(range_lines(outline, tally, payee)) }
-  lines
+  sheet.add_heading("Profits")
+  for payee in payees_in_order(outline, tally) {
+    add_range(edit sheet, outline, tally, payee, depth: 1)
+  }
+
+  sheet.finish()
 }
 
 fn person_page(outline: Outline, person: PartyId) -> List<Line> {
   companies = outline.could_be_below(person)
   all = comparison.compare(outline, companies)
-  parts = companies.filter_map(company => {
-    found = all.get(company) else return refusal(outline, company)
-    theirs = lines_about(outline, found.tally, person)
-    if theirs.is_empty() { none } else { [title(outline, company, found.tally)] + theirs }
-  })
-
-  if parts.is_empty() {
-    return [Line { text: "No control and no profits in any reading.", tone: :muted }]
+  var sheet = Page.new()
+  for company in companies {
+    if all.get(company) is some(found) {
+      add_lines_about(edit sheet, outline, person, company, found.tally)
+    } else {
+      add_refusal(edit sheet, outline, company)
+    }
   }
 
-  parts.join([Line { text: "" }])
-}
-
-// Returns a person's lines from one company's comparison.
-fn lines_about(outline: Outline, tally: Tally, person: PartyId) -> List<Line> {
-  var control = List<Line>(), profits = List<Line>()
-  if tally.answers.has(:controller(person)) {
-    control = answer_lines(outline, tally, :controller(person))
-  } else if tally.filed.verdict == :controller(person) {
-    control = [conclusion("{outline.name(person)} only by the filings alone", is_marked: true)]
+  if sheet.is_empty() {
+    sheet.add("No control and no profits in any reading.", :muted)
   }
 
-  if tally.ranges.has(:person(person)) { profits = range_lines(outline, tally, :person(person)) }
-  nested("Control", control) + nested("Profits", profits)
+  sheet.finish()
 }
 
-fn nested(label: Str, lines: [Line]) -> List<Line> {
-  if lines.is_empty() { return [] }
-  [Line { text: label, depth: 1 }] + lines.map(line => Line { ..line, depth: line.depth + 1 })
+// Adds a person's lines from one company's comparison, if they have any.
+fn add_lines_about(
+  edit sheet: Page,
+  outline: Outline,
+  person: PartyId,
+  company: PartyId,
+  tally: Tally,
+) {
+  (verdict, payee) = (Verdict.controller(person), Payee.person(person))
+  has_control = tally.answers.has(verdict) or tally.filed.verdict == verdict
+  has_profits = tally.ranges.has(payee)
+  if not has_control and not has_profits { return }
+
+  add_title(edit sheet, outline, company, tally)
+  if has_control {
+    sheet.add("Control", depth: 1)
+    if tally.answers.has(verdict) {
+      add_answer(edit sheet, outline, tally, verdict, depth: 2)
+    } else {
+      text = "{outline.name(person)} only by the filings alone"
+      sheet.add_conclusion(text, is_marked: true, depth: 2)
+    }
+  }
+
+  if has_profits {
+    sheet.add("Profits", depth: 1)
+    add_range(edit sheet, outline, tally, payee, depth: 2)
+  }
 }
 
-fn title(outline: Outline, company: PartyId, tally: Tally) -> Line {
+fn add_title(edit sheet: Page, outline: Outline, company: PartyId, tally: Tally) {
   noun = if tally.readings == 1 { "reading" } else { "readings" }
-  Line { text: "{outline.name(company)}: {tally.readings.with_commas()} {noun}", tone: :heading }
+  sheet.add_heading("{outline.name(company)}: {tally.readings.with_commas()} {noun}")
 }
 
-fn refusal(outline: Outline, company: PartyId) -> List<Line> {
+fn add_refusal(edit sheet: Page, outline: Outline, company: PartyId) {
   reason = "it has over {max_readings.with_commas()} readings"
-  [
-    Line { text: "{outline.name(company)}: not compared, since {reason}", tone: :heading },
-    Line { text: "Try confirming a guess, or ruling out a candidate.", depth: 1 },
-  ]
+  sheet.add_heading("{outline.name(company)}: not compared, since {reason}")
+  sheet.add("Try confirming a guess, or ruling out a candidate.", depth: 1)
 }
-
-fn heading(text: Str) -> List<Line> { [Line { text: "" }, Line { text, tone: :heading }] }
 
 fn verdicts_in_order(outline: Outline, tally: Tally) -> List<Verdict> {
   tally.answers.keys().sorted_by(verdict => match verdict {
@@ -134,23 +152,17 @@ fn payee_text(outline: Outline, payee: Payee) -> Text {
 
 fn figure(share: Amount) -> Text { percent.text(share.reduced()) }
 
-fn conclusion(text: Str, is_marked: Bool) -> Line {
-  if is_marked {
-    Line { text: "? {text}", tone: :guess, depth: 1 }
-  } else {
-    Line { text, depth: 1 }
-  }
-}
-
-fn answer_lines(outline: Outline, tally: Tally, verdict: Verdict) -> List<Line> {
+fn add_answer(edit sheet: Page, outline: Outline, tally: Tally, verdict: Verdict, depth: Size) {
   answer = tally.answers[verdict]
   count = "{answer.count.with_commas()} of {tally.readings.with_commas()}"
-  line = conclusion("{verdict_text(outline, verdict)} in {count}", tally.marks_answer(verdict))
-  if answer.count == tally.readings { return [line] }
-  [Line { ..line, moves: answer.moves }, route(outline, "", answer.moves)]
+  (text, is_marked) = ("{verdict_text(outline, verdict)} in {count}", tally.marks_answer(verdict))
+  if answer.count == tally.readings { return sheet.add_conclusion(text, is_marked, depth: depth) }
+
+  sheet.add_conclusion(text, is_marked, depth: depth, moves: answer.moves)
+  add_moves(edit sheet, outline, "", answer.moves, depth + 1)
 }
 
-fn range_lines(outline: Outline, tally: Tally, payee: Payee) -> List<Line> {
+fn add_range(edit sheet: Page, outline: Outline, tally: Tally, payee: Payee, depth: Size) {
   (range, is_marked) = (tally.ranges[payee], tally.marks_range(payee))
   var text = "{payee_text(outline, payee)} {figure(range.least.share)}"
   if range.varies() { text.add(" to {figure(range.most.share)}") }
@@ -158,15 +170,17 @@ fn range_lines(outline: Outline, tally: Tally, payee: Payee) -> List<Line> {
     text.add(" (by the filings alone {figure(tally.filed.share(payee))})")
   }
 
-  line = conclusion(text, is_marked)
-  if not range.varies() { return [line] }
-  [line, route(outline, "least: ", range.least.moves), route(outline, "most: ", range.most.moves)]
+  sheet.add_conclusion(text, is_marked, depth: depth)
+  if range.varies() {
+    add_moves(edit sheet, outline, "least: ", range.least.moves, depth + 1)
+    add_moves(edit sheet, outline, "most: ", range.most.moves, depth + 1)
+  }
 }
 
-fn route(outline: Outline, label: Str, moves: [Move]) -> Line {
+fn add_moves(edit sheet: Page, outline: Outline, label: Str, moves: [Move], depth: Size) {
   words = moves.map(move => move_text(outline, move))
   text = if words.is_empty() { "this reading" } else { words.join("; ") }
-  Line { text: "{label}{text}", tone: :muted, depth: 2, moves }
+  sheet.add("{label}{text}", :muted, depth, moves)
 }
 
 // Like stakes are told apart by their places in the company's list of shareholders.

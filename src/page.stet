@@ -1,5 +1,5 @@
-// A page of findings as lines of text, with its chains and its numbered sources. The screen and the
-// written report show the same pages.
+// A page of findings or a comparison as lines of text, with any chains and their numbered sources.
+// The screen and the written report show the same pages.
 import ./findings { Verdict }
 import ./fraction { Fraction }
 import ./names { StandIn }
@@ -40,12 +40,33 @@ pub type Page { lines: List<Line> = [], cited: Map<HoldingId, Int> = Map() }
 
 pub fn Page.new() -> Page { Page {} }
 
-pub fn Page.add(edit self, text: Str, tone: Tone = :plain, depth: Size = 0) {
-  @lines.push(Line { text, tone, depth })
+pub fn Page.is_empty(self) -> Bool { @lines.is_empty() }
+pub fn Page.finish(take self) -> List<Line> { @lines }
+
+pub fn Page.add(
+  edit self,
+  text: Str,
+  tone: Tone = :plain,
+  depth: Size = 0,
+  take moves: List<Move>? = none,
+) {
+  @lines.push(Line { text, tone, depth, moves })
+}
+
+// One that's marked begins with a question mark, and has the tone of a guess in place of its own.
+pub fn Page.add_conclusion(
+  edit self,
+  text: Str,
+  is_marked: Bool,
+  tone: Tone = :plain,
+  depth: Size = 1,
+  take moves: List<Move>? = none,
+) {
+  if is_marked { @add("? {text}", :guess, depth, moves) } else { @add(text, tone, depth, moves) }
 }
 
 pub fn Page.add_heading(edit self, text: Str) {
-  if not @lines.is_empty() { @add("") }
+  if not @is_empty() { @add("") }
   @add(text, :heading)
 }
 
@@ -117,14 +138,12 @@ pub fn Page.annotated(edit self, take text: Text, network: Network, holding: Hol
 }
 
 // Ends the page with the source of each holding that it cites.
-pub fn Page.finish(take self, network: Network) -> List<Line> {
+pub fn Page.add_sources(edit self, network: Network) {
   if not @cited.is_empty() { @add_heading("Sources") }
   for holding, number in copy @cited {
     tone: Tone = if network.outline.stake(holding).terms.is_guess { :guess } else { :muted }
     @add("[{number}] {source_text(network.outline.value, holding)}", tone, 1)
   }
-
-  @lines
 }
 
 pub fn source_text(outline: Outline, holding: HoldingId) -> Text {

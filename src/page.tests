@@ -12,7 +12,8 @@ fn page_of(holdings: Str, measure: Measure) -> Text {
     network.between(ann, z, _ => true),
     measure,
   )
-  plain_text(page.finish(network))
+  page.add_sources(network)
+  plain_text(page.finish())
 }
 
 test "each chain has its product and its guesses, and each source is listed once" {

@@ -75,28 +75,29 @@ fn company_page(findings: Findings, company: PartyId) -> List<Line> {
     sheet.add_holdings(network, circle, :both, 1)
   }
 
-  sheet.finish(network)
+  sheet.add_sources(network)
+  sheet.finish()
 }
 
 fn person_page(findings: Findings, person: PartyId) -> List<Line> {
-  var sheet = Page.new(), has_any = false
+  var sheet = Page.new()
   for company, found in findings.by_company {
     control = found.controls.first_where(one => one.head == person)
     payout = found.payouts.first_where(one => one.recipient == :person(person))
       else found.displaced.first_where(one => one.recipient == :person(person))
     if control is none and payout is none { continue }
 
-    has_any = true
     sheet.add_heading(findings.network.outline.name(company))
     if control is some(majority) { add_control(edit sheet, findings, company, majority) }
     if payout is some(portion) { add_payout(edit sheet, findings, company, portion) }
   }
 
-  if not has_any {
+  if sheet.is_empty() {
     sheet.add("No control and no profits in this reading.", :muted)
   }
 
-  sheet.finish(findings.network)
+  sheet.add_sources(findings.network)
+  sheet.finish()
 }
 
 // Says which companies have a different leading majority than before, if any.
@@ -146,9 +147,9 @@ fn marked(text: Str, depends_on_guess: Bool) -> Text {
 }
 
 // `reason` is how it depends on a guess, if it does.
-fn add_conclusion(edit sheet: Page, text: Str, tone: Tone, reason: Text?) {
-  how = reason else return sheet.add(text, tone, 1)
-  sheet.add("? {text} This depends on a guess: {how}.", :guess, 1)
+fn add_explained(edit sheet: Page, text: Str, tone: Tone, reason: Text?) {
+  how = reason else return sheet.add_conclusion(text, is_marked: false, tone: tone)
+  sheet.add_conclusion("{text} This depends on a guess: {how}.", is_marked: true)
 }
 
 table outlook(prospect: Prospect) -> Str {
@@ -167,7 +168,7 @@ fn add_no_majority(edit sheet: Page, outline: Outline, found: Conclusions) {
 
   reason: Text? = if clauses.is_empty() { none } else { "in another reading, {clauses.join("; ")}" }
   apart = if found.controls.is_empty() { "" } else { " without circular holdings" }
-  add_conclusion(edit sheet, "Nobody is known to have over half the votes{apart}.", :plain, reason)
+  add_explained(edit sheet, "Nobody is known to have over half the votes{apart}.", :plain, reason)
 }
 
 fn add_control(edit sheet: Page, findings: Findings, company: PartyId, control: Control) {
@@ -197,10 +198,10 @@ fn add_control(edit sheet: Page, findings: Findings, company: PartyId, control: 
   support = findings.support_for_control(company, control)
   if control.counting is :with_circles {
     text = "Unresolved: {name} would have {votes} if circular holdings counted.{aside}"
-    add_conclusion(edit sheet, text, :circular, reason)
+    add_explained(edit sheet, text, :circular, reason)
     sheet.add_holdings(network, support, :votes, 2)
   } else {
-    add_conclusion(edit sheet, "{name} controls it with {votes}.{aside}", :plain, reason)
+    add_explained(edit sheet, "{name} controls it with {votes}.{aside}", :plain, reason)
     sheet.add_chains(network, Start { party: control.head, text: name }, company, support, :votes)
   }
 }
@@ -216,7 +217,7 @@ fn add_payout(edit sheet: Page, findings: Findings, company: PartyId, payout: Pa
   }
 
   without = "without guesses it's {percent.text(payout.share_without_guesses)}"
-  add_conclusion(edit sheet, text, tone, if payout.depends_on_guess { without } else { none })
+  add_explained(edit sheet, text, tone, if payout.depends_on_guess { without } else { none })
   if payout.share.is_zero() { return }
 
   start = start_of(edit sheet, network, payout)
