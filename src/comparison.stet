@@ -19,8 +19,8 @@ pub fn compare(outline: Outline, companies: [PartyId]) -> Map<PartyId, Compariso
   }
 
   for guesses, group in groups {
-    routes = readings.all(outline, guesses) else continue
-    for at, comparison in compare_group(outline.above(group), group, guesses, routes) {
+    all = readings.all(outline, guesses) else continue
+    for at, comparison in compare_group(outline.above(group), group, guesses, all) {
       found[group[at]] = comparison
     }
   }
@@ -28,54 +28,56 @@ pub fn compare(outline: Outline, companies: [PartyId]) -> Map<PartyId, Compariso
   found
 }
 
-// `routes` has the moves to each reading of the guesses.
+// `readings` has every reading of the guesses, with the present one first.
 fn compare_group(
   outline: Outline,
   companies: [PartyId],
   guesses: [HoldingId],
-  routes: [List<Move>],
+  readings: [List<Move>],
 ) -> List<Comparison> {
-  proved require routes.size > 0 and routes[0].is_empty()
+  proved require readings.size > 0 and readings[0].is_empty()
   claim result.size == companies.size
-  claim every at, found in result { covers(found.tally, outline, companies[at], routes) }
+  claim every at, found in result { covers(found.tally, outline, companies[at], readings) }
 
   filed = outcome.all_in(filed_network(outline), companies)
   present = outcome.all_in(network_after(outline, []), companies)
   var tallies = List.filled_by(companies.size, at => Tally(present[at], filed[at]))
   var verdicts = present.map(one => List.filled(1, one.verdict))
-  for number in 1..routes.size {
+  for number in 1..readings.size {
     invariant tallies.size == companies.size
-    invariant every at, tally in tallies { covers(tally, outline, companies[at], routes[..number]) }
+    invariant every at, tally in tallies {
+      covers(tally, outline, companies[at], readings[..number])
+    }
 
-    for at, one in outcome.all_in(network_after(outline, routes[number]), companies) {
+    for at, one in outcome.all_in(network_after(outline, readings[number]), companies) {
       invariant tallies.size == companies.size
       invariant every other, tally in tallies {
         covers(
           tally,
           outline,
           companies[other],
-          routes[..if other < at { number + 1 } else { number }],
+          readings[..if other < at { number + 1 } else { number }],
         )
       }
 
-      tallies[at].add(routes[number], one)
+      tallies[at].add(readings[number], one)
       verdicts[at].push(one.verdict)
     }
   }
 
-  numbers = Map.of_pairs(List.filled_by(routes.size, number => (routes[number], number)))
+  numbers = Map.of_pairs(List.filled_by(readings.size, number => (readings[number], number)))
   List.filled_by(companies.size, at => Comparison {
     tally: tallies[at],
     deciding: guesses.filter(guess => decides(guess, numbers, verdicts[at])),
   })
 }
 
-// Says that the tally has what's true of the company by the filings alone, and after each route.
-spec fn covers(tally: Tally, outline: Outline, company: PartyId, routes: [List<Move>]) -> Bool {
+// Says that the tally has what's true of the company by the filings alone, and in each reading.
+spec fn covers(tally: Tally, outline: Outline, company: PartyId, readings: [List<Move>]) -> Bool {
   (if filed_network(outline) returns filed { tally.filed.is_true_of(filed, company) })
-    and tally.seen.size == routes.size
+    and tally.seen.size == readings.size
     and every at, reading in tally.seen {
-      reading.moves == routes[at]
+      reading.moves == readings[at]
         and if network_after(outline, reading.moves) returns network {
           reading.outcome.is_true_of(network, company)
         }

@@ -71,7 +71,7 @@ test "after any keys, the findings are current, the outline reads back and undo 
   expect app.page.value == report.page_for(Findings(Frozen.of(app.outline())), subject)
 
   saved = outline_file.encode(app.outline())
-  expect outline_file.encode(outline_file.decode(saved)) == saved
+  expect outline_file.encode(outline_file.decode(saved).outline) == saved
 
   screen.press(escape)
   screen.press("u".repeat(app.revision))

@@ -132,7 +132,7 @@ fn run(chosen: cli.File?) -> ui.Ending {
   outline = saved?.outline else if chosen is none { outline_file.practice() } else { Outline.new() }
   var state = State { desk: Desk(App(outline)), files }
   if chosen is none and saved is none { state.desk.app.tell(practice_hint) }
-  if saved is some(loaded) { state.desk.app.tell(renaming_notice(loaded.new_names)) }
+  if saved is some(decoded) { state.desk.app.tell(renaming_notice(decoded.new_names)) }
   ending = run_on_screen(edit state) catch e {
     save_at_end(edit state)
     fail Failure { message: "can't use the terminal: {e}" }

@@ -26,7 +26,7 @@ const practice_json: [u8] = embed "practice.json"
 
 // An invented tangle to practice on.
 pub fn practice() -> Outline {
-  decode(practice_json) catch e { panic("the practice tangle is valid: {e.message}") }
+  decode(practice_json).outline catch e { panic("the practice tangle is valid: {e.message}") }
 }
 
 pub fn encode(outline: Outline) -> Text {
@@ -57,31 +57,29 @@ fn to_saved(outline: Outline, company: Str, stake: Stake) -> SavedHolding {
 }
 
 // An outline as it's read from a file.
-pub type Loaded {
+pub type Decoded {
   pub readonly outline: Outline,
   // The names that were given to parties who couldn't keep their own.
   pub readonly new_names: List<Text> = [],
   ids_by_reference: Map<Text, PartyId> = Map(),
 }
 
-pub fn decode(contents: [u8]) -> Outline { load(contents).outline }
-
 // The outline is built by the same changes that a reporter makes, so it's held to the same rules.
-pub fn load(contents: [u8]) -> Loaded {
+pub fn decode(contents: [u8]) -> Decoded {
   saved = json.decode_saved<SavedOutline>(contents) catch e { fail Refusal { message: "{e}" } }
-  var loaded = Loaded { outline: Outline.new() }
+  var decoded = Decoded { outline: Outline.new() }
   var taken_keys = Set.of((saved.people + saved.companies).map(name => names.key_of(name)))
-  for name in saved.people { loaded.add_party(name, :person, edit taken_keys) }
-  for name in saved.companies { loaded.add_party(name, :company, edit taken_keys) }
+  for name in saved.people { decoded.add_party(name, :person, edit taken_keys) }
+  for name in saved.companies { decoded.add_party(name, :company, edit taken_keys) }
   for at, holding in saved.holdings {
-    loaded.add_holding(holding) catch e {
+    decoded.add_holding(holding) catch e {
       fail Refusal {
         message: "Holding {at + 1} ({holding.owner} in {holding.company}): {e.message}",
       }
     }
   }
 
-  loaded
+  decoded
 }
 
 // How a file tells its parties apart. Earlier versions saved any names whose references differ and
@@ -89,7 +87,7 @@ pub fn load(contents: [u8]) -> Loaded {
 fn reference_to(name: Str) -> Text { unicode.name_key(unicode.words(name).join(" ")) }
 
 // A name that an earlier version allowed, and this one refuses, gets the lowest free number.
-fn Loaded.add_party(edit self, name: Str, kind: Kind, edit taken_keys: Set<Text>) {
+fn Decoded.add_party(edit self, name: Str, kind: Kind, edit taken_keys: Set<Text>) {
   reference = reference_to(name)
   id = @outline.add_party(name, kind) catch e {
     if reference.is_empty() or @ids_by_reference.has(reference) { fail e }
@@ -103,7 +101,7 @@ fn Loaded.add_party(edit self, name: Str, kind: Kind, edit taken_keys: Set<Text>
   @ids_by_reference[reference] = id
 }
 
-fn Loaded.add_holding(edit self, saved: SavedHolding) {
+fn Decoded.add_holding(edit self, saved: SavedHolding) {
   company = Text(@outline.name(@listed(saved.company)))
   profits = parse_share(saved.profits)
   entered_votes = saved.votes.map(parse_share)
@@ -115,7 +113,7 @@ fn Loaded.add_holding(edit self, saved: SavedHolding) {
   for holder in holders[1..] { @outline.move_holding(holding, holder) }
 }
 
-fn Loaded.listed(self, name: Str) -> PartyId {
+fn Decoded.listed(self, name: Str) -> PartyId {
   @ids_by_reference.get(reference_to(name))
     else @outline.find(name)
     else fail Refusal { message: "{name} isn't among the people or the companies." }

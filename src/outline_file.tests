@@ -5,13 +5,13 @@ import ./outline { HoldingId, Party }
 
 fn problem_with(holding: Str) -> Text {
   contents = `{"people":["Ann","Bo"],"companies":["Acme"],"holdings":[` + holding + "]}"
-  _ = decode(contents) catch e { return e.message }
+  _ = decode(contents).outline catch e { return e.message }
   ""
 }
 
 test "the practice tangle reads back the same, with its candidates in order" {
   outline = practice()
-  expect decode(encode(outline)) == outline
+  expect decode(encode(outline)).outline == outline
 
   guess = outline.stake(HoldingId { company: id_of(outline, "Blue Heron Nominees"), position: 0 })
   expect outline.name(guess.owner) == "Marta Voss"
@@ -20,7 +20,7 @@ test "the practice tangle reads back the same, with its candidates in order" {
 
 test "any tangle reads back the same, with its votes, guesses and candidates" (seed: u64) {
   (_, outline) = model.world(seed)
-  expect decode(encode(outline)) == outline
+  expect decode(encode(outline)).outline == outline
 }
 
 test "any name or note that's accepted reads back the same" (
@@ -31,7 +31,7 @@ test "any name or note that's accepted reads back the same" (
   var outline = Outline.new()
   owner = outline.add_party(name, :person) catch _ { return }
   _ = outline.add_holding(owner, company, Terms { ..filed("1/7"), source }) catch _ { return }
-  expect decode(encode(outline)) == outline
+  expect decode(encode(outline)).outline == outline
 }
 
 test "a file that breaks a rule is refused, with the place and the reason" {
@@ -55,10 +55,10 @@ fn file_of(people: [Text], companies: [Text]) -> Text {
 }
 
 test "a name that's now taken or blank gets the lowest number that nobody in the file has" {
-  loaded = load(file_of(["İpek", "\u{200b}"], ["ipek", "ıpek", "IPEK (2)", "\u{feff}"]))
-  expect loaded.outline.parties.map((_, party) => party.name)
+  decoded = decode(file_of(["İpek", "\u{200b}"], ["ipek", "ıpek", "IPEK (2)", "\u{feff}"]))
+  expect decoded.outline.parties.map((_, party) => party.name)
     == ["İpek", "\u{200b} (2)", "ipek (3)", "ıpek (4)", "IPEK (2)", "\u{feff} (3)"]
-  expect loaded.new_names == ["\u{200b} (2)", "ipek (3)", "ıpek (4)", "\u{feff} (3)"]
+  expect decoded.new_names == ["\u{200b} (2)", "ipek (3)", "ıpek (4)", "\u{feff} (3)"]
 }
 
 test "names that no version could have saved are refused" {
@@ -92,14 +92,14 @@ test "any older outline opens with the same parties, holdings and figures" (seed
     contents = contents.replace("\"{party.name}\"", "\"{spellings[Int(id)]}\"")
   }
 
-  loaded = load(contents)
-  expect loaded.outline.parties.keys() == original.parties.keys()
-  for id, party in loaded.outline.parties {
+  decoded = decode(contents)
+  expect decoded.outline.parties.keys() == original.parties.keys()
+  for id, party in decoded.outline.parties {
     expect party == Party { ..original.parties[id], name: party.name }
     expect party.name.starts_with(spellings[Int(id)])
-    expect loaded.new_names.has(party.name) == (party.name != spellings[Int(id)])
+    expect decoded.new_names.has(party.name) == (party.name != spellings[Int(id)])
   }
 
-  again = load(encode(loaded.outline))
-  expect again.outline == loaded.outline and again.new_names.is_empty()
+  again = decode(encode(decoded.outline))
+  expect again.outline == decoded.outline and again.new_names.is_empty()
 }

@@ -4,12 +4,12 @@
 pub spec type Ratio { top: Int, bottom: Int }
   claim @top >= 0
     and @bottom > 0
-    and lowest_terms(@top, @bottom) == Terms { top: @top, bottom: @bottom }
+    and lowest_terms(@top, @bottom) == Reduced { top: @top, bottom: @bottom }
 
-spec data Terms { top: Int, bottom: Int }
+spec data Reduced { top: Int, bottom: Int }
 
 // This is Euclid's algorithm.
-spec fn lowest_terms(top: Int, bottom: Int) -> Terms {
+spec fn lowest_terms(top: Int, bottom: Int) -> Reduced {
   opaque
 
   decreases bottom
@@ -18,10 +18,10 @@ spec fn lowest_terms(top: Int, bottom: Int) -> Terms {
     result.bottom > 0 and result.top * bottom == top * result.bottom
   }
 
-  if top < 0 or bottom <= 0 { return Terms { top: 0, bottom: 1 } }
-  if top % bottom == 0 { return Terms { top: top / bottom, bottom: 1 } }
+  if top < 0 or bottom <= 0 { return Reduced { top: 0, bottom: 1 } }
+  if top % bottom == 0 { return Reduced { top: top / bottom, bottom: 1 } }
   rest = lowest_terms(bottom, top % bottom)
-  Terms { top: top / bottom * rest.top + rest.bottom, bottom: rest.top }
+  Reduced { top: top / bottom * rest.top + rest.bottom, bottom: rest.top }
 }
 
 proof fn quotients_are_ordered(a: Int, b: Int, c: Int, d: Int) {

@@ -42,5 +42,5 @@ pub fn Screen.selection(edit self) -> Text { ui.highlighted_text(@frame()) }
 
 // Starts again from what would be saved.
 pub fn Screen.reopen(edit self) {
-  self = Screen(outline_file.decode(outline_file.encode(@desk.app.outline())))
+  self = Screen(outline_file.decode(outline_file.encode(@desk.app.outline())).outline)
 }

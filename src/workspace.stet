@@ -4,7 +4,7 @@ import system
 import tasks
 import ./findings { Findings }
 import ./outline { Outline }
-import ./outline_file { Loaded }
+import ./outline_file { Decoded }
 import ./page { Line }
 import ./register { PartyId }
 import ./report
@@ -66,13 +66,13 @@ fn holds(path: Path, bytes: [u8]) -> Bool {
 }
 
 // Returns the saved outline too, if there is one.
-pub fn open(folder: Path) -> (Workspace, Loaded?) {
+pub fn open(folder: Path) -> (Workspace, Decoded?) {
   var file = KeptFile { name: "outline.json", path: "{folder}/outline.json" }
   contents = io.read(file.path) catch io.Error { reason: :missing, .. } {
     return (Workspace { folder, outline: file }, none)
   }
 
-  saved = outline_file.load(contents)
+  saved = outline_file.decode(contents)
   file.expected.push(Frozen.of(contents))
   (Workspace { folder, outline: file }, saved)
 }

@@ -41,7 +41,7 @@ pub fn quit(program: HostProcess) -> Int? {
 }
 
 pub fn people_in(contents: Str) -> List<Text> {
-  outline_file.decode(contents).parties.map((_, party) => party.name)
+  outline_file.decode(contents).outline.parties.map((_, party) => party.name)
 }
 
 pub fn saved_people(name: Str = "outline.json") -> List<Text> {

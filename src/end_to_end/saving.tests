@@ -113,7 +113,8 @@ test "looking at comparisons writes no file, and a chosen reading is saved" with
 
     press(program, "/kestrel\rv{"\x1b[B".repeat(3)}\r", "Control: Ivo Brandt ?")
     wait(1s)
-    saved = outline_file.decode(read_file("practice/outline.json") else panic("it isn't saved"))
+    saved =
+      outline_file.decode(read_file("practice/outline.json") else panic("it isn't saved")).outline
     guess = saved.party(id_of(saved, "Blue Heron Nominees")).register.stakes[0]
     expect guess.candidates().map(id => saved.name(id))
       == ["Ivo Brandt", "Dario Quill", "Marta Voss"]
