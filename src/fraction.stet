@@ -18,10 +18,13 @@ pub spec fn Fraction.is_worth(self, top: Int, bottom: Int) -> Bool {
 
 pub fn Fraction.new(top: Nat, bottom: Nat) -> Fraction {
   require not bottom.is_zero()
-  claim result.is_worth(top.value(), bottom.value())
   claim result.value() == ratio.of(top.value(), bottom.value()) by {
     ratio.compare(result.top.value(), result.bottom.value(), top.value(), bottom.value())
   }
+
+  // This says the same in whole numbers. It's kept for the proofs of `sum` and `remainder`, which
+  // take a long search without it.
+  claim result.is_worth(top.value(), bottom.value())
 
   common = top.gcd(bottom)
   Fraction { top: divide_exactly(top, common), bottom: divide_exactly(bottom, common) }
@@ -52,10 +55,6 @@ pub fn Fraction.is_over(self, other: Fraction) -> Bool {
 }
 
 pub fn Fraction.plus(self, other: Fraction) -> Fraction {
-  claim result.is_worth(
-    @top.value() * other.bottom.value() + other.top.value() * @bottom.value(),
-    @bottom.value() * other.bottom.value(),
-  )
   claim result.value() == @value().plus(other.value()) by {
     ratio.adding(@top.value(), @bottom.value(), other.top.value(), other.bottom.value())
   }
@@ -64,7 +63,6 @@ pub fn Fraction.plus(self, other: Fraction) -> Fraction {
 }
 
 pub fn Fraction.times(self, other: Fraction) -> Fraction {
-  claim result.is_worth(@top.value() * other.top.value(), @bottom.value() * other.bottom.value())
   claim result.value() == @value().times(other.value()) by {
     ratio.multiplying(@top.value(), @bottom.value(), other.top.value(), other.bottom.value())
   }
