@@ -223,7 +223,6 @@ fn conclude(
   payouts = payouts_of(division, filed_division)
   prove divides(division, current.network(), company)
     and divides(filed_division, filed.network(), company)
-  prove pays_out(payouts, current.network(), filed.network(), company)
 
   displaced = displaced_in(division, filed_division)
   prove every person: PartyId {

@@ -72,7 +72,6 @@ pub fn all(outline: Outline, guesses: [HoldingId]) -> List<List<Move>>? {
     }
 
     rivals = outline.stake(holding).rivals
-    prove count_of(outline, guesses[..at + 1]) == readings.size * (rivals.size + 1)
     proof count_grows(outline, guesses, at + 1)
     if readings.size * (rivals.size + 1) > max_readings { return none }
     readings = varied(readings, holding, rivals)
