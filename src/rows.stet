@@ -82,7 +82,8 @@ pub fn lay_out(network: Network, folded: Set<PartyId>) -> List<Row> {
       :open
     }
 
-    is_circular = place is :holding(holding) and network.is_circular(holding)
+    // Most rows are homes, which are never circular, so those needn't be looked up.
+    is_circular = not is_home and place is :holding(holding) and network.is_circular(holding)
     rows.push(Row { place, guides, branch, is_home, is_circular })
     if branch is not :open { continue }
     for at, holding in reverse held {
