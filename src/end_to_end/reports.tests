@@ -1,7 +1,34 @@
 // Writing findings.txt.
 import server/scenarios { main_host, read_file, wait, write_file }
 import ../main
-import ./machine { folder_contents, just_zed, make_link, nobody, open, press, screen }
+import ./machine { folder_contents, just_zed, make_link, nobody, open, press, quit, screen }
+
+test "the first outline in README.md gives the report that's shown there" with scenarios {
+  scenarios.run(main.main, autostart: false, () => {
+    program = open("harbor")
+    press(program, "pAnn\r", "No control and no profits")
+    press(program, "aHarbor\r60\rAnnual return\r", "60% Harbor")
+    press(program, "aDock\r40\rShare register\r", "40% Dock")
+    press(program, "/Ann\raDock\r15\rA tip\r", "15% Dock")
+    press(program, "g", "15% Dock (guess)")
+    press(program, "w", "harbor/findings.txt")
+    expect quit(program) == 0
+
+    written = read_file("harbor/findings.txt") else panic("there's no report")
+    expect written.contains("""
+      Dock
+      ====
+      Control: Ann ?
+      Profits: Ann 39% ? · unknown 61% ?
+
+      Control
+        ? Ann controls it with 55% of the votes (40% + 15%). This depends on a guess: without guesses it's 40%.
+          Ann → 60% Harbor [1] → 40% Dock [2]
+          Ann → 15% Dock (guess) [3]
+
+      """)
+  })
+}
 
 test "w writes the report for the reading that's on the screen, or says why it can't"
     with scenarios {
