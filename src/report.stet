@@ -250,13 +250,9 @@ fn add_shareholders(edit sheet: Page, network: Network, company: PartyId) {
   sheet.add_heading("Shareholders")
   for holding in network.holdings_in(company) {
     terms = network.outline.stake(holding).terms
-    text =
-      "{network.outline.name(network.owner(holding))}: {shares_text(terms.profits, terms.votes())}"
-    sheet.add(
-      sheet.annotated(text, network, holding),
-      if terms.is_guess { :guess } else { :plain },
-      1,
-    )
+    owner = network.outline.name(network.owner(holding))
+    text = sheet.annotated("{owner}: {shares_text(terms.profits, terms.votes())}", network, holding)
+    sheet.add(text, if terms.is_guess { :guess } else { :plain }, 1)
   }
 
   register = network.outline.party(company).register
