@@ -21,7 +21,7 @@ These add to what SPEC.md and README.md say.
 ### Conclusions
 - Only a company can be owned. Profits end with a person, with a company's unknown remainder or at a circular holding. A company can be a controller, and each one along a chain of control is named, the topmost first. Unknown and circular votes still count toward the whole.
 - Every holding on a circle is circular, however small the way back, and the profits that reach one are shown as unresolved. Unresolved control names who would have it if those holdings counted.
-- The "Control:" line is marked if the filings alone give another answer, or if its leading majority is marked. Having no controller is also marked if moving guesses among their candidates would give someone a majority, and unresolved control if that could resolve it. The "unknown" and "unresolved" totals are marked if any of their parts is.
+- The "Control:" line is marked if the filings alone give another answer, or if its leading majority is marked. Having no controller is also marked if moving guesses among their candidates would give someone a majority, and unresolved control if that could resolve it. The "unknown" and "unresolved" totals are marked if any of their parts is. A person's share isn't marked just because they're a candidate for someone else's stake.
 - "In another reading, X would have" means that some reading gives X control. It adds "if circular holdings counted" if X's majority needs one in every reading. If a guess with several candidates could make or break the circle, it may only say "unless a circle is in the way".
 - A person who gets something by the filings alone, and nothing in this reading, is listed at 0% and marked, with no chain, under the company's Profits and on their own page. On the "Profits:" line they follow the other people. An unknown remainder that a guess displaces is listed at 0% and marked too, if some of the company's profits are still unknown.
 - A conclusion with over 20 chains lists the holdings that make them up instead. Its figure still counts every chain.
@@ -55,5 +55,6 @@ These add to what SPEC.md and README.md say.
 - As on the screen, findings.txt leaves out direction marks, and has `?` for a control character. It keeps other invisible characters, such as the U+200C in a Persian name.
 - Only one copy of the program can have a folder open. An outline.json that breaks a rule is refused and left alone.
 - In an older outline, the later of two names is the later in the file, where people come before companies. A number isn't free if any name in the file has it. A file with two names that differ only in ordinary case or spaces is refused, since no version saved those.
-- While saving fails, outline.json and the rescue file are both tried again. A run keeps one rescue file, and writes it again if it's deleted. It moves on to the lowest free name only if that file is changed from outside, can't be replaced, or fails at the last try. Once outline.json can be saved, the rescue file stays as it was until it's next needed.
+- The outline is saved before a comparison or the report is worked out.
+- While saving fails, outline.json and the rescue file are both tried again. A run keeps one rescue file, and writes it again if it's deleted. It moves on to the lowest free name only if that file is changed from outside, can't be replaced, or fails at the last try. Once outline.json can be saved, the rescue file stays as it was until it's next needed. None is ever removed.
 - A run that has changed anything, even if it was undone, checks outline.json however it ends, and writes a missing one again. If it can't be saved then, the exit code is 1, unless a signal ended the program. The outline is printed only if no rescue file is up to date.
